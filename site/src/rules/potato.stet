@@ -1,0 +1,112 @@
+// How the potato warms up and cooks. Heat is counted in whole numbers, so that none is made or lost
+// by rounding.
+import ./patches { PatchId, first_skin, middle_size, neighbors, patch_count }
+
+// The heat that makes one patch a degree warmer than the air.
+pub const degree = 1_000_000
+pub const ray_heat_per_ms = 20_000
+
+pub const cooking_heat = 50 * degree
+pub const boiling_heat = 80 * degree
+pub const scorching_heat = 150 * degree
+
+// These are in degrees over the threshold, times milliseconds.
+const cooking_needed = 300_000
+const charring_needed = 40_000
+
+// In a millisecond, one part in this many flows to a cooler neighbor, or from the skin to the air.
+const flesh_resistance = 2200
+const air_resistance = 10_000
+
+// The milliseconds that one step of the game takes.
+pub type Step = Int where 1 <= it <= 20
+type Amount = Int where it >= 0
+
+pub type Doneness = raw | done | burnt
+
+// Heat comes and goes, but cooking and charring only build up.
+pub data Patch { heat: Amount = 0, cooking: Amount = 0, charring: Amount = 0 }
+
+pub fn Patch.doneness(self) -> Doneness {
+  if @charring >= charring_needed { return :burnt }
+  if @cooking >= cooking_needed { :done } else { :raw }
+}
+
+// How near the patch is to being done, and to being burnt, from 0 to 1.
+pub fn Patch.cooked_share(self) -> F64 { min(F64(@cooking) / F64(cooking_needed), 1.0) }
+pub fn Patch.charred_share(self) -> F64 { min(F64(@charring) / F64(charring_needed), 1.0) }
+
+// A wet potato cooks no faster above the boil, so fierce heat only chars it.
+fn Patch.cooked_for(self, ms: Step) -> Patch {
+  cooking = (min(@heat, boiling_heat) - cooking_heat) / degree
+  charring = (@heat - scorching_heat) / degree
+  Patch {
+    heat: @heat,
+    cooking: @cooking + max(cooking, 0) * ms,
+    charring: @charring + max(charring, 0) * ms,
+  }
+}
+
+pub type Potato { pub readonly patches: List<Patch> }
+  claim @patches.size == patch_count
+  claim every method { stays_cooked(old self, self) }
+
+// No cooked patch has become raw, and no burnt one has recovered.
+pub spec fn stays_cooked(before: Potato, after: Potato) -> Bool {
+  before.patches.size == after.patches.size and every i, was in before.patches {
+    (was.doneness() == :raw or after.patches[i].doneness() != :raw)
+      and (was.doneness() != :burnt or after.patches[i].doneness() == :burnt)
+  }
+}
+
+pub fn Potato.new() -> Potato {
+  claim every patch in result.patches { patch.heat == 0 and patch.doneness() == :raw }
+
+  Potato { patches: List.filled(patch_count, Patch {}) }
+}
+
+pub spec fn total_heat(patches: [Patch]) -> Int { patches.sum(patch => patch.heat) }
+
+// Lets time pass while a ray falls on each patch in `lit`, where a patch may be named many times.
+pub fn Potato.bake(edit self, lit: [PatchId], ms: Step) {
+  claim total_heat(@patches) <= total_heat(old @patches) + lit.size * ray_heat_per_ms * ms
+
+  absorb(edit @patches, lit, ms)
+  conduct(edit @patches, ms)
+  cool(edit @patches, ms)
+  for edit patch in @patches { patch = patch.cooked_for(ms) }
+}
+
+fn absorb(edit patches: List<Patch>, lit: [PatchId], ms: Step) {
+  claim total_heat(patches) == total_heat(old patches) + lit.size * ray_heat_per_ms * ms
+
+  for id in lit { patches[id].heat += ray_heat_per_ms * ms }
+}
+
+fn conduct(edit patches: List<Patch>, ms: Step) {
+  claim total_heat(patches) == total_heat(old patches)
+
+  for (a, b) in neighbors {
+    flow = (patches[a].heat - patches[b].heat) * ms / flesh_resistance
+    patches[a].heat -= flow
+    patches[b].heat += flow
+  }
+}
+
+fn cool(edit patches: List<Patch>, ms: Step) {
+  claim total_heat(patches) <= total_heat(old patches)
+
+  for id in first_skin..patch_count { patches[id].heat -= patches[id].heat * ms / air_resistance }
+}
+
+// What a skewer would tell you: how near the rawest part of the middle is to being done.
+pub fn Potato.middle_percent(self) -> Int {
+  least = @patches[..middle_size].map(patch => patch.cooking).min() else panic("it has a middle")
+  min(least, cooking_needed) * 100 / cooking_needed
+}
+
+pub fn Potato.hottest(self) -> Int {
+  @patches.map(patch => patch.heat).max() else panic("it has patches")
+}
+
+pub fn Potato.is_scorching(self) -> Bool { @hottest() > scorching_heat }

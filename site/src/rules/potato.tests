@@ -1,0 +1,37 @@
+fn bake_for(edit potato: Potato, lit: [PatchId], seconds: Int) {
+  for _ in 0..seconds * 50 { potato.bake(lit, 20) }
+}
+
+test "a potato in the dark stays as it was" {
+  var potato = Potato()
+  bake_for(edit potato, [], 10)
+  expect potato == Potato()
+}
+
+test "a ray warms the patch that it falls on, and not the far side" {
+  var potato = Potato()
+  potato.bake([70], 10)
+  expect 190_000 < potato.patches[70].heat <= 200_000
+  expect potato.patches[88].heat == 0
+}
+
+test "light on one spot burns it, cooks what's beneath, and leaves the far side raw" {
+  var potato = Potato()
+  bake_for(edit potato, [64, 64, 64, 65, 65, 65, 66, 66, 66, 67, 67, 67], 25)
+  expect potato.is_scorching()
+  expect [65, 37, 83].map(id => potato.patches[id].doneness()) == [:burnt, :done, :raw]
+
+  // It goes cold, and is still cooked.
+  bake_for(edit potato, [], 150)
+  expect potato.hottest() < degree
+  expect [65, 37, 83].map(id => potato.patches[id].doneness()) == [:burnt, :done, :raw]
+}
+
+test "gentle light all round cooks it from the outside in" {
+  every_other: List<PatchId> = List.filled_by(18, i => 64 + 2 * i)
+  var potato = Potato()
+  bake_for(edit potato, every_other, 42)
+  expect potato.patches[64].doneness() == :done and 0 < potato.middle_percent() < 100
+  bake_for(edit potato, every_other, 30)
+  expect potato.patches.all(patch => patch.doneness() == :done) and potato.middle_percent() == 100
+}
