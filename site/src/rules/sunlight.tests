@@ -1,0 +1,102 @@
+import math { pi }
+
+const upright = Dish { pivot: point(0.0, 0.0), angle: 0.0 }
+
+fn falling_at(x: F64) -> Ray { Ray { from: point(x, 20.0), heading: point(0.0, -1.0) } }
+
+test "a ray along the axis reflects toward the focus" {
+  :landed(mirror, skin, _) = follow(falling_at(1.2), upright, []) else panic("it should land")
+  expect (mirror - point(1.2, 0.24)).length() < 1e-9
+  expect (skin - mirror).cross(point(0.0, 1.5) - mirror).abs() < 1e-9
+}
+
+test "sun that falls straight on the potato doesn't count" {
+  :shaded(at) = follow(falling_at(0.0), upright, []) else panic("the potato should stop it")
+  expect at.y.is_near(1.78, 1e-9)
+}
+
+test "a dish that faces the sun gets all the light, and one 20° off gets none" (sun: i8, spin: u8) {
+  angle = F64(sun / 3).to_radians()
+  aimed = Dish { pivot: point(31.0, 4.0), angle, spin: F64(spin) }
+  expect light_percent(shine(angle, aimed, [])) == 100
+  expect light_percent(shine(angle + each(-0.35, 0.35), aimed, [])) == 0
+}
+
+test "the back of the dish reflects nothing" {
+  expect shine(0.0, Dish { ..upright, angle: pi }, []).all(beam => beam is :shaded(_) | :passed_by)
+}
+
+test "the light falls on the side that faces the mirror, wherever the spit has turned" {
+  // The skin's patches run from 64 on the right, over the top, to 82 on the left.
+  expect lit_patches(shine(0.0, upright, [])).all(patch => patch >= 82)
+  expect lit_patches(shine(0.0, Dish { ..upright, spin: pi }, [])).all(patch => 64 <= patch < 82)
+  expect lit_patches(shine(0.0, Dish { ..upright, spin: pi / 2.0 }, []))
+    .all(patch => 73 <= patch < 91)
+}
+
+test "a tree shades the dish only if it's between the dish and the sun" {
+  expect lit_patches(shine(0.0, upright, [])).size == 26
+  expect lit_patches(shine(0.0, upright, [Oval.circle(point(0.0, 8.0), 2.0)])).size == 0
+  expect lit_patches(shine(0.0, upright, [Oval.circle(point(2.0, 8.0), 2.0)])).size == 13
+  expect lit_patches(shine(0.0, upright, [Oval.circle(point(0.0, -8.0), 2.0)])).size == 26
+}
+
+fn is_inside(oval: Oval, spot: Point) -> Bool {
+  (dx, dy) = (spot.x - oval.center.x, spot.y - oval.center.y)
+  (cos, sin) = (oval.angle.cos(), oval.angle.sin())
+  ((dx * cos + dy * sin) / oval.radii.x).hypot((dy * cos - dx * sin) / oval.radii.y) < 1.0
+}
+
+// A slow model, which solves no equations. It inches a speck of light along, and knows the mirror
+// as the points that are as far from the focus as from a line behind the dish.
+fn speck_lands(ray: Ray, dish: Dish, shade: Oval) -> Bool {
+  axis = point(-dish.angle.sin(), dish.angle.cos())
+  focus = dish.pivot + axis * 1.5
+  potato = Oval { center: focus, radii: point(0.37, 0.28), angle: dish.angle + dish.spin }
+  var spot = ray.at(50.0), heading = copy ray.heading, has_bounced = false, was_in_bowl = true
+  for _ in 0..3500 {
+    spot += heading * 0.004
+    if is_inside(potato, spot) { return has_bounced }
+    if is_inside(shade, spot) { return false }
+
+    is_in_bowl = (spot - focus).length() < (spot - dish.pivot).dot(axis) + 1.5
+    if is_in_bowl != was_in_bowl and (spot - dish.pivot).cross(axis).abs() <= 1.7 {
+      if is_in_bowl { return false }
+      spot -= heading * 0.004
+      normal = ((focus - spot).normalize_or_zero() + axis).normalize_or_zero()
+      heading -= normal * (2.0 * heading.dot(normal))
+      has_bounced = true
+    } else {
+      was_in_bowl = is_in_bowl
+    }
+  }
+
+  false
+}
+
+test "rays land just where a speck of light would" (
+  sun: i8,
+  error: i8,
+  spin: u8,
+  tree_x: i8,
+  which: u8,
+) {
+  angle = F64(sun) / 180.0
+  dish = Dish { pivot: point(3.0, 1.0), angle: angle + F64(error) / 450.0, spin: F64(spin) }
+  tree = Oval {
+    center: point(3.0 + F64(tree_x % 50) / 8.0, 6.0),
+    radii: point(0.9, 0.4),
+    angle: 0.5,
+  }
+
+  ray = sun_rays(dish.pivot, angle)[Int(which) % ray_count]
+
+  // The model moves in steps, so it can't judge a ray that grazes an edge. There, the rays just to
+  // either side disagree.
+  [left, right] = [-0.012, 0.012].map(
+    dx => speck_lands(Ray { ..ray, from: ray.from + point(dx, 0.0) }, dish, tree)
+  ) else panic("there are two")
+  if left == right {
+    expect (follow(ray, dish, [tree]) is :landed(_, _, _)) == left
+  }
+}
