@@ -8,11 +8,11 @@ pub const ray_heat_per_ms = 20_000
 
 pub const cooking_heat = 50 * degree
 pub const boiling_heat = 80 * degree
-pub const scorching_heat = 150 * degree
+pub const scorching_heat = 140 * degree
 
 // These are in degrees over the threshold, times milliseconds.
 const cooking_needed = 300_000
-const charring_needed = 40_000
+const charring_needed = 20_000
 
 // In a millisecond, one part in this many flows to a cooler neighbor, or from the skin to the air.
 const flesh_resistance = 2200

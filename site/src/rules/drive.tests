@@ -1,0 +1,46 @@
+import ./course { Tree }
+
+const lawn = Course { sun: 0.0, heights: [0.0, 0.0, 0.0] }
+
+test "nothing cooks until the cart pulls away" {
+  var drive = Drive(lawn)
+  drive.advance([:brake], 5000)
+  expect drive.ms == 0 and drive.potato == Potato()
+  drive.advance([:go], 50)
+  expect drive.ms == 50 and drive.potato.hottest() > 0
+}
+
+test "a potato stays cold under a tree, or in a dish that faces away" {
+  var shaded = Drive(Course { ..lawn, trees: [Tree { x: 0.0, size: 1.2 }] })
+  shaded.advance([:go, :brake], 5000)
+  expect shaded.ms == 5000 and shaded.potato == Potato()
+
+  var averted = Drive(lawn)
+  averted.tilt_by(0.5)
+  averted.advance([:go], 20_000)
+  expect averted.has_arrived() and averted.potato == Potato()
+}
+
+test "nothing changes once the cart has arrived" {
+  var drive = Drive(lawn)
+  drive.advance([:go], 20_000)
+  arrived = copy drive
+  drive.advance([:go], 1000)
+  expect drive.has_arrived() and drive == arrived
+}
+
+test "the log says where the light came, and where it scorched" {
+  var drive = Drive(Course { ..lawn, trees: [Tree { x: 13.0, size: 1.5 }] })
+  drive.advance([:go, :brake], 8000)
+  expect drive.legs[0] == Leg { light: 26 * 8000, has_scorched: true }
+  expect drive.legs[1..].all(leg => leg == Leg {})
+  drive.advance([:go], 20_000)
+  expect drive.legs.size == 10 and drive.legs[6].light == 0 and drive.legs[9].light > 0
+}
+
+test "a fast screen cooks the potato as a slow one does" {
+  var slow = Drive(lawn), fast = Drive(lawn)
+  while not slow.has_arrived() { slow.advance([:go], 33) }
+  while not fast.has_arrived() { fast.advance([:go], 4) }
+  expect (F64(fast.potato.hottest()) / F64(slow.potato.hottest())).is_near(1.0, 0.03)
+}

@@ -1,0 +1,61 @@
+import ./chauffeur { controls_for }
+import ./dish { half_width, rise_at }
+import ./drive { Drive }
+import ./geometry { point, turned }
+import ./patches { places }
+import ./verdict { Tally }
+
+fn drive_to(edit drive: Drive, x: F64, pace: F64) {
+  while drive.cart.x < x { drive.advance(controls_for(drive, pace), 40) }
+}
+
+fn tally_at(field: Field, pace: F64) -> Tally {
+  var drive = Drive(field.course())
+  drive_to(edit drive, field.course().length(), pace)
+  Tally.of_potato(drive.potato)
+}
+
+test "every field gives a perfect potato at its pace" {
+  set_time_limit(2m)
+  for field in Field.all { expect tally_at(field, field.pace).verdict() == :perfect }
+}
+
+test "rushing leaves it raw, however good the aim" {
+  set_time_limit(2m)
+  for field in Field.all { expect tally_at(field, 6.0).raw == 100 }
+}
+
+test "stopping in the sun scorches one side" {
+  var drive = Drive(Field.garden.course())
+  drive_to(edit drive, 30.0, 2.3)
+  drive.advance([:brake], 7000)
+  drive_to(edit drive, 100.0, 2.6)
+
+  var burnt_angles = List<F64>()
+  for id, patch in drive.potato.patches {
+    if patch.doneness() == :burnt { burnt_angles.push(places[id].angle()) }
+  }
+
+  expect burnt_angles.size >= 8
+  expect burnt_angles.all(a => burnt_angles.all(b => (a - b).cos() > -0.8))
+}
+
+// Rays aren't traced against the ground, so no field may have a hill that would block one.
+test "the ground never touches or shades the dish" {
+  set_time_limit(2m)
+  for field in Field.all {
+    var drive = Drive(field.course())
+    while not drive.has_arrived() {
+      drive.advance([:go], 100)
+      for side in [-1.0, 1.0] {
+        drive.tilt_by(-3.0 * side)
+        dish = drive.dish()
+        low_rim = dish.pivot + turned(point(side * half_width, rise_at(half_width)), dish.angle)
+        for step in 0..30 {
+          spot = low_rim + turned(point(0.0, F64(step) / 3.0), drive.course.sun)
+          expect spot.y > drive.course.ground_at(spot.x)
+        }
+      }
+    }
+  }
+}
