@@ -1,0 +1,28 @@
+// Puts the picture of a drive together, from back to front.
+import browser
+import ../rules/drive { Drive }
+import ../rules/geometry { point }
+import ./backdrop { paint_far_hills, paint_sky }
+import ./brush { Brush }
+import ./camera { Camera }
+import ./colors { Colors }
+import ./land { paint_fence, paint_foreground, paint_track }
+import ./shade { paint_shade_casters, paint_shadows }
+
+pub fn paint_drive(brush: Brush, drive: Drive, colors: Colors, cart_across: F64) {
+  course = drive.course
+  camera = Camera.following(course, drive.cart.x, brush.size, cart_across)
+  sun = camera.sun_spot(course.sun)
+
+  // From here on, the brush works in meters, with y up.
+  brush.at(point(-camera.left, camera.top) * camera.scale, 0.0, () => {
+    brush.pen.scale(camera.scale, -camera.scale)
+    paint_sky(brush, camera, colors, sun)
+    paint_far_hills(brush, camera, colors)
+    paint_fence(brush, camera, course, colors)
+    paint_shadows(brush, drive.shades(), course.sun)
+    paint_shade_casters(brush, course, colors, drive.seconds())
+    paint_track(brush, camera, course, colors)
+    paint_foreground(brush, camera, course, colors)
+  })
+}
