@@ -7,7 +7,11 @@ import ./brush { Brush }
 import ./camera { Camera }
 import ./colors { Colors }
 import ./land { paint_fence, paint_foreground, paint_track }
+import ./light { paint_hot_spots, paint_reflections, paint_sunbeams }
+import ./rig { paint_rig }
 import ./shade { paint_shade_casters, paint_shadows }
+import ./skin { paint_fumes, paint_potato }
+import ./yard { paint_yard }
 
 pub fn paint_drive(brush: Brush, drive: Drive, colors: Colors, cart_across: F64) {
   course = drive.course
@@ -20,9 +24,21 @@ pub fn paint_drive(brush: Brush, drive: Drive, colors: Colors, cart_across: F64)
     paint_sky(brush, camera, colors, sun)
     paint_far_hills(brush, camera, colors)
     paint_fence(brush, camera, course, colors)
+    paint_yard(brush, course)
     paint_shadows(brush, drive.shades(), course.sun)
     paint_shade_casters(brush, course, colors, drive.seconds())
     paint_track(brush, camera, course, colors)
+    paint_sunbeams(brush, drive, sun)
+    paint_rig(brush, drive)
+    paint_cooking(brush, drive)
     paint_foreground(brush, camera, course, colors)
   })
+}
+
+fn paint_cooking(brush: Brush, drive: Drive) {
+  oval = drive.dish().potato()
+  paint_reflections(brush, drive)
+  paint_fumes(brush, drive.potato, oval.center, drive.cart.speed, drive.seconds())
+  paint_potato(brush, drive.potato, oval)
+  paint_hot_spots(brush, drive.beams)
 }
