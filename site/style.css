@@ -2,10 +2,23 @@
 
 @palette { color: #c2412d; gray: warm }
 
+:root {
+  --radius: 0.7rem;
+  --font-heading: "Rockwell", "Roboto Slab", Georgia, "DejaVu Serif", serif;
+  --paper: #fff8e7;
+  --ink: #3b2a1e;
+  --faint: #6f5a47;
+  --rule: #e6d5b0;
+  --gold: #f6c343;
+  --red: #c2412d;
+  --shadow: 0 0.2rem 0 #3b2a1e40, 0 0.6rem 1.6rem #3b2a1e30;
+}
+
 main {
   position: fixed;
   inset: 0;
   overflow: hidden;
+  color: var(--ink);
 }
 
 .stage {
@@ -13,4 +26,21 @@ main {
   inset: 0;
   width: 100%;
   height: 100%;
+  touch-action: none;
 }
+
+.stage.draggable { cursor: ew-resize }
+
+.paper {
+  display: grid;
+  gap: 0.9rem;
+  padding: 1.5rem;
+  overflow-y: auto;
+  border-radius: 1.2rem;
+  background: var(--paper);
+  color: var(--ink);
+  box-shadow: var(--shadow);
+}
+
+.paper > * { margin: 0 }
+.paper.pause { width: 18rem; text-align: center }

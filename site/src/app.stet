@@ -1,8 +1,38 @@
 // A game in which the player drives a mirrored dish across a farm, and cooks a potato on the way.
-import ./stage { Stage }
+import widgets/shortcuts
+import widgets/tooltips
+import ./game
+import ./input
+import ./views/controls { PauseDialog }
+import ./views/dashboard { Dashboard }
+import ./views/menu { Menu }
+import ./views/stage { Stage }
+
+type Shortcut = pause | start_over
+
+var listener = shortcuts.Listener()
+
+fn press_key(event: KeyEvent) {
+  if game.phase == :choosing { return }
+  commands = [
+    shortcuts.Command { id: Shortcut.pause, label: "Pause", keys: "escape" },
+    shortcuts.Command { id: Shortcut.start_over, label: "New potato", keys: "r" },
+  ]
+  match @listener.press(event, commands) {
+    some(:pause) => game.pause()
+    some(:start_over) => game.start_over()
+    none => input.press_key(event)
+  }
+}
 
 view Page() {
-  <main class="light">
+  <main class="light" on.keydown={press_key(event)} on.keyup={input.release_key(event)}>
     <Stage/>
+    match game.phase {
+      :choosing => <Menu/>
+      :driving | :paused => <Dashboard/>
+    }
+    if game.phase == :paused { <PauseDialog/> }
+    <tooltips.Tooltips/>
   </main>
 }

@@ -1,12 +1,63 @@
 // The game's state, and everything that changes it.
+import ./input
 import ./rules/chauffeur
 import ./rules/drive { Drive }
 import ./rules/farm { Field }
 
-pub var field = Field.orchard
-pub var drive = Drive(Field.orchard.course())
+pub type Phase = choosing | driving | paused
+
+const shown_first = Field.orchard
+
+pub var phase = Phase.choosing
+pub var field = shown_first
+pub var drive = Drive(shown_first.course())
+
+pub fn start(chosen: Field) {
+  input.release_all()
+  @field = chosen
+  @drive = Drive(chosen.course())
+  @phase = :driving
+}
+
+pub fn start_over() { start(@field) }
+
+pub fn leave() {
+  @drive = Drive(@field.course())
+  @phase = :choosing
+}
+
+pub fn pause() {
+  input.release_all()
+  if @phase == :driving { @phase = :paused }
+}
+
+pub fn resume() {
+  if @phase == :paused { @phase = :driving }
+}
+
+pub fn tilt_by(angle: F64) {
+  if @phase == :driving { @drive.tilt_by(angle) }
+}
 
 pub fn tick(ms: Int) {
-  @drive.advance(chauffeur.controls_for(@drive, @field.pace), ms)
-  if @drive.has_arrived() { @drive = Drive(@field.course()) }
+  match @phase {
+    :choosing => {
+      @drive.advance(chauffeur.controls_for(@drive, @field.pace), ms)
+      if @drive.has_arrived() { @drive = Drive(@field.course()) }
+    }
+    :driving => {
+      @drive.advance(input.held, ms)
+      if @drive.has_arrived() { leave() }
+    }
+    :paused => return
+  }
+}
+
+// The potato would burn while the player was away, and a key that's let go elsewhere isn't
+// reported.
+task pause_when_away {
+  loop {
+    await Window.wait_for(["blur", "visibilitychange"])
+    pause()
+  }
 }

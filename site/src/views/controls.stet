@@ -1,0 +1,44 @@
+// The buttons that drive the cart, and the dialog that stops the game.
+import icons { Icon }
+import widgets/dialog
+import ../game
+import ../input
+import ../rules/cart { Control }
+
+// These light up under the keys too, which teaches them. The keys are how a keyboard works them, so
+// Tab passes them by.
+view Pedal(control: Control, label: Str, icon: icons.Drawing) {
+  <button
+    class="plain pedal"
+    tabindex="-1"
+    aria-pressed={input.held.has(control)}
+    on.pointerdown={if event.button == 0 { input.press_pointer(event.id, control) }}
+    on.pointermove={}
+    on.pointerup={input.release_pointer(event.id)}
+    on.pointercancel={input.release_pointer(event.id)}
+    on.contextmenu={event.prevent_default()}
+  >
+    <Icon name={icon}/>{label}
+  </button>
+}
+
+pub view Pedals() {
+  <div class="pedals tilting">
+    <Pedal control={:tilt_left} label="Tilt left" icon={icons.arrow_left}/>
+    <Pedal control={:tilt_right} label="Tilt right" icon={icons.arrow_right}/>
+  </div>
+  <div class="pedals rolling">
+    <Pedal control={:brake} label="Brake" icon={icons.arrow_down}/>
+    <Pedal control={:go} label="Go" icon={icons.arrow_up}/>
+  </div>
+}
+
+pub view PauseDialog() {
+  <dialog.Dialog class="paper pause" aria-label="Paused" on.close={game.resume()}>
+    <h2>"Paused"</h2>
+    <p>"The potato will wait."</p>
+    <button class="primary" autofocus on.click={game.resume()}>"Carry on"</button>
+    <button on.click={game.start_over()}>"Start over"</button>
+    <button on.click={game.leave()}>"All fields"</button>
+  </dialog.Dialog>
+}

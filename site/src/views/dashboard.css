@@ -1,0 +1,23 @@
+.top-bar, .dashboard {
+  position: absolute;
+  gap: 0.5rem;
+  padding: clamp(0.5rem, 2vmin, 1rem);
+  pointer-events: none;
+  -webkit-user-select: none;
+  user-select: none;
+}
+
+.top-bar { inset: 0 0 auto; display: flex; align-items: start }
+.top-bar button { border: 0; background: var(--paper); box-shadow: var(--shadow); pointer-events: auto }
+h1 { margin: 0 auto 0 0; font-size: 1.3rem; color: white; text-shadow: 0 2px 3px #14224d99 }
+
+.dashboard {
+  inset: auto 0 0;
+  display: grid;
+  grid-template: ". hint ." auto "tilting gauges rolling" auto / 1fr minmax(0, 42rem) 1fr;
+  align-items: end;
+}
+
+@media (orientation: portrait) {
+  .dashboard { grid-template: "hint hint" "gauges gauges" "tilting rolling" / 1fr 1fr }
+}

@@ -1,0 +1,31 @@
+// Everything that lies over the picture during a drive.
+import icons { Icon }
+import ../game
+import ./controls { Pedals }
+
+pub view Dashboard() {
+  <header class="top-bar">
+    <h1>{game.field.title}</h1>
+    <button
+      class="icon"
+      aria-label="New potato"
+      data-tip="New potato"
+      data-tip-keys="R"
+      on.click={game.start_over()}
+    >
+      <Icon name={icons.rotate_ccw}/>
+    </button>
+    <button
+      class="icon"
+      aria-label="Pause"
+      data-tip="Pause"
+      data-tip-keys="Esc"
+      on.click={game.pause()}
+    >
+      <Icon name={icons.pause}/>
+    </button>
+  </header>
+  <footer class="dashboard">
+    <Pedals/>
+  </footer>
+}

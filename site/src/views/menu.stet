@@ -1,0 +1,29 @@
+// The first screen, where the player picks a field.
+import ../game
+import ../rules/farm { Field }
+
+pub view Menu() {
+  <section class="paper menu">
+    <h1>"Potato " <span>"in the"</span> " Dish"</h1>
+    <p>
+      "Lunch is at the far end of the farm, and the oven is an old satellite dish. "
+      "Keep it facing the sun as you drive. The wheels turn the spit, so "
+      <b>"stopping scorches the potato"</b> " and " <b>"rushing leaves it raw."</b>
+    </p>
+    <ol aria-label="Fields">
+      for field in Field.all {
+        <li>
+          <button
+            class="plain"
+            aria-label={field.title}
+            autofocus={field == :garden}
+            on.click={game.start(field)}
+          >
+            <span><b>{field.title}</b><small>{field.about}</small></span>
+          </button>
+        </li>
+      }
+    </ol>
+    <p class="keys">"Tilt with ← → or by dragging. Go and brake with ↑ ↓. WASD works too."</p>
+  </section>
+}
