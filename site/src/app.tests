@@ -22,6 +22,7 @@ fn held(tab: BrowserTab) -> List<Text> { tab.texts(css(".pedal[aria-pressed=true
 
 test "each field on the menu starts its own drive" {
   tab = open_tab("/")
+  tab.set_frame_rate(10)
   for title in ["Kitchen Garden", "The Orchard", "Molehill Meadow", "Windmill Hill", "Late Lunch"] {
     tab.click(title)
     expect tab.texts(css("h1")) == [title]
@@ -62,4 +63,78 @@ test "leaving the tab pauses the game, and lets go of the keys" {
   tab.show()
   tab.click("Carry on")
   expect held(tab).is_empty()
+}
+
+fn hold(tab: BrowserTab, key: Str, time: Duration) {
+  tab.key_down(key)
+  wait(time)
+  tab.key_up(key)
+}
+
+fn gauges(tab: BrowserTab) -> List<Text> { tab.texts(css(".gauge, .to-go")) }
+fn hint(tab: BrowserTab) -> Text { tab.texts(css(".hint")).join("") }
+
+// The garden's sun is 0.2 radians to the right, and a key tilts the dish by 0.8 in a second.
+fn line_up(tab: BrowserTab) { hold(tab, "right", 300ms) }
+
+test "lining the dish up lights the potato, but doesn't start it cooking" {
+  tab = open_garden()
+  expect hint(tab) == "Tilt right to face the sun →"
+  hold(tab, "right", 800ms)
+  expect hint(tab) == "← Tilt left to face the sun" and gauges(tab)[0] == "Sun 0%"
+  expect tab.color_at(css(".close-up"), 45.0, 6.0).a == 0
+
+  hold(tab, "a", 500ms)
+  wait(2s)
+  expect hint(tab) == "Lined up. Press Go to start cooking."
+  expect gauges(tab) == ["Sun 100%", "Pace 0 km/h", "Skin 20°C", "Middle raw", "100 m"]
+  expect tab.color_at(css(".close-up"), 45.0, 6.0).a > 80
+}
+
+test "dragging tilts the dish, and hovering doesn't" {
+  tab = open_garden()
+  tab.point_at(css(".stage"), 100.0, 300.0)
+  tab.point_at(css(".stage"), 600.0, 300.0)
+  tab.pointer_down()
+  tab.point_at(css(".stage"), 650.0, 300.0)
+  tab.pointer_up()
+  tab.point_at(css(".stage"), 900.0, 300.0)
+  wait(200ms)
+  expect gauges(tab)[0] == "Sun 100%"
+}
+
+test "standing in the sun blackens the side that faces the mirror, until R brings a new potato" {
+  set_time_limit(3m)
+  tab = open_garden()
+  line_up(tab)
+  tab.key_down("down")
+  hold(tab, "up", 1s)
+  expect hint(tab) == "The spit has stopped. Keep rolling!"
+  wait(9s)
+  expect hint(tab) == "It's scorching! Speed up, or tilt away."
+  expect tab.count(css(".leg.scorched")) == 1
+  across = [28.0, 34.0, 40.0, 46.0, 52.0, 58.0]
+  expect across.any(x => tab.color_at(css(".close-up"), x, 65.0).r < 110)
+  expect across.all(x => tab.color_at(css(".close-up"), x, 27.0).r >= 110)
+
+  tab.press("r")
+  expect gauges(tab)[2] == "Skin 20°C" and tab.count(css(".leg.scorched")) == 0
+}
+
+test "flat out is 22 km/h, and a pause holds everything still" {
+  tab = open_garden()
+  line_up(tab)
+  hold(tab, "up", 3s)
+  before = gauges(tab)
+
+  // It takes just under three seconds to reach 6 m/s, and covers nearly ten meters.
+  expect before[1] == "Pace 22 km/h" and before[4] == "91 m"
+  expect hint(tab) == "Too fast to cook. Ease off."
+  tab.press("escape")
+  wait(2s)
+  expect tab.is_visible("Carry on")
+  tab.press("escape")
+  expect not tab.is_visible("Carry on") and gauges(tab) == before
+  hold(tab, "down", 1s)
+  expect gauges(tab)[1] == "Pace 0 km/h"
 }

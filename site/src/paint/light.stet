@@ -53,6 +53,6 @@ pub fn paint_reflections(brush: Brush, drive: Drive) {
 
 pub fn paint_hot_spots(brush: Brush, beams: [Beam]) {
   for beam in beams {
-    if beam is :landed(_, skin, _) { brush.disc(skin.x, skin.y, 0.028, "#fff8d0bb") }
+    if beam is :landed(_, skin, _) { brush.disc(skin.x, skin.y, 0.015, "#fff8d0cc") }
   }
 }

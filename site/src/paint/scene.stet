@@ -42,3 +42,12 @@ fn paint_cooking(brush: Brush, drive: Drive) {
   paint_potato(brush, drive.potato, oval)
   paint_hot_spots(brush, drive.beams)
 }
+
+pub fn paint_close_up(brush: Brush, drive: Drive) {
+  center = drive.dish().potato().center
+  scale = brush.size.x / 0.95
+  brush.at(brush.size / 2.0 + point(-center.x, center.y) * scale, 0.0, () => {
+    brush.pen.scale(scale, -scale)
+    paint_cooking(brush, drive)
+  })
+}

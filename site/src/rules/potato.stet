@@ -4,6 +4,7 @@ import ./patches { PatchId, first_skin, middle_size, neighbors, patch_count }
 
 // The heat that makes one patch a degree warmer than the air.
 pub const degree = 1_000_000
+const air_celsius = 20
 pub const ray_heat_per_ms = 20_000
 
 pub const cooking_heat = 50 * degree
@@ -21,6 +22,8 @@ const air_resistance = 10_000
 // The milliseconds that one step of the game takes.
 pub type Step = Int where 1 <= it <= 20
 type Amount = Int where it >= 0
+
+pub fn celsius(heat: Int) -> Int { air_celsius + heat / degree }
 
 pub type Doneness = raw | done | burnt
 

@@ -21,3 +21,17 @@ h1 { margin: 0 auto 0 0; font-size: 1.3rem; color: white; text-shadow: 0 2px 3px
 @media (orientation: portrait) {
   .dashboard { grid-template: "hint hint" "gauges gauges" "tilting rolling" / 1fr 1fr }
 }
+
+.hint {
+  grid-area: hint;
+  justify-self: center;
+  margin: 0;
+  padding: 0.2rem 0.9rem;
+  border-radius: 2rem;
+  background: #2a2018d0;
+  color: white;
+  font-size: clamp(0.75rem, 3.4vmin, 1rem);
+  font-weight: 700;
+}
+
+.hint.urgent { background: var(--red) }

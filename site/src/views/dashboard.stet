@@ -1,9 +1,13 @@
 // Everything that lies over the picture during a drive.
 import icons { Icon }
 import ../game
+import ../rules/coach { hint_for }
 import ./controls { Pedals }
+import ./gauges { Gauges }
 
 pub view Dashboard() {
+  live hint = hint_for(game.drive, game.field.pace)
+
   <header class="top-bar">
     <h1>{game.field.title}</h1>
     <button
@@ -26,6 +30,8 @@ pub view Dashboard() {
     </button>
   </header>
   <footer class="dashboard">
+    <p class="hint" class.urgent={@hint.is_urgent}>{@hint.words}</p>
+    <Gauges/>
     <Pedals/>
   </footer>
 }

@@ -24,6 +24,6 @@ pub view Menu() {
         </li>
       }
     </ol>
-    <p class="keys">"Tilt with ← → or by dragging. Go and brake with ↑ ↓. WASD works too."</p>
+    <p class="keys">"← → or drag to tilt · ↑ to go · ↓ to brake · or use WASD"</p>
   </section>
 }

@@ -1,0 +1,30 @@
+// The one thing that the player most needs to hear just now.
+import ./drive { Drive }
+import ./sunlight { light_percent }
+
+// Within this many radians of the sun, any light that's missing has been shaded.
+const well_aimed = 0.1
+
+pub table Hint | is_urgent: Bool | words: Str {
+  scorching    | true            | "It's scorching! Speed up, or tilt away."
+  tilt_left    | false           | "← Tilt left to face the sun"
+  tilt_right   | false           | "Tilt right to face the sun →"
+  pull_away    | false           | "Lined up. Press Go to start cooking."
+  cooked       | false           | "Cooked! Tilt away, and race for the table."
+  rushing      | true            | "Too fast to cook. Ease off."
+  shaded       | false           | "In the shade"
+  stopped      | true            | "The spit has stopped. Keep rolling!"
+  sizzling     | false           | "Sizzling. Tap Go to hold a steady pace."
+}
+
+pub fn hint_for(drive: Drive, pace: F64) -> Hint {
+  is_dim = light_percent(drive.beams) < 70
+  if drive.potato.patches.all(patch => patch.doneness() != :raw) { return :cooked }
+  if drive.potato.is_scorching() { return :scorching }
+  if is_dim and drive.aim_error() > well_aimed { return :tilt_left }
+  if is_dim and drive.aim_error() < -well_aimed { return :tilt_right }
+  if not drive.has_started() { return :pull_away }
+  if drive.cart.speed > pace + 1.0 { return :rushing }
+  if is_dim { return :shaded }
+  if drive.cart.speed < 0.2 { :stopped } else { :sizzling }
+}

@@ -1,0 +1,28 @@
+import ./chauffeur { controls_for }
+import ./farm { Field }
+
+test "a good drive hears each hint in its turn" {
+  var drive = Drive(Field.garden.course()), heard = List<Hint>()
+  while not drive.has_arrived() {
+    hint = hint_for(drive, 2.3)
+    if heard.last() != hint { heard.push(hint) }
+    drive.advance(controls_for(drive, 2.3), 40)
+  }
+
+  expect heard == [:tilt_right, :pull_away, :stopped, :sizzling, :shaded, :sizzling, :cooked]
+}
+
+test "doing as the first hint says finds the sun in every field" {
+  for field in Field.all {
+    var drive = Drive(field.course())
+    for _ in 0..100 {
+      match hint_for(drive, field.pace) {
+        :tilt_left => drive.advance([:tilt_left], 100)
+        :tilt_right => drive.advance([:tilt_right], 100)
+        else => break
+      }
+    }
+
+    expect hint_for(drive, field.pace) == :pull_away and light_percent(drive.beams) >= 70
+  }
+}
