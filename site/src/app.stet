@@ -7,6 +7,7 @@ import ./views/controls { PauseDialog }
 import ./views/dashboard { Dashboard }
 import ./views/menu { Menu }
 import ./views/stage { Stage }
+import ./views/tasting { Tasting }
 
 type Shortcut = pause | start_over
 
@@ -31,6 +32,8 @@ view Page() {
     match game.phase {
       :choosing => <Menu/>
       :driving | :paused => <Dashboard/>
+      :slicing => <p class="sr-only" role="status">"Slicing the potato open"</p>
+      :tasting => <Tasting/>
     }
     if game.phase == :paused { <PauseDialog/> }
     <tooltips.Tooltips/>

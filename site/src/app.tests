@@ -1,4 +1,6 @@
 import test_tabs { BrowserTab, css, open_tab, wait }
+import ./paint/skin { lumpy }
+import ./rules/patches { places }
 
 with test_tabs
 
@@ -137,4 +139,82 @@ test "flat out is 22 km/h, and a pause holds everything still" {
   expect not tab.is_visible("Carry on") and gauges(tab) == before
   hold(tab, "down", 1s)
   expect gauges(tab)[1] == "Pace 0 km/h"
+}
+
+fn number_in(text: Str) -> Int {
+  text.words().list().filter_map(word => word.to_int()).first() else panic("no number in {text}")
+}
+
+// What a person would press, going by the hint and the speedometer.
+fn keys_for(hint_words: Str, speedometer: Str, km_per_hour: Int) -> List<Text> {
+  var keys = List<Text>()
+  if hint_words.contains("Tilt left") { keys.push("left") }
+  if hint_words.contains("Tilt right") { keys.push("right") }
+  if number_in(speedometer) < km_per_hour { keys.push("up") }
+  keys
+}
+
+// A small window makes the frames quick.
+fn drive_to_table(tab: BrowserTab, km_per_hour: Int) {
+  tab.resize(480, 270)
+  var down = List<Text>()
+  while tab.texts(css(".hint, .pace")) is [hint_words, speedometer] {
+    wanted = keys_for(hint_words, speedometer, km_per_hour)
+    for key in down.filter(key => not wanted.has(key)) { tab.key_up(key) }
+    for key in wanted.filter(key => not down.has(key)) { tab.key_down(key) }
+    down = wanted
+    wait(200ms)
+  }
+
+  for key in down { tab.key_up(key) }
+  wait(2s)
+  tab.resize(1280, 800)
+  wait(100ms)
+}
+
+// Looks at the middle of every patch in the right half of the potato, and counts them by color.
+fn counts_on_plate(tab: BrowserTab) -> List<Text> {
+  var raw = 0, done = 0, burnt = 0
+  for place in places {
+    spot = lumpy(place.angle(), (F64(place.ring) + 0.5) / 5.0)
+    color = tab.color_at(css(".stage"), 503.0 - 120.0 * spot.y, 400.0 + 160.0 * spot.x)
+    if color.r < 130 { burnt += 1 } else if color.g > color.r { raw += 1 } else { done += 1 }
+  }
+
+  ["{raw} raw", "{done} done", "{burnt} burnt"]
+}
+
+test "following the hints at the marked pace cooks a perfect potato" {
+  set_time_limit(5m)
+  tab = open_garden()
+  line_up(tab)
+  drive_to_table(tab, 8)
+  expect tab.texts(css("h1")) == ["A perfect potato"] and tab.count(css(".earned")) == 3
+  expect tab.texts(css(".counts li")) == ["0 raw", "100 done", "0 burnt"]
+  expect counts_on_plate(tab) == ["0 raw", "100 done", "0 burnt"]
+
+  tab.press("enter")
+  expect tab.texts(css("h1")) == ["The Orchard"] and held(tab).is_empty()
+  expect gauges(tab)[1..] == ["Pace 0 km/h", "Skin 20°C", "Middle raw", "110 m"]
+}
+
+fn stop_and_then_rush(tab: BrowserTab) {
+  tab.resize(480, 270)
+  line_up(tab)
+  hold(tab, "up", 100ms)
+  hold(tab, "down", 18s)
+  drive_to_table(tab, 30)
+}
+
+test "a stop and then a rush is burnt and raw, and the plate agrees with the counts" {
+  set_time_limit(5m)
+  tab = open_garden()
+  stop_and_then_rush(tab)
+  counts = tab.texts(css(".counts li"))
+  expect tab.texts(css("h1")) == ["Burnt and raw at once"] and tab.count(css(".earned")) == 0
+  expect counts == counts_on_plate(tab) and counts.sum(count => number_in(count)) == 100
+  expect not tab.overflows_horizontally(css(".tasting"))
+
+  tab.press("enter")
+  expect tab.texts(css("h1")) == ["Kitchen Garden"]
 }

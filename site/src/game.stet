@@ -4,13 +4,15 @@ import ./rules/chauffeur
 import ./rules/drive { Drive }
 import ./rules/farm { Field }
 
-pub type Phase = choosing | driving | paused
+pub type Phase = choosing | driving | paused | slicing | tasting
 
 const shown_first = Field.orchard
+const slicing_ms = 2000
 
 pub var phase = Phase.choosing
 pub var field = shown_first
 pub var drive = Drive(shown_first.course())
+pub var ms_at_table = 0
 
 pub fn start(chosen: Field) {
   input.release_all()
@@ -39,6 +41,11 @@ pub fn tilt_by(angle: F64) {
   if @phase == :driving { @drive.tilt_by(angle) }
 }
 
+fn arrive() {
+  @ms_at_table = 0
+  @phase = :slicing
+}
+
 pub fn tick(ms: Int) {
   match @phase {
     :choosing => {
@@ -47,7 +54,11 @@ pub fn tick(ms: Int) {
     }
     :driving => {
       @drive.advance(input.held, ms)
-      if @drive.has_arrived() { leave() }
+      if @drive.has_arrived() { arrive() }
+    }
+    :slicing | :tasting => {
+      @ms_at_table += ms
+      if @ms_at_table >= slicing_ms { @phase = :tasting }
     }
     :paused => return
   }

@@ -1,5 +1,5 @@
 .route { display: flex; align-items: center; gap: 0.5rem; grid-column: 1 / -1 }
-.route > svg { flex: 1; min-width: 0; height: var(--route-height, 1.3rem); border-radius: 0.3rem; background: #f3e8cc }
+.route > svg { flex: 1; width: 0; height: var(--route-height, 1.3rem); border-radius: 0.3rem; background: #f3e8cc }
 .driven { fill: #dcc69a }
 .leg { fill: #e8940f }
 .leg.scorched { fill: #33201a }

@@ -1,0 +1,35 @@
+.tasting {
+  position: absolute;
+  top: 50%;
+  left: 60%;
+  width: min(28rem, 39%);
+  max-height: calc(100% - 1rem);
+  translate: 0 -50%;
+  animation: appear 0.4s;
+  --route-height: 3rem;
+  --to-go-width: 0;
+}
+
+@keyframes appear { from { opacity: 0 } }
+
+h1 { font-size: 2rem; font-weight: 800; line-height: 1.1; color: var(--red) }
+.summary { display: flex; justify-content: space-between; align-items: center; color: var(--faint) }
+.summary :global(.stars) { font-size: 1.7em }
+.counts, .where-next { display: flex; gap: 0.5rem; padding: 0; list-style: none }
+.counts li { flex: 1; margin: 0; padding: 0.4rem; border-radius: var(--radius); text-align: center }
+.counts b { font: 800 1.9em var(--font-heading) }
+.raw { background: hsl(80 32% 82%) }
+.done { background: hsl(43 94% 66%) }
+.burnt { background: hsl(14 32% 16%); color: var(--paper) }
+figcaption { margin-top: 0.3rem; font-size: 0.75rem; color: var(--faint) }
+.where-next button { flex: 1; padding-inline: 0.3rem }
+
+@media (orientation: portrait) {
+  .tasting { inset: auto auto 0.75rem 50%; width: min(28rem, 100% - 1.5rem); max-height: 53%; translate: -50% 0 }
+}
+
+@media (max-width: 900px), (max-height: 560px) {
+  .tasting { gap: 0.5rem; padding: 1rem; font-size: 0.85rem; --route-height: 1.6rem }
+  h1 { font-size: 1.4rem }
+  .counts b { font-size: 1.4em }
+}

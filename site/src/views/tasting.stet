@@ -1,0 +1,45 @@
+// The verdict, which is given once the potato lies open.
+import ../game
+import ../rules/verdict { Tally }
+import ./route { Route }
+import ./stars { Stars }
+
+pub view Tasting() {
+  live tally = Tally.of_potato(game.drive.potato)
+
+  <section class="paper tasting" aria-label="The verdict">
+    <p class="summary">
+      <span>"{game.field.title}, in {game.drive.seconds().to_fixed(1)} s"</span>
+      <Stars earned={@tally.verdict().stars}/>
+    </p>
+    <h1>{@tally.verdict().title}</h1>
+    <p>{@tally.advice()}</p>
+    <ul class="counts" aria-label="The potato's 100 patches">
+      <li class="raw"><b>"{@tally.raw}"</b> " raw"</li>
+      <li class="done"><b>"{@tally.done}"</b> " done"</li>
+      <li class="burnt"><b>"{@tally.burnt}"</b> " burnt"</li>
+    </ul>
+    <figure>
+      <Route/>
+      <figcaption>"The sun that it got along the way. Dark bars are where it smoked."</figcaption>
+    </figure>
+    <WhereNext has_passed={@tally.verdict().stars >= 2}/>
+  </section>
+}
+
+// Enter moves on after a good potato, and tries again after a poor one.
+view WhereNext(has_passed: Bool) {
+  live moves_on = has_passed and game.field.next() is not none
+
+  <div class="where-next">
+    <button class.primary={not @moves_on} autofocus={not @moves_on} on.click={game.start_over()}>
+      "Try again"
+    </button>
+    if game.field.next() is some(next) {
+      <button class.primary={@moves_on} autofocus={@moves_on} on.click={game.start(next)}>
+        "Next field"
+      </button>
+    }
+    <button on.click={game.leave()}>"All fields"</button>
+  </div>
+}
