@@ -218,3 +218,17 @@ test "a stop and then a rush is burnt and raw, and the plate agrees with the cou
   tab.press("enter")
   expect tab.texts(css("h1")) == ["Kitchen Garden"]
 }
+
+test "on a phone, the controls are all on the screen and clear of one another" {
+  tab = open_garden()
+  for (width, height) in [(360, 640), (667, 340)] {
+    tab.resize(width, height)
+    boxes = tab.bounding_boxes(css(".pedal, .instruments, .hint, .top-bar > *"))
+    for i, box in boxes {
+      expect box.x >= 0.0 and box.x + box.width <= F64(width) and box.y + box.height <= F64(height)
+      expect boxes[..i].all(other => not other.overlaps(box))
+    }
+
+    expect not tab.overflows_horizontally(css(".gauge"))
+  }
+}

@@ -6,14 +6,14 @@ import ../rules/geometry { Point, point, turned }
 // cart.
 pub data Camera { left: F64, right: F64, bottom: F64, top: F64, scale: F64, subject: Point }
 
-// `across` says where the cart goes, from 0 at the left of the screen to 1 at the right.
-pub fn Camera.following(course: Course, x: F64, screen: Point, across: F64) -> Camera {
+// `framing` says where the cart goes, from (0, 0) at the bottom left to (1, 1) at the top right.
+pub fn Camera.following(course: Course, x: F64, screen: Point, framing: Point) -> Camera {
   scale = min(screen.y / 14.0, screen.x / 9.0)
   seen = screen / scale
 
   // Averaging the hills keeps the camera steadier than the cart.
   y = (course.hill_at(x - 4.0) + course.hill_at(x) + course.hill_at(x + 4.0)) / 3.0
-  (left, bottom) = (x - seen.x * across, y - seen.y * if seen.y > seen.x { 0.37 } else { 0.27 })
+  (left, bottom) = (x - seen.x * framing.x, y - seen.y * framing.y)
   Camera { left, right: left + seen.x, bottom, top: bottom + seen.y, scale, subject: point(x, y) }
 }
 

@@ -15,8 +15,9 @@ pub fn paint_rig(brush: Brush, drive: Drive) {
   brush.at(cart.middle(drive.course), cart.lean, () => {
     paint_mast(brush, cart.rolled)
     alarm = if drive.potato.is_scorching() { 1.0 } else { min(cart.lean_speed.abs() * 1.5, 1.0) }
+    ducking = (-cart.tilt - 0.6).clamp(0.0, 0.42)
     brush.at(
-      point(1.2, 0.5 + 0.12 * alarm),
+      point(1.2, 0.5 + 0.12 * alarm - ducking),
       -cart.lean,
       () => paint_hen(brush, alarm, drive.seconds()),
     )

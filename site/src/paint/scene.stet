@@ -1,7 +1,7 @@
 // Puts the picture of a drive together, from back to front.
 import browser
 import ../rules/drive { Drive }
-import ../rules/geometry { point }
+import ../rules/geometry { Point, point }
 import ./backdrop { paint_far_hills, paint_sky }
 import ./brush { Brush }
 import ./camera { Camera }
@@ -13,9 +13,9 @@ import ./shade { paint_shade_casters, paint_shadows }
 import ./skin { paint_fumes, paint_potato }
 import ./yard { paint_yard }
 
-pub fn paint_drive(brush: Brush, drive: Drive, colors: Colors, cart_across: F64) {
+pub fn paint_drive(brush: Brush, drive: Drive, colors: Colors, framing: Point) {
   course = drive.course
-  camera = Camera.following(course, drive.cart.x, brush.size, cart_across)
+  camera = Camera.following(course, drive.cart.x, brush.size, framing)
   sun = camera.sun_spot(course.sun)
 
   // From here on, the brush works in meters, with y up.

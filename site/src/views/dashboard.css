@@ -35,3 +35,8 @@ h1 { margin: 0 auto 0 0; font-size: 1.3rem; color: white; text-shadow: 0 2px 3px
 }
 
 .hint.urgent { background: var(--red) }
+
+/* On a phone that's held sideways, the hint would cover the cart. */
+@media (orientation: landscape) and (max-height: 560px) {
+  .hint { position: fixed; inset: 0.7rem 0 auto }
+}

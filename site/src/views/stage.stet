@@ -5,6 +5,7 @@ import ../paint/brush { Brush }
 import ../paint/colors { colors_of }
 import ../paint/lunch { paint_lunch }
 import ../paint/scene { paint_drive }
+import ../rules/geometry { Point, point }
 
 // A slow frame slows the game, and doesn't make it leap.
 const longest_frame_ms = 100
@@ -33,10 +34,16 @@ fn paint(brush: Brush) {
     return paint_lunch(brush, game.drive.potato, F64(game.ms_at_table) / 1000.0)
   }
 
-  // On a wide screen the cart stands clear of the menu, and then leaves room to see ahead.
-  is_wide = brush.size.x > brush.size.y
-  cart_across = if not is_wide { 0.42 } else if game.phase == :choosing { 0.66 } else { 0.36 }
-  paint_drive(brush, game.drive, colors_of(game.field), cart_across)
+  framing = framing_for(brush.size.x > brush.size.y, game.phase)
+  paint_drive(brush, game.drive, colors_of(game.field), framing)
+}
+
+// The cart keeps clear of the menu or the dashboard, and leaves room to see ahead.
+table framing_for(is_wide: Bool, phase: game.Phase) -> Point {
+  true  | :choosing => point(0.68, 0.24)
+  true  | _         => point(0.34, 0.28)
+  false | :choosing => point(0.5, 0.1)
+  false | _         => point(0.42, 0.37)
 }
 
 pub view Stage() {

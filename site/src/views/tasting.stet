@@ -21,7 +21,7 @@ pub view Tasting() {
     </ul>
     <figure>
       <Route/>
-      <figcaption>"The sun that it got along the way. Dark bars are where it smoked."</figcaption>
+      <figcaption>"Sun along the way. Dark bars are where it smoked."</figcaption>
     </figure>
     <WhereNext has_passed={@tally.verdict().stars >= 2}/>
   </section>
