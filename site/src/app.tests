@@ -192,10 +192,14 @@ test "following the hints at the marked pace cooks a perfect potato" {
   expect tab.texts(css("h1")) == ["A perfect potato"] and tab.count(css(".earned")) == 3
   expect tab.texts(css(".counts li")) == ["0 raw", "100 done", "0 burnt"]
   expect counts_on_plate(tab) == ["0 raw", "100 done", "0 burnt"]
+  expect tab.is_visible("Your best")
 
   tab.press("enter")
   expect tab.texts(css("h1")) == ["The Orchard"] and held(tab).is_empty()
   expect gauges(tab)[1..] == ["Pace 0 km/h", "Skin 20°C", "Middle raw", "110 m"]
+
+  tab.reload()
+  expect tab.count(css("li:first-child .earned")) == 3 and tab.count(css(".earned")) == 3
 }
 
 fn stop_and_then_rush(tab: BrowserTab) {
@@ -209,7 +213,13 @@ fn stop_and_then_rush(tab: BrowserTab) {
 test "a stop and then a rush is burnt and raw, and the plate agrees with the counts" {
   set_time_limit(5m)
   tab = open_garden()
+  tab.store(
+    :local,
+    "records",
+    `{"bests":{"garden":{"tally":{"raw":4,"done":90,"burnt":6},"ms":41500}}}`,
+  )
   stop_and_then_rush(tab)
+  expect tab.texts(css(".time")) == ["Kitchen Garden, in 36.2 s"]
   counts = tab.texts(css(".counts li"))
   expect tab.texts(css("h1")) == ["Burnt and raw at once"] and tab.count(css(".earned")) == 0
   expect counts == counts_on_plate(tab) and counts.sum(count => number_in(count)) == 100
@@ -217,6 +227,11 @@ test "a stop and then a rush is burnt and raw, and the plate agrees with the cou
 
   tab.press("enter")
   expect tab.texts(css("h1")) == ["Kitchen Garden"]
+
+  // It was quicker than the saved potato, but worse, so that one is still the best.
+  tab.reload()
+  expect tab.texts(css("li small"))[..2] == ["Best: 90 done, in 41.5 s", "In and out of the shade"]
+  expect tab.count(css(".earned")) == 2
 }
 
 test "on a phone, the controls are all on the screen and clear of one another" {

@@ -1,8 +1,11 @@
 // The game's state, and everything that changes it.
+import storage
 import ./input
 import ./rules/chauffeur
 import ./rules/drive { Drive }
 import ./rules/farm { Field }
+import ./rules/records { Lunch, Records }
+import ./rules/verdict { Tally }
 
 pub type Phase = choosing | driving | paused | slicing | tasting
 
@@ -13,6 +16,9 @@ pub var phase = Phase.choosing
 pub var field = shown_first
 pub var drive = Drive(shown_first.course())
 pub var ms_at_table = 0
+
+live saved = storage.slot("records", Records {})
+pub live bests = @saved.value
 
 pub fn start(chosen: Field) {
   input.release_all()
@@ -41,7 +47,13 @@ pub fn tilt_by(angle: F64) {
   if @phase == :driving { @drive.tilt_by(angle) }
 }
 
+pub fn lunch() -> Lunch {
+  Lunch { tally: Tally.of_potato(@drive.potato), ms: @drive.ms }
+}
+
 fn arrive() {
+  (crossed, served) = (@field, lunch())
+  @saved.change(it => it.enter(crossed, served))
   @ms_at_table = 0
   @phase = :slicing
 }

@@ -1,4 +1,5 @@
 // The count of raw, done and burnt patches, and what the table makes of it.
+import json { Json }
 import ./patches { patch_count }
 import ./potato { Potato }
 
@@ -6,6 +7,8 @@ pub type Count = Int where 0 <= it <= patch_count
 
 pub type Tally { pub readonly raw: Count, pub readonly done: Count, pub readonly burnt: Count }
   claim @raw + @done + @burnt == patch_count
+
+pub Tally is Json
 
 pub fn Tally.of_potato(potato: Potato) -> Tally {
   claim result.raw == potato.patches.count(patch => patch.doneness() == :raw)

@@ -36,6 +36,7 @@ li button::before {
   text-align: center;
 }
 
+li :global(.stars) { font-size: 1.1rem }
 small, .keys { display: block; font-size: 0.8rem; color: var(--faint) }
 
 @media (orientation: portrait) {

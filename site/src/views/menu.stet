@@ -1,6 +1,23 @@
 // The first screen, where the player picks a field.
 import ../game
 import ../rules/farm { Field }
+import ./stars { Stars }
+
+view FieldSummary(field: Field) {
+  live best = game.bests.best_in(field)
+
+  <span>
+    <b>{field.title}</b>
+    <small>
+      if @best is some(best) {
+        "Best: {best.tally.done} done, in {best.seconds().to_fixed(1)} s"
+      } else {
+        {field.about}
+      }
+    </small>
+  </span>
+  <Stars earned={@best.map(lunch => lunch.tally.verdict().stars) else 0}/>
+}
 
 pub view Menu() {
   <section class="paper menu">
@@ -19,7 +36,7 @@ pub view Menu() {
             autofocus={field == :garden}
             on.click={game.start(field)}
           >
-            <span><b>{field.title}</b><small>{field.about}</small></span>
+            <FieldSummary field={field}/>
           </button>
         </li>
       }

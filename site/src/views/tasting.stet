@@ -1,15 +1,18 @@
 // The verdict, which is given once the potato lies open.
 import ../game
-import ../rules/verdict { Tally }
 import ./route { Route }
 import ./stars { Stars }
 
 pub view Tasting() {
-  live tally = Tally.of_potato(game.drive.potato)
+  live lunch = game.lunch()
+  live tally = @lunch.tally
 
   <section class="paper tasting" aria-label="The verdict">
     <p class="summary">
-      <span>"{game.field.title}, in {game.drive.seconds().to_fixed(1)} s"</span>
+      <span class="time">"{game.field.title}, in {@lunch.seconds().to_fixed(1)} s"</span>
+      if game.bests.best_in(game.field) == @lunch and @tally.verdict().stars > 0 {
+        <span class="badge success">"Your best"</span>
+      }
       <Stars earned={@tally.verdict().stars}/>
     </p>
     <h1>{@tally.verdict().title}</h1>

@@ -1,0 +1,32 @@
+// The best potato from each field.
+import json { Json }
+import ./farm { Field }
+import ./verdict { Tally }
+
+pub data Lunch { tally: Tally, ms: Int }
+pub Lunch is Json
+
+// The map's keys are the fields' names.
+pub data Records { bests: Map<Text, Lunch> = Map() }
+pub Records is Json
+
+pub fn Lunch.seconds(self) -> F64 { F64(@ms) / 1000.0 }
+
+// The better potato wins, and time only settles a tie.
+fn Lunch.beats(self, other: Lunch) -> Bool {
+  if @tally.done == other.tally.done { @ms < other.ms } else { @tally.done > other.tally.done }
+}
+
+pub fn Records.best_in(self, field: Field) -> Lunch? { @bests.get(field.name) }
+
+pub fn Records.enter(edit self, field: Field, lunch: Lunch) {
+  claim @best_in(field) is some(best) and best.tally.done >= lunch.tally.done
+
+  // A bad drive never costs the player a record, in this field or any other.
+  claim every name, was in old @bests {
+    @bests.get(name) is some(now) and now.tally.done >= was.tally.done
+  }
+
+  if @best_in(field) is some(best) and not lunch.beats(best) { return }
+  @bests[field.name] = lunch
+}
