@@ -3,13 +3,14 @@ import widgets/shortcuts
 import widgets/tooltips
 import ./game
 import ./input
+import ./sound
 import ./views/controls { PauseDialog }
 import ./views/dashboard { Dashboard }
 import ./views/menu { Menu }
 import ./views/stage { Stage }
 import ./views/tasting { Tasting }
 
-type Shortcut = pause | start_over
+type Shortcut = pause | start_over | mute
 
 var listener = shortcuts.Listener()
 
@@ -18,10 +19,12 @@ fn press_key(event: KeyEvent) {
   commands = [
     shortcuts.Command { id: Shortcut.pause, label: "Pause", keys: "escape" },
     shortcuts.Command { id: Shortcut.start_over, label: "New potato", keys: "r" },
+    shortcuts.Command { id: Shortcut.mute, label: "Mute", keys: "m" },
   ]
   match @listener.press(event, commands) {
     some(:pause) => game.pause()
     some(:start_over) => game.start_over()
+    some(:mute) => sound.toggle()
     none => input.press_key(event)
   }
 }

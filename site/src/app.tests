@@ -247,3 +247,13 @@ test "on a phone, the controls are all on the screen and clear of one another" {
     expect not tab.overflows_horizontally(css(".gauge"))
   }
 }
+
+test "muting is remembered" {
+  tab = open_garden()
+  tab.press("m")
+  tab.reload()
+  tab.click("The Orchard")
+  expect tab.attribute("Mute", "aria-pressed") == "true"
+  tab.click("Mute")
+  expect tab.attribute("Mute", "aria-pressed") == "false"
+}

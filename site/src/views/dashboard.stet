@@ -2,6 +2,7 @@
 import icons { Icon }
 import ../game
 import ../rules/coach { hint_for }
+import ../sound
 import ./controls { Pedals }
 import ./gauges { Gauges }
 
@@ -10,6 +11,16 @@ pub view Dashboard() {
 
   <header class="top-bar">
     <h1>{game.field.title}</h1>
+    <button
+      class="icon"
+      aria-label="Mute"
+      aria-pressed={sound.is_muted}
+      data-tip="Mute"
+      data-tip-keys="M"
+      on.click={sound.toggle()}
+    >
+      <Icon name={if sound.is_muted { icons.volume_x } else { icons.volume_2 }}/>
+    </button>
     <button
       class="icon"
       aria-label="New potato"

@@ -1,6 +1,7 @@
 // The first screen, where the player picks a field.
 import ../game
 import ../rules/farm { Field }
+import ../sound
 import ./stars { Stars }
 
 view FieldSummary(field: Field) {
@@ -34,7 +35,10 @@ pub view Menu() {
             class="plain"
             aria-label={field.title}
             autofocus={field == :garden}
-            on.click={game.start(field)}
+            on.click={
+              sound.switch_on()
+              game.start(field)
+            }
           >
             <FieldSummary field={field}/>
           </button>
