@@ -1,7 +1,7 @@
 // Trees, clouds and windmills. Their outlines are the very ovals that the rays are traced against.
 import browser
 import ../rules/course { Course, Tree }
-import ../rules/geometry { Oval, point, turned }
+import ../rules/geometry { Oval, Point, point, turned }
 import ./brush { Brush, scatter }
 import ./colors { Colors }
 
@@ -20,12 +20,18 @@ pub fn paint_shadows(brush: Brush, shades: [Oval], sun: F64) {
   down = turned(point(0.0, -30.0), sun)
   brush.pen.begin_path()
   for shade in shades {
-    half = across * turned(across, -shade.angle).times(shade.radii).length()
+    half = reach_toward(shade, across)
     (left, right) = (shade.center - half, shade.center + half)
     brush.trace([left, right, right + down, left + down])
   }
 
   brush.fill("#14224d33")
+}
+
+// The step from an oval's center to the point of its edge that's furthest in this direction.
+fn reach_toward(oval: Oval, direction: Point) -> Point {
+  on_circle = turned(direction, -oval.angle).times(oval.radii).normalize_or_zero()
+  turned(on_circle.times(oval.radii), oval.angle)
 }
 
 // A smaller oval inside this one, toward the top.

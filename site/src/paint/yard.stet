@@ -46,7 +46,7 @@ fn paint_table(brush: Brush) {
   }
 
   for y in [0.65, 1.01] { brush.box(-1.35, y, 2.7, 0.18, "#d9452f88") }
-  brush.shape([(-0.9, 1.31), (-0.7, 1.19), (-0.1, 1.19), (0.1, 1.31)], "#ffffff")
+  brush.shape([(-0.9, 1.31), (-0.7, 1.19), (-0.1, 1.19), (0.1, 1.31)], "#2f6497")
   brush.line([(0.75, 1.5), (0.8, 1.9)], 0.04, "#35702f")
   brush.blob(0.75, 1.38, 0.15, 0.21, "#3f8fc4")
   brush.disc(0.8, 1.92, 0.16, "#f6c343")
