@@ -129,8 +129,8 @@ test "flat out is 22 km/h, and a pause holds everything still" {
   hold(tab, "up", 3s)
   before = gauges(tab)
 
-  // It takes just under three seconds to reach 6 m/s, and covers nearly ten meters.
-  expect before[1] == "Pace 22 km/h" and before[4] == "91 m"
+  // It takes just under three seconds to reach 6 m/s, and covers just over ten meters.
+  expect before[1] == "Pace 22 km/h" and before[4] == "90 m"
   expect hint(tab) == "Too fast to cook. Ease off."
   tab.press("escape")
   wait(2s)
@@ -219,7 +219,7 @@ test "a stop and then a rush is burnt and raw, and the plate agrees with the cou
     `{"bests":{"garden":{"tally":{"raw":4,"done":90,"burnt":6},"ms":41500}}}`,
   )
   stop_and_then_rush(tab)
-  expect tab.texts(css(".time")) == ["Kitchen Garden, in 36.2 s"]
+  expect tab.texts(css(".time")) == ["Kitchen Garden, in 36.4 s"]
   counts = tab.texts(css(".counts li"))
   expect tab.texts(css("h1")) == ["Burnt and raw at once"] and tab.count(css(".earned")) == 0
   expect counts == counts_on_plate(tab) and counts.sum(count => number_in(count)) == 100

@@ -3,7 +3,7 @@ import ./course { Course, Tree }
 
 // `pace` is a speed that cooks the potato well there, in meters per second.
 pub table Field | title: Str        | about: Str                | pace: F64 {
-  garden        | "Kitchen Garden"  | "Gentle slopes at noon"   | 2.3
+  garden        | "Kitchen Garden"  | "Long slopes at noon"     | 2.3
   orchard       | "The Orchard"     | "In and out of the shade" | 1.7
   meadow        | "Molehill Meadow" | "Hold on to your lunch"   | 2.4
   mill          | "Windmill Hill"   | "Shadows that move"       | 2.1
@@ -16,12 +16,12 @@ pub fn Field.course(self) -> Course {
   match self {
     :garden => Course {
       sun: -0.2,
-      heights: [0.0, 0.0, 0.9, 1.8, 0.7, 0.0, 1.2, 2.6, 1.6, 0.4, 0.4],
+      heights: [0.0, 0.0, 2.0, 4.2, 3.6, 1.2, -0.8, 0.8, 3.0, 1.2, 1.2],
       trees: [Tree { x: 53.0 }],
     }
     :orchard => Course {
       sun: 0.26,
-      heights: [0.0, 0.0, 1.3, 0.2, -1.0, 0.6, 2.2, 1.4, -0.4, 0.8, 1.6, 1.6],
+      heights: [0.0, 0.0, 2.0, 0.4, -2.0, 0.4, 2.6, 0.8, -1.4, 0.8, 2.8, 2.8],
       bumps: [47.0, 88.0],
       trees: [
         Tree { x: 11.0, size: 0.9 },
@@ -36,7 +36,7 @@ pub fn Field.course(self) -> Course {
     }
     :meadow => Course {
       sun: -0.33,
-      heights: [0.0, 0.0, -1.0, 0.8, -0.6, 1.2, 2.4, 0.6, 1.8, 0.0, 0.9, 0.9],
+      heights: [0.0, 0.0, -1.9, 0.4, -1.6, 0.8, 3.0, 0.6, 2.6, 0.2, 2.0, 2.0],
       bumps: [
         9.0, 17.0, 25.0, 28.5, 38.0, 46.0, 49.0, 52.0, 63.0, 71.0, 74.5, 83.0, 86.0, 89.0, 97.0,
         101.0,

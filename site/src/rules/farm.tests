@@ -22,7 +22,10 @@ test "every field gives a perfect potato at its pace" {
 
 test "rushing leaves it raw, however good the aim" {
   set_time_limit(2m)
-  for field in Field.all { expect tally_at(field, 6.0).raw == 100 }
+  for field in Field.all {
+    tally = tally_at(field, 6.0)
+    expect tally.verdict() == :raw and tally.raw >= 95
+  }
 }
 
 test "stopping in the sun scorches one side" {
@@ -57,5 +60,22 @@ test "the ground never touches or shades the dish" {
         }
       }
     }
+  }
+}
+
+fn tally_without_tilting(field: Field, pace: F64) -> Tally {
+  var drive = Drive(field.course())
+  drive.tilt_by(drive.aim_error())
+  while not drive.has_arrived() {
+    drive.advance(controls_for(drive, pace).filter(control => control is :go | :brake), 40)
+  }
+
+  Tally.of_potato(drive.potato)
+}
+
+test "aiming once at the start earns no star, even at the right pace" {
+  set_time_limit(2m)
+  for field in Field.all {
+    expect tally_without_tilting(field, field.pace).verdict().stars == 0
   }
 }

@@ -9,7 +9,7 @@ pub const ray_heat_per_ms = 20_000
 
 pub const cooking_heat = 50 * degree
 pub const boiling_heat = 80 * degree
-pub const scorching_heat = 140 * degree
+pub const scorching_heat = 135 * degree
 
 // These are in degrees over the threshold, times milliseconds.
 const cooking_needed = 300_000

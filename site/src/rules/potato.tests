@@ -17,7 +17,7 @@ test "a ray warms the patch that it falls on, and not the far side" {
 
 test "light on one spot burns it, cooks what's beneath, and leaves the far side raw" {
   var potato = Potato()
-  bake_for(edit potato, [64, 64, 64, 65, 65, 65, 66, 66, 66, 67, 67, 67], 20)
+  bake_for(edit potato, [64, 64, 64, 65, 65, 65, 66, 66, 66, 67, 67, 67], 18)
   expect potato.is_scorching()
   expect [65, 37, 83].map(id => potato.patches[id].doneness()) == [:burnt, :done, :raw]
 
