@@ -194,6 +194,16 @@ test "following the hints at the marked pace cooks a perfect potato" {
   expect counts_on_plate(tab) == ["0 raw", "100 done", "0 burnt"]
   expect tab.is_visible("Your best")
 
+  // The tree stands at 53 m, and its shadow falls a meter short of that, on the 26th and 27th legs.
+  bars = List.filled_by(
+    50,
+    i => tab.attribute(css(".leg:nth-child({i + 2})"), "height")?.to_float() else panic("no bar"),
+  )
+  expect bars[25] < 0.15 and bars[26] < 0.15
+
+  // The rest is sunny, until the hint says that it's cooked and this driver stops aiming.
+  expect (bars[..23] + bars[29..40]).all(height => height > 0.25)
+
   tab.press("enter")
   expect tab.texts(css("h1")) == ["The Orchard"] and held(tab).is_empty()
   expect gauges(tab)[1..] == ["Pace 0 km/h", "Skin 20°C", "Middle raw", "110 m"]
@@ -256,4 +266,12 @@ test "muting is remembered" {
   expect tab.attribute("Mute", "aria-pressed") == "true"
   tab.click("Mute")
   expect tab.attribute("Mute", "aria-pressed") == "false"
+}
+
+test "pressing things at random breaks nothing" {
+  set_time_limit(5m)
+  tab = open_garden()
+  tab.resize(640, 400)
+  tab.set_frame_rate(2)
+  tab.run_random_steps(40)
 }
