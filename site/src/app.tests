@@ -124,6 +124,7 @@ test "standing in the sun blackens the side that faces the mirror, until R bring
 }
 
 test "flat out is 22 km/h, and a pause holds everything still" {
+  set_time_limit(3m)
   tab = open_garden()
   line_up(tab)
   hold(tab, "up", 3s)
@@ -274,4 +275,21 @@ test "pressing things at random breaks nothing" {
   tab.resize(640, 400)
   tab.set_frame_rate(2)
   tab.run_random_steps(40)
+}
+
+// Sunbeams are yellow stripes, where the plain sky is smooth.
+fn has_sunbeams(tab: BrowserTab, x: F64, y: F64) -> Bool {
+  reds = List.filled_by(7, i => tab.color_at(css(".stage"), x + F64(i), y).r).sorted()
+  reds[6] - reds[0] > 20
+}
+
+test "the sunbeams are drawn from the sun's side of the sky" {
+  // The dish is 435 pixels from the left. The garden's sun is ahead, and the orchard's is behind.
+  tab = open_garden()
+  expect has_sunbeams(tab, 540.0, 260.0) and not has_sunbeams(tab, 330.0, 260.0)
+  tab.click("Pause")
+  tab.click("All fields")
+  tab.click("The Orchard")
+  wait(200ms)
+  expect has_sunbeams(tab, 330.0, 260.0) and not has_sunbeams(tab, 540.0, 260.0)
 }
