@@ -31,7 +31,7 @@ It's written in Stet, whose pages are experimental. It has been tried only in Ch
 
 It's also proved that entering a result never lowers any field's best count of done patches.
 
-The rest is only tested: that every field can be cooked perfectly with the four controls, that rushing, stopping or never tilting spoils the potato, and the page itself. The page tests play whole drives, and compare the colors on the plate with the printed counts. The scenery was checked by eye. No test listens to the sound.
+The rest is only tested: that every field can be cooked perfectly with the four controls, that rushing or stopping spoils the potato, as does keeping the marked pace without tilting, and the page itself. The page tests play whole drives, and compare the colors on the plate with the printed counts. The scenery was checked by eye. No test listens to the sound.
 
 ## What the brief left open
 
