@@ -3,12 +3,17 @@ import widgets/shortcuts
 import widgets/tooltips
 import ./game
 import ./input
+import ./rules/drive { Drive }
+import ./rules/potato { Potato }
 import ./sound
 import ./views/controls { PauseDialog }
 import ./views/dashboard { Dashboard }
 import ./views/menu { Menu }
 import ./views/stage { Stage }
 import ./views/tasting { Tasting }
+
+// No handler or task, on any screen, heats a potato except by a step of a drive.
+claim never uses Potato.bake except [Drive.step]
 
 type Shortcut = pause | start_over | mute
 

@@ -12,6 +12,10 @@ const longest_step = 20
 // What happened on two meters of the course. `light` is rays times milliseconds.
 pub data Leg { light: Int = 0, has_scorched: Bool = false }
 
+// One step of a drive, as proofs remember it: where it left the cart, what the clock then said, and
+// how long it took.
+data Exposure { cart: Cart, clock: Int, ms: Size }
+
 pub type Drive {
   pub readonly course: Course,
   pub readonly cart: Cart = Cart {},
@@ -19,13 +23,26 @@ pub type Drive {
   pub readonly beams: List<Beam> = [],
   pub readonly legs: List<Leg>,
   pub readonly ms: Int = 0,
+  exposures: ProofOnly<List<Exposure>> = proof_only([]),
 }
   claim every method { stays_cooked(old @potato, @potato) }
 
-  // Nothing but a step can warm the potato.
+  // No method adds more heat than the rays brought while it ran.
+  claim every method {
+    total_heat(@potato.patches) - total_heat(old @potato.patches)
+      <= (sunshine(@course, @exposures) - sunshine(@course, old @exposures)) * ray_heat_per_ms
+  }
+
+  // Sunshine is only counted while the clock runs, and on the course that the drive began on.
+  claim @ms == @exposures.sum(exposure => exposure.ms)
+  claim every method { identical(@course, old @course) }
+
+  // Only the passing of time changes the potato.
   claim every method except [step, advance] { @potato == old @potato }
 
 pub fn Drive.new(course: Course) -> Drive {
+  claim result.potato == Potato() and result.ms == 0
+
   legs = List.filled((course.length() / leg_length).to_int_clamped(1), Leg {})
   var drive = Drive { course, legs }
   drive.beams = shine(course.sun, drive.dish(), drive.shades())
@@ -44,26 +61,50 @@ pub fn Drive.aim_error(self) -> F64 { @course.sun - (@cart.lean + @cart.tilt) }
 pub fn Drive.tilt_by(edit self, angle: F64) { @cart.tilt_by(angle) }
 
 pub fn Drive.advance(edit self, held: [Control], ms: Int) {
+  // From the gate to the table, the clock keeps up with the time that's passed, and never gains.
+  spec is_under_way = old @ms > 0 or held.has(:go)
+  claim old @ms <= @ms <= old @ms + max(ms, 0)
+  claim if is_under_way and not @has_arrived() { @ms == old @ms + max(ms, 0) }
+
+  // Nothing cooks before that, or after it.
+  claim if not is_under_way { @ms == old @ms and @potato == old @potato }
+  claim if old @has_arrived() { identical(self, old self) }
+
   var left = ms
   while left > 0 and not @has_arrived() {
+    invariant if is_under_way { @ms + max(left, 0) == old @ms + max(ms, 0) }
+
     @step(held, min(left, longest_step))
     left -= longest_step
   }
 }
 
-spec fn heating_rays(drive: Drive) -> Int {
-  sun_rays(drive.dish().pivot, drive.course.sun)
-    .count(ray => gives_heat(ray, drive.dish(), drive.shades()))
+// This doesn't call `Drive.dish` or `Drive.shades`, so that a slip in them can't change the claims
+// too.
+spec fn heating_rays(course: Course, cart: Cart, clock: Int) -> Int {
+  dish = cart.dish(course)
+  shades = course.shades_at(F64(clock) / 1000.0)
+  sun_rays(dish.pivot, course.sun).count(ray => gives_heat(ray, dish, shades))
+}
+
+// The rays that the brief allows to give heat, times the milliseconds that they shone for.
+spec fn sunshine(course: Course, exposures: [Exposure]) -> Int {
+  exposures.sum(exposure => heating_rays(course, exposure.cart, exposure.clock) * exposure.ms)
 }
 
 fn Drive.step(edit self, held: [Control], ms: Step) {
   // The potato gains no more heat than is brought by the rays that the brief allows.
   claim total_heat(@potato.patches)
-    <= total_heat(old @potato.patches) + heating_rays(self) * ray_heat_per_ms * ms
+    <= total_heat(old @potato.patches) + heating_rays(@course, @cart, @ms) * ray_heat_per_ms * ms
+  claim identical(
+    @exposures,
+    old @exposures + [Exposure { cart: @cart, clock: @ms, ms: @ms - old @ms }],
+  )
 
   // The player can line the dish up at leisure, since time stands still until they pull away.
   if @has_started() or held.has(:go) { @ms += ms }
   @cart.advance(@course, held, F64(ms) / 1000.0)
+  @exposures = proof_only(@exposures + [Exposure { cart: @cart, clock: @ms, ms: @ms - old @ms }])
   @beams = shine(@course.sun, @dish(), @shades())
   if not @has_started() { return }
 

@@ -21,12 +21,27 @@ test "a potato stays cold under a tree, or in a dish that faces away" {
   expect averted.has_arrived() and averted.potato == Potato()
 }
 
+type Moves = List<(List<Control>, u8, i8)> where it.size <= 30
+
+test "no mix of controls and dragging warms a potato in the shade" (moves: Moves) {
+  var drive = Drive(Course { ..lawn, trees: [Tree { x: 10.0, size: 10.0 }] })
+  drive.advance([:go], 1)
+  for (held, ms, drag) in moves {
+    drive.tilt_by(F64(drag) / 500.0)
+    drive.advance(held, ms)
+  }
+
+  expect drive.potato == Potato()
+}
+
 test "nothing changes once the cart has arrived" {
   var drive = Drive(lawn)
   drive.advance([:go], 20_000)
   arrived = copy drive
   drive.advance([:go], 1000)
-  expect drive.has_arrived() and drive == arrived
+  expect drive.has_arrived()
+  expect (drive.course, drive.cart, drive.potato) == (arrived.course, arrived.cart, arrived.potato)
+  expect (drive.beams, drive.legs, drive.ms) == (arrived.beams, arrived.legs, arrived.ms)
 }
 
 test "the log says where the light came, and where it scorched" {
