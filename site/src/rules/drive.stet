@@ -3,7 +3,7 @@ import ./cart { Cart, Control }
 import ./course { Course }
 import ./dish { Dish }
 import ./geometry { Oval }
-import ./potato { Potato, Step, ray_heat_per_ms, stays_cooked, total_heat }
+import ./potato { Potato, Step, is_untouched, ray_heat_per_ms, stays_cooked, total_heat }
 import ./sunlight { Beam, gives_heat, lit_patches, shine, sun_rays }
 
 pub const leg_length = 2.0
@@ -32,6 +32,10 @@ pub type Drive {
     total_heat(@potato.patches) - total_heat(old @potato.patches)
       <= (sunshine(@course, @exposures) - sunshine(@course, old @exposures)) * ray_heat_per_ms
   }
+
+  // A potato that no ray has reached is stone cold, and hasn't begun to cook.
+  claim sunshine(@course, @exposures) >= 0
+  claim if sunshine(@course, @exposures) == 0 { is_untouched(@potato) }
 
   // Sunshine is only counted while the clock runs, and on the course that the drive began on.
   claim @ms == @exposures.sum(exposure => exposure.ms)
@@ -96,6 +100,16 @@ fn Drive.step(edit self, held: [Control], ms: Step) {
   // The potato gains no more heat than is brought by the rays that the brief allows.
   claim total_heat(@potato.patches)
     <= total_heat(old @potato.patches) + heating_rays(@course, @cart, @ms) * ray_heat_per_ms * ms
+
+  // What's drawn is what cooks.
+  claim identical(
+    @beams,
+    shine(@course.sun, @cart.dish(@course), @course.shades_at(F64(@ms) / 1000.0)),
+  )
+  claim if @ms > 0 {
+    Potato.bake.calls.size == 1 and Potato.bake(lit: lit_patches(@beams), ms: ms) called
+  }
+
   claim identical(
     @exposures,
     old @exposures + [Exposure { cart: @cart, clock: @ms, ms: @ms - old @ms }],

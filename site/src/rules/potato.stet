@@ -62,6 +62,12 @@ pub spec fn stays_cooked(before: Potato, after: Potato) -> Bool {
   }
 }
 
+pub spec fn is_untouched(potato: Potato) -> Bool {
+  every patch in potato.patches {
+    patch.heat == 0 and patch.cooking == 0 and patch.charring == 0
+  }
+}
+
 pub fn Potato.new() -> Potato {
   claim every patch in result.patches { patch.heat == 0 and patch.doneness() == :raw }
 
@@ -74,6 +80,18 @@ pub spec fn total_heat(patches: [Patch]) -> Int { patches.sum(patch => patch.hea
 pub fn Potato.bake(edit self, lit: [PatchId], ms: Step) {
   claim total_heat(@patches) <= total_heat(old @patches) + lit.size * ray_heat_per_ms * ms
 
+  // The rays' heat does arrive, and a step loses no more than one part in 500 to the air.
+  claim 500 * total_heat(@patches)
+    >= 499 * (total_heat(old @patches) + lit.size * ray_heat_per_ms * ms)
+
+  // Time alone cooks nothing. A patch has to be hot.
+  claim if lit.is_empty() and is_untouched(old self) { is_untouched(self) }
+  claim every i, was in old @patches {
+    now = @patches[i]
+    (now.cooking == was.cooking or now.heat > cooking_heat)
+      and (now.charring == was.charring or now.heat > scorching_heat)
+  }
+
   absorb(edit @patches, lit, ms)
   conduct(edit @patches, ms)
   cool(edit @patches, ms)
@@ -82,6 +100,9 @@ pub fn Potato.bake(edit self, lit: [PatchId], ms: Step) {
 
 fn absorb(edit patches: List<Patch>, lit: [PatchId], ms: Step) {
   claim total_heat(patches) == total_heat(old patches) + lit.size * ray_heat_per_ms * ms
+  claim every i, was in old patches {
+    patches[i].heat == was.heat + lit.count(id => id == i) * ray_heat_per_ms * ms
+  }
 
   for id in lit { patches[id].heat += ray_heat_per_ms * ms }
 }
@@ -98,6 +119,7 @@ fn conduct(edit patches: List<Patch>, ms: Step) {
 
 fn cool(edit patches: List<Patch>, ms: Step) {
   claim total_heat(patches) <= total_heat(old patches)
+  claim 500 * total_heat(patches) >= 499 * total_heat(old patches)
 
   for id in first_skin..patch_count { patches[id].heat -= patches[id].heat * ms / air_resistance }
 }

@@ -35,3 +35,27 @@ test "gentle light all round cooks it from the outside in" {
   bake_for(edit potato, every_other, 30)
   expect potato.patches.all(patch => patch.doneness() == :done) and potato.middle_percent() == 100
 }
+
+// The claims take `doneness` as given, so this pins what it takes to cook a patch, and to burn one.
+fn after_holding_at(degrees_celsius: Int, ms: Int) -> Doneness {
+  var patch = Patch { heat: (degrees_celsius - 20) * degree }
+  for _ in 0..ms { patch = patch.cooked_for(1) }
+  patch.doneness()
+}
+
+test after_holding_at {
+  70, 400_000  => :raw
+  80, 29_999   => :raw
+  80, 30_000   => :done
+  100, 10_000  => :done
+  155, 9_999   => :raw
+  155, 400_000 => :done
+  165, 1_999   => :raw
+  165, 2_000   => :burnt
+  165, 20_000  => :burnt
+}
+
+test celsius {
+  0                => 20
+  135 * degree + 1 => 155
+}
