@@ -12,13 +12,15 @@ test "the farm is drawn with blue sky over green grass" {
   expect sky.b > sky.g > sky.r and grass.g > max(grass.r, grass.b)
 }
 
-fn open_garden() -> BrowserTab {
+fn open_field(title: Str) -> BrowserTab {
   tab = open_tab("/")
   tab.set_frame_rate(10)
-  tab.click("Kitchen Garden")
+  tab.click(title)
   wait(200ms)
   tab
 }
+
+fn open_garden() -> BrowserTab { open_field("Kitchen Garden") }
 
 fn held(tab: BrowserTab) -> List<Text> { tab.texts(css(".pedal[aria-pressed=true]")) }
 
@@ -292,4 +294,21 @@ test "the sunbeams are drawn from the sun's side of the sky" {
   tab.click("The Orchard")
   wait(200ms)
   expect has_sunbeams(tab, 330.0, 260.0) and not has_sunbeams(tab, 540.0, 260.0)
+}
+
+fn red_at(tab: BrowserTab, x: F64, y: F64) -> Int { tab.color_at(css(".stage"), x, y).r }
+
+test "a cloud and its shadow are drawn where they have drifted to" {
+  set_time_limit(2m)
+  tab = open_field("Windmill Hill")
+  tab.resize(640, 400)
+  wait(100ms)
+  expect red_at(tab, 576.0, 46.0) < 100
+    and red_at(tab, 590.0, 140.0) > red_at(tab, 470.0, 140.0) - 5
+
+  // In eight seconds it drifts from 19 m ahead, which is off the screen, to 12.6 m.
+  tab.key_down("down")
+  hold(tab, "up", 8s)
+  expect red_at(tab, 576.0, 46.0) > 200
+    and red_at(tab, 590.0, 140.0) < red_at(tab, 470.0, 140.0) - 15
 }

@@ -76,8 +76,24 @@ pub fn Course.sails_of(self, windmill: F64, seconds: F64) -> List<Oval> {
   })
 }
 
+spec fn is_among(oval: Oval, ovals: [Oval]) -> Bool {
+  any other in ovals { identical(other, oval) }
+}
+
 // Trunks, towers and fences stand beside the track, so only these hang over it.
 pub fn Course.shades_at(self, seconds: F64) -> List<Oval> {
+  claim every tree in @trees {
+    every leaves in @crown_of(tree) { is_among(leaves, result) }
+  }
+
+  claim every home in @clouds {
+    every puff in @puffs_of(home, seconds) { is_among(puff, result) }
+  }
+
+  claim every mill in @windmills {
+    every sail in @sails_of(mill, seconds) { is_among(sail, result) }
+  }
+
   @trees.flat_map(tree => @crown_of(tree))
     + @clouds.flat_map(home => @puffs_of(home, seconds))
     + @windmills.flat_map(windmill => @sails_of(windmill, seconds))

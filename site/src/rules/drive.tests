@@ -34,6 +34,33 @@ test "no mix of controls and dragging warms a potato in the shade" (moves: Moves
   expect drive.potato == Potato()
 }
 
+// Keeps the cart at the gate until this time, and says whether any light then reaches the potato.
+fn is_lit_at(edit drive: Drive, ms: Int) -> Bool {
+  drive.advance([:go, :brake], ms - drive.ms)
+  before = drive.potato.patches.sum(patch => patch.heat)
+  drive.advance([:go, :brake], 1)
+  drive.potato.patches.sum(patch => patch.heat) > before
+}
+
+test "a cloud's shade leaves a standing dish, and comes back" {
+  // It starts overhead, is five meters off after 2π seconds, and is overhead again after 4π.
+  var drive = Drive(Course { ..lawn, clouds: [0.0] })
+  expect not is_lit_at(edit drive, 500)
+  expect is_lit_at(edit drive, 6300)
+  expect not is_lit_at(edit drive, 12_600)
+  expect is_lit_at(edit drive, 18_800)
+}
+
+test "a sail shades the dish each time that it comes round" {
+  // A level sail reaches 3.1 m from the hub, which is just to the middle of the dish. A slanting
+  // one reaches 2.2 m, which uncovers five more rays. They make a quarter turn in 2.244 s.
+  var drive = Drive(Course { ..lawn, windmills: [3.1] })
+  for rays in [13, 18, 13, 18, 13, 18, 13, 18] {
+    expect lit_patches(drive.beams).size == rays
+    drive.advance([:go, :brake], 1122)
+  }
+}
+
 test "nothing changes once the cart has arrived" {
   var drive = Drive(lawn)
   drive.advance([:go], 20_000)
