@@ -79,3 +79,11 @@ test "aiming once at the start earns no star, even at the right pace" {
     expect tally_without_tilting(field, field.pace).verdict().stars == 0
   }
 }
+
+test "in every field, the cart waits at the gate until the clock starts" {
+  for field in Field.all {
+    var drive = Drive(field.course())
+    drive.advance([], 5000)
+    expect drive.cart.x == 0.0
+  }
+}

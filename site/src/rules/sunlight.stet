@@ -2,7 +2,7 @@
 // these answers, so what's drawn is what cooks.
 import ./dish { Dish }
 import ./geometry { Oval, Point, Ray, point, turned }
-import ./patches { PatchId, skin_at }
+import ./patches { PatchId, patch_count, skin_at }
 
 const ray_count = 36
 const ray_spacing = 0.1
@@ -77,6 +77,10 @@ pub fn shine(sun: F64, dish: Dish, shades: [Oval]) -> List<Beam> {
 
 pub fn lit_patches(beams: [Beam]) -> List<PatchId> {
   claim result.size == beams.count(beam => beam is :landed(_, _, _))
+  claim every id in 0..patch_count {
+    result.count(patch => patch == id)
+      == beams.count(beam => beam is :landed(_, _, patch) and patch == id)
+  }
 
   var lit = List<PatchId>()
   for beam in beams {

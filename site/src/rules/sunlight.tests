@@ -1,4 +1,5 @@
 import math { pi }
+import ./patches { places }
 
 const upright = Dish { pivot: point(0.0, 0.0), angle: 0.0 }
 
@@ -32,6 +33,19 @@ test "the light falls on the side that faces the mirror, wherever the spit has t
   expect lit_patches(shine(0.0, Dish { ..upright, spin: pi }, [])).all(patch => 64 <= patch < 82)
   expect lit_patches(shine(0.0, Dish { ..upright, spin: pi / 2.0 }, []))
     .all(patch => 73 <= patch < 91)
+}
+
+test "a ray warms the patch of skin that it lands on" (error: i8, spin: i16) {
+  dish = Dish { pivot: point(3.0, 1.0), angle: 0.4 + F64(error) / 900.0, spin: F64(spin) / 50.0 }
+  focus = dish.pivot + turned(point(0.0, 1.5), dish.angle)
+  for beam in shine(0.4, dish, []) {
+    :landed(_, skin, patch) = beam else continue
+    bearing = places[patch].angle()
+    middle = turned(point(0.37 * bearing.cos(), 0.28 * bearing.sin()), dish.angle + dish.spin)
+
+    // No patch of skin is wider than 6.5 cm.
+    expect places[patch].ring == 4 and (focus + middle - skin).length() < 0.0325
+  }
 }
 
 test "a tree shades the dish only if it's between the dish and the sun" {
