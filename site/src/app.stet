@@ -5,6 +5,7 @@ import ./game
 import ./input
 import ./rules/drive { Drive }
 import ./rules/potato { Potato }
+import ./rules/records { Records }
 import ./sound
 import ./views/controls { PauseDialog }
 import ./views/dashboard { Dashboard }
@@ -14,6 +15,11 @@ import ./views/tasting { Tasting }
 
 // No handler or task, on any screen, heats a potato except by a step of a drive.
 claim never uses Potato.bake except [Drive.step]
+
+// Nor does any enter a result, except when the player's own drive has reached the table.
+claim never uses Records.enter except [game.arrive]
+
+claim before game.arrive() { game.phase == :driving and game.drive.has_arrived() }
 
 type Shortcut = pause | start_over | mute
 

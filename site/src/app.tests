@@ -24,10 +24,14 @@ fn open_garden() -> BrowserTab { open_field("Kitchen Garden") }
 
 fn held(tab: BrowserTab) -> List<Text> { tab.texts(css(".pedal[aria-pressed=true]")) }
 
+const titles: List<Text> = [
+  "Kitchen Garden", "The Orchard", "Molehill Meadow", "Windmill Hill", "Late Lunch",
+]
+
 test "each field on the menu starts its own drive" {
   tab = open_tab("/")
   tab.set_frame_rate(10)
-  for title in ["Kitchen Garden", "The Orchard", "Molehill Meadow", "Windmill Hill", "Late Lunch"] {
+  for title in titles {
     tab.click(title)
     expect tab.texts(css("h1")) == [title]
     tab.click("Pause")
@@ -245,6 +249,47 @@ test "a stop and then a rush is burnt and raw, and the plate agrees with the cou
   tab.reload()
   expect tab.texts(css("li small"))[..2] == ["Best: 90 done, in 41.5 s", "In and out of the shade"]
   expect tab.count(css(".earned")) == 2
+}
+
+// Holds Go until the verdict, and returns what the menu would say of that potato.
+fn rush_to_table(tab: BrowserTab) -> Text {
+  tab.resize(320, 180)
+  tab.key_down("up")
+  while tab.count(css(".tasting")) == 0 { wait(1s) }
+  tab.key_up("up")
+  tab.resize(1280, 800)
+  (_, time) = tab.texts(css(".time"))[0].cut(',')
+  "Best: {tab.texts(css(".counts .done"))[0]},{time else panic("no time is shown")}"
+}
+
+test "each field's potato is kept under that field, and no other" {
+  set_time_limit(5m)
+  tab = open_tab("/")
+  tab.set_frame_rate(10)
+  var menu = tab.texts(css("li small"))
+  for i, title in titles {
+    tab.reload()
+    tab.click(title)
+    menu[i] = rush_to_table(tab)
+    expect tab.is_visible("Next field") == (i < 4) and not tab.is_visible("Your best")
+    tab.click("All fields")
+    expect tab.texts(css("li small")) == menu
+  }
+}
+
+test "a best that another tab saves during a drive is kept too" {
+  set_time_limit(3m)
+  tab = open_field("The Orchard")
+  tab.store(
+    :local,
+    "records",
+    `{"bests":{"mill":{"tally":{"raw":4,"done":90,"burnt":6},"ms":41500}}}`,
+    is_heard: false,
+  )
+  orchard = rush_to_table(tab)
+  tab.reload()
+  expect tab.texts(css("li small"))[1..4]
+    == [orchard, "Hold on to your lunch", "Best: 90 done, in 41.5 s"]
 }
 
 test "on a phone, the controls are all on the screen and clear of one another" {

@@ -20,6 +20,9 @@ pub var ms_at_table = 0
 live saved = storage.slot("records", Records {})
 pub live bests = @saved.value
 
+tested claim @drive.course == @field.course()
+tested claim (@phase is :slicing | :tasting) == @drive.has_arrived()
+
 pub fn start(chosen: Field) {
   input.release_all()
   @field = chosen

@@ -27,6 +27,21 @@ pub fn Records.enter(edit self, field: Field, lunch: Lunch) {
     @bests.get(name) is some(now) and now.tally.done >= was.tally.done
   }
 
+  // The field keeps the lunch with more patches done, or the quicker of two that are equal. This
+  // doesn't call `beats`, so that it checks it.
+  claim @best_in(field) == match old @best_in(field) {
+    some(was) if was.tally.done > lunch.tally.done => was
+    some(was) if was.tally.done == lunch.tally.done and was.ms <= lunch.ms => was
+    else => lunch
+  }
+
+  // No other field gains, loses or changes its best.
+  claim every name: Text {
+    name == field.name or @bests.get(name) == old @bests.get(name)
+  }
+
+  claim every other: Field { other == field or @best_in(other) == old @best_in(other) }
+
   if @best_in(field) is some(best) and not lunch.beats(best) { return }
   @bests[field.name] = lunch
 }

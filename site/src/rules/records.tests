@@ -17,3 +17,6 @@ test "a record falls to a better potato, or to an equal one that came sooner" {
 test "saved counts that don't make a whole potato are refused" {
   expect json.try_decode<Tally>(`{"raw":5,"done":100,"burnt":0}`) is none
 }
+
+// Bests are saved under these names, so renaming a field would lose its best.
+expect Field.all.map(field => field.name).join(" ") == "garden orchard meadow mill sunset"
