@@ -46,6 +46,14 @@ pub fn Tally.verdict(self) -> Verdict {
   claim if result is :firm | :raw | :lopsided { @raw > 0 }
   claim if result is :singed | :charcoal | :lopsided { @burnt > 0 }
 
+  // A potato with no stars is blamed for both faults once each spoils ten patches. Otherwise the
+  // greater fault is blamed, and a tie goes to the burning.
+  claim (result == :lopsided) == (@done < 60 and @raw >= 10 and @burnt >= 10)
+  claim (result == :firm) == (60 <= @done < 85 and @raw > @burnt)
+  claim (result == :singed) == (60 <= @done < 85 and @raw <= @burnt)
+  claim (result == :raw) == (@done < 60 and @burnt < 10)
+  claim (result == :charcoal) == (@done < 60 and @raw < 10)
+
   if @done == patch_count { return :perfect }
   if @done >= 85 { return :good }
   if @done >= 60 {
