@@ -161,11 +161,13 @@ fn keys_for(hint_words: Str, speedometer: Str, km_per_hour: Int) -> List<Text> {
   keys
 }
 
-// A small window makes the frames quick.
-fn drive_to_table(tab: BrowserTab, km_per_hour: Int) {
+// Returns each reading that the Middle gauge gave on the way. A small window makes the frames
+// quick.
+fn drive_to_table(tab: BrowserTab, km_per_hour: Int) -> List<Text> {
   tab.resize(480, 270)
-  var down = List<Text>()
-  while tab.texts(css(".hint, .pace")) is [hint_words, speedometer] {
+  var down = List<Text>(), readings = List<Text>()
+  while tab.texts(css(".hint, .pace, .middle b")) is [hint_words, speedometer, middle] {
+    if readings.last() != middle { readings.push(middle) }
     wanted = keys_for(hint_words, speedometer, km_per_hour)
     for key in down.filter(key => not wanted.has(key)) { tab.key_up(key) }
     for key in wanted.filter(key => not down.has(key)) { tab.key_down(key) }
@@ -177,6 +179,7 @@ fn drive_to_table(tab: BrowserTab, km_per_hour: Int) {
   wait(2s)
   tab.resize(1280, 800)
   wait(100ms)
+  readings
 }
 
 // Looks at the middle of every patch in the right half of the potato, and counts them by color.
@@ -195,11 +198,16 @@ test "following the hints at the marked pace cooks a perfect potato" {
   set_time_limit(5m)
   tab = open_garden()
   line_up(tab)
-  drive_to_table(tab, 8)
+  readings = drive_to_table(tab, 8)
   expect tab.texts(css("h1")) == ["A perfect potato"] and tab.count(css(".earned")) == 3
   expect tab.texts(css(".counts li")) == ["0 raw", "100 done", "0 burnt"]
   expect counts_on_plate(tab) == ["0 raw", "100 done", "0 burnt"]
   expect tab.is_visible("Your best")
+
+  // The middle takes at least ten seconds to cook, so it gains at most 2% between two looks.
+  expect readings.first() == "raw" and readings.last() == "done"
+  percents = [0] + readings[1..readings.size - 1].map(text => number_in(text.cut('%').0)) + [100]
+  for i in 1..percents.size { expect 1 <= percents[i] - percents[i - 1] <= 2 }
 
   // The tree stands at 53 m, and its shadow falls a meter short of that, on the 26th and 27th legs.
   bars = List.filled_by(
@@ -224,7 +232,10 @@ fn stop_and_then_rush(tab: BrowserTab) {
   line_up(tab)
   hold(tab, "up", 100ms)
   hold(tab, "down", 18s)
-  drive_to_table(tab, 30)
+  readings = drive_to_table(tab, 30)
+
+  // The heat came from one side, so the far side of the middle starts to cook, but doesn't finish.
+  expect readings.last() != "raw" and not readings.has("done")
 }
 
 test "a stop and then a rush is burnt and raw, and the plate agrees with the counts" {

@@ -1,5 +1,6 @@
 // The one thing that the player most needs to hear just now.
 import ./drive { Drive }
+import ./potato { scorching_heat }
 import ./sunlight { light_percent }
 
 // Within this many radians of the sun, any light that's missing has been shaded.
@@ -18,6 +19,12 @@ pub table Hint | is_urgent: Bool | words: Str {
 }
 
 pub fn hint_for(drive: Drive, pace: F64) -> Hint {
+  // It never sends the player to the table with a raw patch, and until then warns of any charring.
+  spec has_raw = any patch in drive.potato.patches { patch.doneness() == :raw }
+  spec is_charring = any patch in drive.potato.patches { patch.heat > scorching_heat }
+  claim (result == :cooked) == not has_raw
+  claim (result == :scorching) == (has_raw and is_charring)
+
   is_dim = light_percent(drive.beams) < 70
   if drive.potato.patches.all(patch => patch.doneness() != :raw) { return :cooked }
   if drive.potato.is_scorching() { return :scorching }

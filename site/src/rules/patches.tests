@@ -15,6 +15,9 @@ test "a patch is found at its own place, however often the potato has turned" {
   }
 }
 
+expect places.count(place => place.ring == 0) == middle_size
+expect places[..middle_size].all(place => place.ring == 0)
+
 test "a ring is joined all the way round, and to the ring beneath" {
   expect neighbors.has((3, 0)) and neighbors.has((99, 64))
   expect neighbors.has((4, 0)) and neighbors.has((99, 63))

@@ -126,11 +126,24 @@ fn cool(edit patches: List<Patch>, ms: Step) {
 
 // What a skewer would tell you: how near the rawest part of the middle is to being done.
 pub fn Potato.middle_percent(self) -> Int {
+  spec middle = @patches[..middle_size]
+  claim 0 <= result <= 100
+  claim every patch in middle { result * cooking_needed <= patch.cooking * 100 }
+  claim result == 100 or any patch in middle { patch.cooking * 100 < (result + 1) * cooking_needed }
+
+  // Nobody is told that the middle is done while part of it is raw.
+  claim if result == 100 {
+    every patch in middle { patch.doneness() != :raw }
+  }
+
   least = @patches[..middle_size].map(patch => patch.cooking).min() else panic("it has a middle")
   min(least, cooking_needed) * 100 / cooking_needed
 }
 
 pub fn Potato.hottest(self) -> Int {
+  claim every patch in @patches { patch.heat <= result }
+  claim any patch in @patches { patch.heat == result }
+
   @patches.map(patch => patch.heat).max() else panic("it has patches")
 }
 

@@ -59,3 +59,12 @@ test celsius {
   0                => 20
   135 * degree + 1 => 155
 }
+
+test "a potato that's lit from one side isn't done in the middle until the far side of it is" {
+  one_side: List<PatchId> = List.filled_by(26, i => 64 + i % 9)
+  var potato = Potato()
+  while potato.patches[0].doneness() == :raw { potato.bake(one_side, 20) }
+  expect potato.patches[2].doneness() == :raw and potato.middle_percent() < 100
+  while potato.patches[2].doneness() == :raw { potato.bake(one_side, 20) }
+  expect potato.middle_percent() == 100
+}

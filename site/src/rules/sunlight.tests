@@ -55,6 +55,10 @@ test "a tree shades the dish only if it's between the dish and the sun" {
   expect lit_patches(shine(0.0, upright, [Oval.circle(point(0.0, -8.0), 2.0)])).size == 26
 }
 
+test "the Sun gauge reads a half when half of the dish is shaded" {
+  expect light_percent(shine(0.0, upright, [Oval.circle(point(2.0, 8.0), 2.0)])) == 50
+}
+
 fn is_inside(oval: Oval, spot: Point) -> Bool {
   (dx, dy) = (spot.x - oval.center.x, spot.y - oval.center.y)
   (cos, sin) = (oval.angle.cos(), oval.angle.sin())
