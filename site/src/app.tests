@@ -39,6 +39,37 @@ test "each field on the menu starts its own drive" {
   }
 }
 
+test "each of the eight driving keys holds its own control, and so does each pedal" {
+  set_time_limit(2m)
+  tab = open_garden()
+  for (arrow, letter, pedal) in [
+    ("up", "w", "Go"), ("down", "s", "Brake"), ("left", "a", "Tilt left"),
+    ("right", "d", "Tilt right"),
+  ] {
+    for key in [arrow, letter] {
+      tab.key_down(key)
+      expect held(tab) == [pedal]
+      tab.key_up(key)
+      expect held(tab).is_empty()
+    }
+
+    tab.finger_down(pedal, 20.0, 20.0)
+    expect held(tab) == [pedal]
+    tab.finger_up()
+    expect held(tab).is_empty()
+  }
+}
+
+test "other keys, and the browser's shortcuts, hold no control" {
+  set_time_limit(2m)
+  tab = open_garden()
+  for (modifier, letter) in [("shift", "q"), ("control", "s"), ("alt", "d"), ("meta", "a")] {
+    for key in [modifier, letter] { tab.key_down(key) }
+    expect held(tab).is_empty()
+    for key in [letter, modifier] { tab.key_up(key) }
+  }
+}
+
 test "a control stays held until the last key or finger on it lets go" {
   tab = open_garden()
   tab.key_down("up")
@@ -146,6 +177,30 @@ test "flat out is 22 km/h, and a pause holds everything still" {
   expect not tab.is_visible("Carry on") and gauges(tab) == before
   hold(tab, "down", 1s)
   expect gauges(tab)[1] == "Pace 0 km/h"
+}
+
+test "both buttons that start over bring a cold potato to the same field" {
+  set_time_limit(2m)
+  tab = open_field("Windmill Hill")
+  fresh: List<Text> = ["Sun 100%", "Pace 0 km/h", "Skin 20°C", "Middle raw", "120 m"]
+  for button in ["New potato", "Start over"] {
+    hold(tab, "w", 500ms)
+    expect gauges(tab)[1] != fresh[1] and gauges(tab)[2] != fresh[2]
+    if button == "Start over" { tab.click("Pause") }
+    tab.click(button)
+    expect gauges(tab) == fresh and tab.texts(css("h1")) == ["Windmill Hill"]
+    expect not tab.is_visible("Start over")
+  }
+}
+
+test "the green band on the Pace gauge is around the field's own pace" {
+  set_time_limit(2m)
+  tab = open_field("The Orchard")
+  (scale, band) = (tab.bounding_box(css(".pace .scale")), tab.bounding_box(css(".pace .band")))
+
+  // The scale runs up to 6 m/s, and the orchard's pace is 1.7.
+  expect ((band.x - scale.x) / scale.width * 6.0).is_near(1.3, 0.02)
+  expect (band.width / scale.width * 6.0).is_near(0.8, 0.02)
 }
 
 fn number_in(text: Str) -> Int {

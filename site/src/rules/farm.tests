@@ -20,6 +20,15 @@ test "every field gives a perfect potato at its pace" {
   for field in Field.all { expect tally_at(field, field.pace).verdict() == :perfect }
 }
 
+test "either edge of the Pace gauge's green band earns at least two stars" {
+  set_time_limit(2m)
+  for field in Field.all {
+    for margin in [-0.4, 0.4] {
+      expect tally_at(field, field.pace + margin).verdict().stars >= 2
+    }
+  }
+}
+
 test "rushing leaves it raw, however good the aim" {
   set_time_limit(2m)
   for field in Field.all {
