@@ -17,6 +17,14 @@ test "the spit turns at half the wheels' rate, and stops when they do" {
   expect cart.speed == 0.0 and cart.dish(level) == stopped
 }
 
+test "on a slope, the spit follows the wheels along the ground, and the mast leans with the cart" {
+  var cart = Cart { x: 12.0, lean: F64(0.2).atan() }
+  hold(edit cart, ramp, [:go], 3)
+  dish = cart.dish(ramp)
+  expect dish.spin.is_near(-(cart.x - 12.0) * F64(1.04).sqrt() / 0.96, 1e-6)
+  expect (cart.x - dish.pivot.x).is_near(0.4 / F64(1.04).sqrt(), 1e-6)
+}
+
 test "a slope tips the dish, and the cart doesn't roll back down it" {
   var cart = Cart { x: 20.0 }
   hold(edit cart, ramp, [], 8)

@@ -1,5 +1,5 @@
 // One drive, from the gate to the table. This is where the cart, the light and the potato meet.
-import ./cart { Cart, Control }
+import ./cart { Cart, Control, most_tilt, top_speed }
 import ./course { Course }
 import ./dish { Dish }
 import ./geometry { Oval }
@@ -40,6 +40,11 @@ pub type Drive {
   // Sunshine is only counted while the clock runs, and on the course that the drive began on.
   claim @ms == @exposures.sum(exposure => exposure.ms)
   claim every method { identical(@course, old @course) }
+
+  // No key or drag takes the dish past its stops, or the cart's speed below zero or past its top.
+  // clearance.tests relies on these, which say `not` since a NaN fails every comparison.
+  claim not (@cart.tilt < -most_tilt or @cart.tilt > most_tilt)
+  claim not (@cart.speed < 0.0 or @cart.speed > top_speed)
 
   // Only the passing of time changes the potato.
   claim every method except [step, advance] { @potato == old @potato }
