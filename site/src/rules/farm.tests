@@ -96,3 +96,16 @@ test "in every field, the cart waits at the gate until the clock starts" {
     expect drive.cart.x == 0.0
   }
 }
+
+test "the chauffeur pulls away within two seconds, however long a frame takes" {
+  for field in Field.all {
+    for ms in 4..=100 {
+      var drive = Drive(field.course())
+      for _ in 0..2000 / ms {
+        if not drive.has_started() { drive.advance(controls_for(drive, field.pace), ms) }
+      }
+
+      expect drive.has_started()
+    }
+  }
+}
