@@ -1,6 +1,11 @@
 import test_tabs { BrowserTab, css, open_tab, wait }
+import ./paint/camera { Camera }
 import ./paint/skin { lumpy }
-import ./rules/patches { places }
+import ./rules/drive { Drive }
+import ./rules/farm { Field }
+import ./rules/geometry { point, turned }
+import ./rules/patches { Place, places }
+import ./rules/potato { Doneness }
 
 with test_tabs
 
@@ -237,16 +242,16 @@ fn drive_to_table(tab: BrowserTab, km_per_hour: Int) -> List<Text> {
   readings
 }
 
-// Looks at the middle of every patch in the right half of the potato, and counts them by color.
-fn counts_on_plate(tab: BrowserTab) -> List<Text> {
-  var raw = 0, done = 0, burnt = 0
-  for place in places {
-    spot = lumpy(place.angle(), (F64(place.ring) + 0.5) / 5.0)
-    color = tab.color_at(css(".stage"), 503.0 - 120.0 * spot.y, 400.0 + 160.0 * spot.x)
-    if color.r < 130 { burnt += 1 } else if color.g > color.r { raw += 1 } else { done += 1 }
-  }
+// Looks at the middle of a patch in the right half of the potato, and judges it by its color.
+fn seen_on_plate(tab: BrowserTab, place: Place) -> Doneness {
+  spot = lumpy(place.angle(), (F64(place.ring) + 0.5) / 5.0)
+  color = tab.color_at(css(".stage"), 503.0 - 120.0 * spot.y, 400.0 + 160.0 * spot.x)
+  if color.r < 130 { :burnt } else if color.g > color.r { :raw } else { :done }
+}
 
-  ["{raw} raw", "{done} done", "{burnt} burnt"]
+fn counts_on_plate(tab: BrowserTab) -> List<Text> {
+  plate = places.map(place => seen_on_plate(tab, place))
+  Doneness.all.map(doneness => "{plate.count(seen => seen == doneness)} {doneness.name}")
 }
 
 test "following the hints at the marked pace cooks a perfect potato" {
@@ -258,6 +263,16 @@ test "following the hints at the marked pace cooks a perfect potato" {
   expect tab.texts(css(".counts li")) == ["0 raw", "100 done", "0 burnt"]
   expect counts_on_plate(tab) == ["0 raw", "100 done", "0 burnt"]
   expect tab.is_visible("Your best")
+
+  // It isn't their best while another tab has saved a quicker one.
+  saved = tab.stored(:local, "records")
+  tab.store(
+    :local,
+    "records",
+    `{"bests":{"garden":{"tally":{"raw":0,"done":100,"burnt":0},"ms":30000}}}`,
+  )
+  expect not tab.is_visible("Your best")
+  tab.store(:local, "records", saved)
 
   // The middle takes at least ten seconds to cook, so it gains at most 2% between two looks.
   expect readings.first() == "raw" and readings.last() == "done"
@@ -307,6 +322,13 @@ test "a stop and then a rush is burnt and raw, and the plate agrees with the cou
   expect tab.texts(css("h1")) == ["Burnt and raw at once"] and tab.count(css(".earned")) == 0
   expect counts == counts_on_plate(tab) and counts.sum(count => number_in(count)) == 100
   expect not tab.overflows_horizontally(css(".tasting"))
+
+  // It stood with patch 91 facing the mirror, and patch 73 facing the sky.
+  expect seen_on_plate(tab, places[91]) == :burnt and seen_on_plate(tab, places[73]) == :raw
+  expect places[..4].any(place => seen_on_plate(tab, place) == :raw)
+  for place in places.filter(place => place.angle().sin() > 0.0) {
+    expect seen_on_plate(tab, place) != :burnt
+  }
 
   tab.press("enter")
   expect tab.texts(css("h1")) == ["Kitchen Garden"]
@@ -422,4 +444,45 @@ test "a cloud and its shadow are drawn where they have drifted to" {
   hold(tab, "up", 8s)
   expect red_at(tab, 576.0, 46.0) > 200
     and red_at(tab, 590.0, 140.0) < red_at(tab, 470.0, 140.0) - 15
+}
+
+test "a windmill's sails are drawn where the rays meet them" {
+  set_time_limit(3m)
+  tab = open_field("Late Lunch")
+  tab.resize(640, 400)
+  var drive = Drive(Field.sunset.course())
+  for ms in [9000, 700] {
+    hold(tab, "up", Duration.from_ms(ms))
+    drive.advance([:go], ms)
+    camera = Camera.following(drive.course, drive.cart.x, point(640.0, 400.0), point(0.34, 0.28))
+    for sail in drive.course.sails_of(50.0, drive.seconds()) {
+      // This spot is on the cloth, between the spars.
+      spot = sail.center + turned(point(-0.48, 0.2), sail.angle)
+      pixel = point(spot.x - camera.left, camera.top - spot.y) * camera.scale
+      expect tab.color_at(css(".stage"), pixel.x, pixel.y).g > 230
+    }
+  }
+}
+
+test "a slow frame slows the game, and doesn't make it leap" {
+  set_time_limit(2m)
+  tab = open_garden()
+  tab.set_frame_rate(1)
+
+  // A wait ends with a frame, so there are six. They count as 0.6 s, which gives 1.44 m/s.
+  hold(tab, "up", 5s)
+  expect gauges(tab)[1] == "Pace 5 km/h"
+}
+
+// game.stet's tested claims check that it starts again, and doesn't stay at the table.
+test "the drive behind the menu earns no best" {
+  set_time_limit(5m)
+  tab = open_garden()
+  tab.click("Pause")
+  tab.click("All fields")
+  tab.resize(320, 180)
+
+  // It reaches the table in about 45 seconds.
+  wait(50s)
+  expect tab.count(css(".menu")) == 1 and tab.stored(:local, "records") is none
 }
