@@ -27,6 +27,16 @@ test "light on one spot burns it, cooks what's beneath, and leaves the far side 
   expect [65, 37, 83].map(id => potato.patches[id].doneness()) == [:burnt, :done, :raw]
 }
 
+test "heat goes on spreading and cooking in the shade" {
+  var potato = Potato()
+  bake_for(edit potato, List.filled(26, 70), 5)
+  cooking_in_sun = potato.patches.sum(patch => patch.cooking)
+  far_side = potato.patches[88].heat
+  bake_for(edit potato, [], 10)
+  expect potato.patches.sum(patch => patch.cooking) > cooking_in_sun
+  expect potato.patches[88].heat > far_side
+}
+
 test "gentle light all round cooks it from the outside in" {
   every_other: List<PatchId> = List.filled_by(18, i => 64 + 2 * i)
   var potato = Potato()
