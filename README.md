@@ -19,19 +19,31 @@ It's written in Stet, whose pages are experimental. It has been tried only in Ch
 ## The rules
 
 **Only rays that reach the dish unshaded and reflect onto the potato add heat.**
-- Proved: a ray lands exactly when it strikes the mirror's face, no shade and no part of the potato is met first, and its reflection meets the potato. A potato starts cold, and in each step of a drive it gains no more heat than those rays bring.
-- Only tested: the geometry that says where a ray meets an oval or the mirror, which is compared with a slow model that inches a speck of light along. So is which patch a ray warms, and that the light does cook it. Rays aren't traced against the ground, and a test drives each field to check that no hill is in their way.
+- Proved of a ray: it lands exactly when it strikes the mirror's face, no shade and no part of the potato is met first, and its reflection meets the potato. The shades include every tree's leaves, every cloud and every sail, where the drive's clock has them.
+- Proved of a drive: its potato starts cold, and no method adds more heat than those rays bring while the clock runs. The clock never gains on the time that it's given. A potato that no ray has reached is cold and raw, and a patch only cooks or chars while it's hot. Each step bakes the patches that its beams land on, and keeps their heat, but for at most one part in 500 of the potato's that goes to the air. The compiler checks that nothing else on the page bakes a potato.
+- Only tested: where the dish, the rays and each shade are, and the geometry that says where they meet, which is compared with a slow model that inches a speck of light along. So is which patch a ray lands on, and how heat spreads from there.
+- Only tested: rays aren't traced against the ground, nor reflections against shade, so tests check that neither could be in the way. They sample each field every 12 cm, at 13 tilts, and at leans up to the worst that any driving could cause. It's proved that the dish never passes its stops, nor the cart its top speed.
 
 **A cooked patch never becomes raw again.**
 - Proved of every method that changes a potato or a drive. A burnt patch stays burnt, too.
+- Only tested: how long a patch takes to cook or to burn, and when the page swaps the whole drive for a new one, as it does on starting over and not on pausing.
 
 **The raw, done and burnt patches add up to the whole potato, and the verdict comes from those counts.**
-- Proved: the three counts are those of the potato's 100 patches, and add up to 100. The verdict is given nothing else. It has three stars just when every patch is done, two from 85 and one from 60, and it never blames a fault that the potato hasn't got.
-- Only tested: which of the poorer verdicts is chosen, and the advice.
+- Proved: the three counts are those of the potato's 100 patches, and add up to 100. The verdict is given nothing else. It has three stars just when every patch is done, two from 85 and one from 60. With no stars, it's "burnt and raw" just when at least 10 patches are each. Any other verdict under two stars blames the greater fault, or the burning in a tie. None blames a fault that the potato hasn't got.
+- Checked at run time: saved counts that don't add up to 100 are refused.
+- Only tested: the verdict's words, the advice, and that the page shows the counts of the potato on the plate.
 
-It's also proved that entering a result never lowers any field's best count of done patches.
+**The best potato from each field is kept.**
+- Proved: entering a result keeps whichever has more patches done, or the quicker of two that are equal, and leaves every other field as it was. The page enters one only when the player's own drive has reached the table. That last proof rests on Stet's experimental model of a page.
+- Only tested: that the page enters that drive's potato under that drive's field, saves it, and shows it on the menu. A test drives all five fields, and another has a second tab's best saved meanwhile.
 
-The rest is only tested: that every field can be cooked perfectly with the four controls, that rushing or stopping spoils the potato, as does keeping the marked pace without tilting, and the page itself. The page tests play whole drives, and compare the colors on the plate with the printed counts. The scenery was checked by eye. No test listens to the sound.
+**The dashboard doesn't call a raw potato cooked.**
+- Proved: the Middle figure is that of the least cooked of the four middle patches, and isn't 100 while one is raw. The coach's hint is "cooked" just when no patch is raw, and until then it's "scorching" just when a patch is over the heat that chars. The Skin figure is the heat of the hottest patch, wherever that lies.
+- Only tested: the other hints and figures, and that the page shows each of them.
+
+The rest is only tested: that every field can be cooked perfectly with the four controls, that either edge of the green band earns two stars, that rushing or stopping spoils the potato, as does keeping the marked pace without tilting, and the page itself. The page tests press every key and button in the table above, play whole drives, and read the colors of the plate, a cloud and a windmill's sails. The other scenery was checked by eye.
+
+No test listens to the sound. Hiding the tab is tested to pause the game, but moving to another window isn't, since the test browser has no step for that. The proofs don't rule out a panic, and most say nothing about a call that ends in one.
 
 ## What the brief left open
 
