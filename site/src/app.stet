@@ -1,5 +1,4 @@
 // A game in which the player drives a mirrored dish across a farm, and cooks a potato on the way.
-import widgets/shortcuts
 import widgets/tooltips
 import ./game
 import ./input
@@ -21,22 +20,13 @@ claim never uses Records.enter except [game.arrive]
 
 claim before game.arrive() { game.phase == :driving and game.drive.has_arrived() }
 
-type Shortcut = pause | start_over | mute
-
-var listener = shortcuts.Listener()
-
 fn press_key(event: KeyEvent) {
   if game.phase == :choosing { return }
-  commands = [
-    shortcuts.Command { id: Shortcut.pause, label: "Pause", keys: "escape" },
-    shortcuts.Command { id: Shortcut.start_over, label: "New potato", keys: "r" },
-    shortcuts.Command { id: Shortcut.mute, label: "Mute", keys: "m" },
-  ]
-  match @listener.press(event, commands) {
-    some(:pause) => game.pause()
-    some(:start_over) => game.start_over()
-    some(:mute) => sound.toggle()
-    none => input.press_key(event)
+  shortcut = input.press_key(event) else return
+  match shortcut {
+    :pause => game.pause()
+    :start_over => game.start_over()
+    :mute => sound.toggle()
   }
 }
 

@@ -1,0 +1,39 @@
+// What each key does, and which of the driving keys are down.
+import widgets/shortcuts
+import ./rules/cart { Control }
+
+pub type Shortcut = pause | start_over | mute
+
+const commands = [
+  shortcuts.Command { id: Shortcut.pause, label: "Pause", keys: "escape" },
+  shortcuts.Command { id: Shortcut.start_over, label: "New potato", keys: "r" },
+  shortcuts.Command { id: Shortcut.mute, label: "Mute", keys: "m" },
+]
+
+// These are physical keys, so WASD is in the same place on any keyboard.
+table control_for(code: Str) -> Control? {
+  "ArrowUp" or "KeyW"    => :go
+  "ArrowDown" or "KeyS"  => :brake
+  "ArrowLeft" or "KeyA"  => :tilt_left
+  "ArrowRight" or "KeyD" => :tilt_right
+  else                   => none
+}
+
+pub type Keyboard { listener: shortcuts.Listener, down: Set<Text> }
+
+pub fn Keyboard.new() -> Keyboard { Keyboard { listener: shortcuts.Listener(), down: Set() } }
+
+pub fn Keyboard.is_holding(self, control: Control) -> Bool {
+  @down.any(code => control_for(code) == control)
+}
+
+// Holds the key's control, or else returns its shortcut, if it has either.
+pub fn Keyboard.press(edit self, event: KeyEvent) -> Shortcut? {
+  if @listener.press(event, commands) is some(shortcut) { return shortcut }
+  if control_for(event.code) is none or event.ctrl or event.alt or event.meta { return none }
+  event.prevent_default()
+  @down.add(event.code)
+  none
+}
+
+pub fn Keyboard.release(edit self, event: KeyEvent) { _ = @down.swap_remove(event.code) }

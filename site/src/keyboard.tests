@@ -1,0 +1,7 @@
+fn Keyboard.held(self) -> List<Control> { Control.all.filter(control => @is_holding(control)) }
+
+test "a key either holds a control or is a shortcut" {
+  var keys = Keyboard()
+  expect keys.press(KeyEvent { key: "r", code: "KeyR" }) == :start_over and keys.held().is_empty()
+  expect keys.press(KeyEvent { key: "s", code: "KeyS" }) is none and keys.held() == [:brake]
+}
