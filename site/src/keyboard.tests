@@ -5,3 +5,9 @@ test "a key either holds a control or is a shortcut" {
   expect keys.press(KeyEvent { key: "r", code: "KeyR" }) == :start_over and keys.held().is_empty()
   expect keys.press(KeyEvent { key: "s", code: "KeyS" }) is none and keys.held() == [:brake]
 }
+
+test "on a Colemak keyboard, the brake key brakes, though it types an r" {
+  var keys = Keyboard()
+  expect keys.press(KeyEvent { key: "r", code: "KeyS" }) is none
+  expect keys.held() == [:brake]
+}
