@@ -11,3 +11,20 @@ test "on a Colemak keyboard, the brake key brakes, though it types an r" {
   expect keys.press(KeyEvent { key: "r", code: "KeyS" }) is none
   expect keys.held() == [:brake]
 }
+
+test "a driving key drives and does nothing else, whatever the layout has it type" {
+  for (code, control) in [
+    ("KeyW", Control.go),
+    ("KeyS", Control.brake),
+    ("KeyA", Control.tilt_left),
+    ("KeyD", Control.tilt_right),
+  ] {
+    for typed in u8('!')..=u8('~') {
+      var keys = Keyboard()
+      event = KeyEvent { key: "{Char(typed)}", code }
+      expect keys.press(event) is none and keys.held() == [control]
+      keys.release(event)
+      expect keys.held().is_empty()
+    }
+  }
+}
