@@ -8,6 +8,8 @@ Lunch is at the far end of the farm, and the oven is a mirrored satellite dish o
 | Go and brake | ↑ ↓ or W S | hold the buttons |
 | Pause, start over or mute | Esc, R or M | use the buttons at the top |
 
+W, A, S and D go by their place on the keyboard. Where one of them types R or M, as on Colemak, it only drives.
+
 The green band on the Pace gauge is a good speed if your aim is good. Go slower if it isn't.
 
 It's written in Stet, whose pages are experimental. It has been tried only in Chromium.

@@ -27,10 +27,11 @@ pub fn Keyboard.is_holding(self, control: Control) -> Bool {
   @down.any(code => control_for(code) == control)
 }
 
-// Holds the key's control, or else returns its shortcut, if it has either.
+// Holds the key's control, or else returns its shortcut, if it has either. Shortcuts go by the
+// letter, so some layouts put one on a driving key, and there the driving wins.
 pub fn Keyboard.press(edit self, event: KeyEvent) -> Shortcut? {
-  if @listener.press(event, commands) is some(shortcut) { return shortcut }
-  if control_for(event.code) is none or event.ctrl or event.alt or event.meta { return none }
+  if control_for(event.code) is none { return @listener.press(event, commands) }
+  if event.ctrl or event.alt or event.meta { return none }
   event.prevent_default()
   @down.add(event.code)
   none
