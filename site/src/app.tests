@@ -109,6 +109,13 @@ test "leaving the tab pauses the game, and lets go of the keys" {
   expect held(tab).is_empty()
 }
 
+test "the game stays paused while Escape is held down" {
+  tab = open_garden()
+  tab.key_down("escape")
+  tab.key_repeat("escape")
+  expect tab.is_visible("Carry on")
+}
+
 fn hold(tab: BrowserTab, key: Str, time: Duration) {
   tab.key_down(key)
   wait(time)
