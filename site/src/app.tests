@@ -116,6 +116,24 @@ test "the game stays paused while Escape is held down" {
   expect tab.is_visible("Carry on")
 }
 
+test "a key that's held down acts only once, whichever button has the focus" {
+  set_time_limit(3m)
+  tab = open_garden()
+  for button in ["Mute", "New potato", "Pause", "Carry on", "Start over", "All fields"] {
+    for key in ["escape", "m", "r", "enter", "space"] {
+      if tab.is_visible("Carry on") { tab.click("Carry on") }
+      if tab.is_visible("The Orchard") { tab.click("Kitchen Garden") }
+      if not tab.is_visible(button) { tab.click("Pause") }
+      tab.focus(button)
+      tab.key_down(key)
+      after_one_press = tab.screen()
+      tab.key_repeat(key)
+      expect tab.screen() == after_one_press
+      tab.key_up(key)
+    }
+  }
+}
+
 fn hold(tab: BrowserTab, key: Str, time: Duration) {
   tab.key_down(key)
   wait(time)
