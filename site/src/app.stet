@@ -2,6 +2,7 @@
 import widgets/tooltips
 import ./game
 import ./input
+import ./keyboard { ignore_repeat }
 import ./rules/drive { Drive }
 import ./rules/potato { Potato }
 import ./rules/records { Records }
@@ -21,6 +22,7 @@ claim never uses Records.enter except [game.arrive]
 claim before game.arrive() { game.phase == :driving and game.drive.has_arrived() }
 
 fn press_key(event: KeyEvent) {
+  ignore_repeat(event)
   if game.phase == :choosing { return }
   shortcut = input.press_key(event) else return
   match shortcut {

@@ -107,6 +107,10 @@ test "leaving the tab pauses the game, and lets go of the keys" {
   tab.show()
   tab.click("Carry on")
   expect held(tab).is_empty()
+
+  // One that's really still down takes hold again as soon as it repeats.
+  tab.key_repeat("up")
+  expect held(tab) == ["Go"]
 }
 
 test "the game stays paused while Escape is held down" {

@@ -30,7 +30,10 @@ pub fn Keyboard.is_holding(self, control: Control) -> Bool {
 // Holds the key's control, or else returns its shortcut, if it has either. Shortcuts go by the
 // letter, so some layouts put one on a driving key, and there the driving wins.
 pub fn Keyboard.press(edit self, event: KeyEvent) -> Shortcut? {
-  if control_for(event.code) is none { return @listener.press(event, commands) }
+  if control_for(event.code) is none {
+    return if event.repeat { none } else { @listener.press(event, commands) }
+  }
+
   if event.ctrl or event.alt or event.meta { return none }
   event.prevent_default()
   @down.add(event.code)
@@ -38,3 +41,9 @@ pub fn Keyboard.press(edit self, event: KeyEvent) -> Shortcut? {
 }
 
 pub fn Keyboard.release(edit self, event: KeyEvent) { _ = @down.swap_remove(event.code) }
+
+// Otherwise the browser presses the focused button, or closes the dialog, each time that a held key
+// repeats.
+pub fn ignore_repeat(event: KeyEvent) {
+  if event.repeat and event.key is "Enter" | "Escape" { event.prevent_default() }
+}

@@ -3,6 +3,7 @@ import icons { Icon }
 import widgets/dialog
 import ../game
 import ../input
+import ../keyboard { ignore_repeat }
 import ../rules/cart { Control }
 
 // These light up under the keys too, which teaches them. The keys are how a keyboard works them, so
@@ -34,7 +35,12 @@ pub view Pedals() {
 }
 
 pub view PauseDialog() {
-  <dialog.Dialog class="paper pause" aria-label="Paused" on.close={game.resume()}>
+  <dialog.Dialog
+    class="paper pause"
+    aria-label="Paused"
+    on.close={game.resume()}
+    on.keydown={ignore_repeat(event)}
+  >
     <h2>"Paused"</h2>
     <p>"The potato will wait."</p>
     <button class="primary" autofocus on.click={game.resume()}>"Carry on"</button>
