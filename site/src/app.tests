@@ -176,6 +176,16 @@ test "dragging tilts the dish, and hovering doesn't" {
   expect gauges(tab)[0] == "Sun 100%"
 }
 
+test "a drag goes on tilting the dish after another finger taps the picture" {
+  tab = open_garden()
+  tab.finger_down(css(".stage"), 100.0, 300.0)
+  tab.finger_down(css(".stage"), 1200.0, 650.0, finger: 2)
+  tab.finger_up(finger: 2)
+  tab.finger_move(css(".stage"), 150.0, 300.0)
+  wait(200ms)
+  expect gauges(tab)[0] == "Sun 100%"
+}
+
 test "standing in the sun blackens the side that faces the mirror, until R brings a new potato" {
   set_time_limit(3m)
   tab = open_garden()
