@@ -1,4 +1,4 @@
-import test_tabs { BrowserTab, css, open_tab, wait }
+import test_tabs { BrowserTab, css, open_tab, role, wait }
 import ./paint/camera { Camera }
 import ./paint/skin { lumpy }
 import ./rules/drive { Drive }
@@ -184,6 +184,31 @@ test "a drag goes on tilting the dish after another finger taps the picture" {
   tab.finger_move(css(".stage"), 150.0, 300.0)
   wait(200ms)
   expect gauges(tab)[0] == "Sun 100%"
+}
+
+test "a finger drags the dish, wherever and whenever another one touches" {
+  set_time_limit(3m)
+  tab = open_garden()
+  for (target, x, y) in [(css(".stage"), 1200.0, 650.0), (role(:button, "Brake"), 20.0, 20.0)] {
+    for order in [
+      "grab touch", "touch grab", "grab touch lift", "touch grab lift", "touch lift grab",
+    ] {
+      tab.press("r")
+      expect gauges(tab)[0] != "Sun 100%"
+      for move in order.words() {
+        match move {
+          "grab" => tab.finger_down(css(".stage"), 100.0, 300.0)
+          "touch" => tab.finger_down(target, x, y, finger: 2)
+          else => tab.finger_up(finger: 2)
+        }
+      }
+
+      tab.finger_move(css(".stage"), 150.0, 300.0)
+      wait(100ms)
+      expect gauges(tab)[0] == "Sun 100%"
+      tab.cancel_touch()
+    }
+  }
 }
 
 test "standing in the sun blackens the side that faces the mirror, until R brings a new potato" {
