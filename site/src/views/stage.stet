@@ -47,7 +47,8 @@ table framing_for(is_wide: Bool, phase: game.Phase) -> Point {
 }
 
 pub view Stage() {
-  var dragging: Int? = none
+  // Every pointer that's down drags, so that a stray finger can't take the dish from another.
+  var dragging = Set<Int>()
 
   <canvas
     class="stage"
@@ -55,9 +56,9 @@ pub view Stage() {
     role="img"
     aria-label={@description}
     on.mount={await run(element)}
-    on.pointerdown={if event.button == 0 { @dragging = event.id }}
-    on.pointermove={if @dragging == event.id { game.tilt_by(-event.dx * radians_per_pixel) }}
-    on.pointerup={if @dragging == event.id { @dragging = none }}
-    on.pointercancel={@dragging = none}
+    on.pointerdown={if event.button == 0 { @dragging.add(event.id) }}
+    on.pointermove={if @dragging.has(event.id) { game.tilt_by(-event.dx * radians_per_pixel) }}
+    on.pointerup={_ = @dragging.swap_remove(event.id)}
+    on.pointercancel={_ = @dragging.swap_remove(event.id)}
   ></canvas>
 }
