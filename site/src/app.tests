@@ -229,6 +229,18 @@ test "standing in the sun blackens the side that faces the mirror, until R bring
   expect gauges(tab)[2] == "Skin 20°C" and tab.count(css(".leg.scorched")) == 0
 }
 
+test "the Middle gauge says so once the middle has burnt" {
+  set_time_limit(5m)
+  tab = open_garden()
+  tab.resize(320, 180)
+  line_up(tab)
+  tab.key_down("down")
+  hold(tab, "up", 55s)
+  expect gauges(tab)[3] == "Middle done"
+  wait(20s)
+  expect gauges(tab)[3] == "Middle burnt"
+}
+
 test "flat out is 22 km/h, and a pause holds everything still" {
   set_time_limit(3m)
   tab = open_garden()
