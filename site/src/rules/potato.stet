@@ -140,6 +140,14 @@ pub fn Potato.middle_percent(self) -> Int {
   min(least, cooking_needed) * 100 / cooking_needed
 }
 
+pub fn Potato.middle_doneness(self) -> Doneness {
+  spec middle = @patches[..middle_size]
+  claim (result == :done) == every patch in middle { patch.doneness() == :done }
+  claim (result == :burnt) == any patch in middle { patch.doneness() == :burnt }
+
+  if @middle_percent() == 100 { :done } else { :raw }
+}
+
 pub fn Potato.hottest(self) -> Int {
   claim every patch in @patches { patch.heat <= result }
   claim any patch in @patches { patch.heat == result }

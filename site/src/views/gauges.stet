@@ -37,6 +37,7 @@ pub view Gauges() {
   live pace = game.field.pace
   live heat = game.drive.potato.hottest()
   live middle = game.drive.potato.middle_percent()
+  live doneness = game.drive.potato.middle_doneness()
 
   <div class="instruments">
     <canvas
@@ -64,7 +65,7 @@ pub view Gauges() {
       <Gauge
         name="middle"
         label="Middle"
-        reading={if @middle == 0 { "raw" } else if @middle == 100 { "done" } else { "{@middle}%" }}
+        reading={if @doneness == :raw and @middle > 0 { "{@middle}%" } else { @doneness.name }}
         level={F64(@middle) / 100.0}
       />
       <Route/>
