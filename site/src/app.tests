@@ -235,9 +235,9 @@ test "the Middle gauge says so once the middle has burnt" {
   tab.resize(320, 180)
   line_up(tab)
   tab.key_down("down")
-  hold(tab, "up", 55s)
+  hold(tab, "up", 48s)
   expect gauges(tab)[3] == "Middle done"
-  wait(20s)
+  wait(12s)
   expect gauges(tab)[3] == "Middle burnt"
 }
 

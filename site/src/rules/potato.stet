@@ -145,6 +145,7 @@ pub fn Potato.middle_doneness(self) -> Doneness {
   claim (result == :done) == every patch in middle { patch.doneness() == :done }
   claim (result == :burnt) == any patch in middle { patch.doneness() == :burnt }
 
+  if @patches[..middle_size].any(patch => patch.doneness() == :burnt) { return :burnt }
   if @middle_percent() == 100 { :done } else { :raw }
 }
 
