@@ -5,7 +5,7 @@ import ./rules/drive { Drive }
 import ./rules/farm { Field }
 import ./rules/geometry { point, turned }
 import ./rules/patches { Place, places }
-import ./rules/potato { Doneness }
+import ./rules/potato { Doneness, celsius }
 
 with test_tabs
 
@@ -239,6 +239,22 @@ test "the Middle gauge says so once the middle has burnt" {
   expect gauges(tab)[3] == "Middle done"
   wait(12s)
   expect gauges(tab)[3] == "Middle burnt"
+}
+
+test "the Skin gauge follows the skin as it cools, though the flesh stays hotter" {
+  set_time_limit(3m)
+  tab = open_field("Windmill Hill")
+  tab.resize(320, 180)
+  var drive = Drive(Field.mill.course())
+  tab.key_down("down")
+  hold(tab, "up", 25s)
+  drive.advance([:go, :brake], 25_000)
+  hold(tab, "left", 10s)
+  drive.advance([:tilt_left, :brake], 10_000)
+  degrees = drive.potato.patches.map(patch => celsius(patch.heat))
+  skin = degrees[64..].max() else panic("it has a skin")
+  expect degrees.any(flesh => flesh > skin + 5)
+  expect gauges(tab)[2] == "Skin {skin}°C"
 }
 
 test "flat out is 22 km/h, and a pause holds everything still" {
