@@ -156,4 +156,12 @@ pub fn Potato.hottest(self) -> Int {
   @patches.map(patch => patch.heat).max() else panic("it has patches")
 }
 
+pub fn Potato.hottest_skin(self) -> Int {
+  spec skin = @patches[first_skin..]
+  claim every patch in skin { patch.heat <= result }
+  claim any patch in skin { patch.heat == result }
+
+  @hottest()
+}
+
 pub fn Potato.is_scorching(self) -> Bool { @hottest() > scorching_heat }

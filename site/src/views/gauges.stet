@@ -35,7 +35,7 @@ pub view Gauges() {
   live light = light_percent(game.drive.beams)
   live speed = game.drive.cart.speed
   live pace = game.field.pace
-  live heat = game.drive.potato.hottest()
+  live heat = game.drive.potato.hottest_skin()
   live middle = game.drive.potato.middle_percent()
   live doneness = game.drive.potato.middle_doneness()
 
