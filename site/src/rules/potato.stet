@@ -161,7 +161,7 @@ pub fn Potato.hottest_skin(self) -> Int {
   claim every patch in skin { patch.heat <= result }
   claim any patch in skin { patch.heat == result }
 
-  @hottest()
+  @patches[first_skin..].map(patch => patch.heat).max() else panic("it has a skin")
 }
 
 pub fn Potato.is_scorching(self) -> Bool { @hottest() > scorching_heat }
