@@ -26,3 +26,15 @@ test "doing as the first hint says finds the sun in every field" {
     expect hint_for(drive, field.pace) == :pull_away and light_percent(drive.beams) >= 70
   }
 }
+
+test "a cooked potato that's still in the sun isn't left to burn without a warning" {
+  // This is the slow edge of the garden's green band.
+  var drive = Drive(Field.garden.course())
+  while drive.potato.patches.all(patch => patch.doneness() != :burnt) {
+    expect not drive.has_arrived()
+    drive.advance(controls_for(drive, 1.9), 40)
+  }
+
+  hint = hint_for(drive, 2.3)
+  expect hint.is_urgent and hint.words.contains("scorching")
+}
