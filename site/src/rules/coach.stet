@@ -25,6 +25,9 @@ pub fn hint_for(drive: Drive, pace: F64) -> Hint {
   claim (result == :cooked) == not has_raw
   claim (result == :scorching) == (has_raw and is_charring)
 
+  // No patch ever chars behind a calm hint.
+  claim if is_charring { result.is_urgent }
+
   is_dim = light_percent(drive.beams) < 70
   if drive.potato.patches.all(patch => patch.doneness() != :raw) { return :cooked }
   if drive.potato.is_scorching() { return :scorching }
