@@ -10,7 +10,7 @@ Lunch is at the far end of the farm, and the oven is a mirrored satellite dish o
 
 W, A, S and D go by their place on the keyboard. Where one of them types R or M, as on Colemak, it only drives.
 
-The green band on the Pace gauge is a good speed if your aim is good. Go slower if it isn't.
+The green band on the Pace gauge is a good speed if your aim is good. Go slower if it isn't. Tilt away once the coach says that the potato is cooked, or it may burn.
 
 It's written in Stet, whose pages are experimental. It has been tried only in Chromium.
 
@@ -40,8 +40,8 @@ It's written in Stet, whose pages are experimental. It has been tried only in Ch
 - Only tested: that the page enters that drive's potato under that drive's field, saves it, and shows it on the menu. A test drives all five fields, and another has a second tab's best saved meanwhile.
 
 **The dashboard tells the truth about the potato.**
-- Proved: the Middle figure is that of the least cooked of the four middle patches, and isn't 100 while one is raw. Its word is "done" just when all four are, and "burnt" just when one is. The coach's hint is "cooked" just when no patch is raw, and until then it's "scorching" just when a patch is over the heat that chars. The Skin figure is the heat of the hottest patch of skin.
-- Only tested: the other hints and figures, and that the page shows each of them.
+- Proved: the Middle figure is that of the least cooked of the four middle patches, and isn't 100 while one is raw. Its word is "done" just when all four are, and "burnt" just when one is. The coach says "cooked" just when no patch is raw, and until then says "scorching" just when a patch is over the heat that chars. Cooked or not, the hint is an urgent one whenever a patch is that hot. The Skin figure is the heat of the hottest patch of skin.
+- Only tested: the hints' words, the other hints and figures, and that the page shows each of them.
 
 The rest is only tested: that every field can be cooked perfectly with the four controls, that either edge of the green band earns two stars, that rushing or stopping spoils the potato, as does keeping the marked pace without tilting, and the page itself. The page tests press every key and button in the table above, play whole drives, and read the colors of the plate, a cloud and a windmill's sails. The other scenery was checked by eye.
 

@@ -11,7 +11,8 @@ pub table Hint | is_urgent: Bool | words: Str {
   tilt_left    | false           | "← Tilt left to face the sun"
   tilt_right   | false           | "Tilt right to face the sun →"
   pull_away    | false           | "Lined up. Press Go to start cooking."
-  cooked       | false           | "Cooked! Tilt away, and race for the table."
+  overcooking  | true            | "Cooked! Tilt away, or it will burn."
+  cooked       | false           | "Cooked! Race for the table."
   rushing      | true            | "Too fast to cook. Ease off."
   shaded       | false           | "In the shade"
   stopped      | true            | "The spit has stopped. Keep rolling!"
@@ -19,17 +20,22 @@ pub table Hint | is_urgent: Bool | words: Str {
 }
 
 pub fn hint_for(drive: Drive, pace: F64) -> Hint {
-  // It never sends the player to the table with a raw patch, and until then warns of any charring.
+  // It never sends the player to the table with a raw patch, and warns of any charring.
   spec has_raw = any patch in drive.potato.patches { patch.doneness() == :raw }
   spec is_charring = any patch in drive.potato.patches { patch.heat > scorching_heat }
-  claim (result == :cooked) == not has_raw
+  claim (result is :overcooking | :cooked) == not has_raw
   claim (result == :scorching) == (has_raw and is_charring)
 
   // No patch ever chars behind a calm hint.
   claim if is_charring { result.is_urgent }
 
   is_dim = light_percent(drive.beams) < 70
-  if drive.potato.patches.all(patch => patch.doneness() != :raw) { return :cooked }
+  if drive.potato.patches.all(patch => patch.doneness() != :raw) {
+    // The light counts too, or the hint would flash while the heat hovers about the mark.
+    is_at_risk = drive.potato.is_scorching() or light_percent(drive.beams) > 0
+    return if is_at_risk { :overcooking } else { :cooked }
+  }
+
   if drive.potato.is_scorching() { return :scorching }
   if is_dim and drive.aim_error() > well_aimed { return :tilt_left }
   if is_dim and drive.aim_error() < -well_aimed { return :tilt_right }

@@ -1,5 +1,7 @@
+import ./cart { Control }
 import ./chauffeur { controls_for }
 import ./farm { Field }
+import ./verdict { Tally }
 
 test "a good drive hears each hint in its turn" {
   var drive = Drive(Field.garden.course()), heard = List<Hint>()
@@ -9,7 +11,7 @@ test "a good drive hears each hint in its turn" {
     drive.advance(controls_for(drive, 2.3), 40)
   }
 
-  expect heard == [:tilt_right, :pull_away, :stopped, :sizzling, :shaded, :sizzling, :cooked]
+  expect heard == [:tilt_right, :pull_away, :stopped, :sizzling, :shaded, :sizzling, :overcooking]
 }
 
 test "doing as the first hint says finds the sun in every field" {
@@ -36,5 +38,25 @@ test "a cooked potato that's still in the sun isn't left to burn without a warni
   }
 
   hint = hint_for(drive, 2.3)
-  expect hint.is_urgent and hint.words.contains("scorching")
+  expect hint.is_urgent and hint.words.contains("burn")
+}
+
+test "tilting away when the coach says to gives a perfect potato, all across the green band" {
+  set_time_limit(2m)
+  for field in Field.all {
+    for margin in [-0.4, 0.0, 0.4] {
+      var drive = Drive(field.course())
+      while not drive.has_arrived() {
+        held: List<Control> = match hint_for(drive, field.pace) {
+          :overcooking => [:tilt_left]
+          :cooked => [:go]
+          else => controls_for(drive, field.pace + margin)
+        }
+
+        drive.advance(held, 40)
+      }
+
+      expect Tally.of_potato(drive.potato).verdict() == :perfect
+    }
+  }
 }
