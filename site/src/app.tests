@@ -229,6 +229,22 @@ test "standing in the sun blackens the side that faces the mirror, until R bring
   expect gauges(tab)[2] == "Skin 20°C" and tab.count(css(".leg.scorched")) == 0
 }
 
+test "the route has a dark bar wherever the potato smoked, even with no sun on it" {
+  set_time_limit(3m)
+  tab = open_garden()
+  tab.resize(320, 180)
+  line_up(tab)
+  tab.key_down("up")
+  hold(tab, "down", 15s)
+  tab.key_down("left")
+  hold(tab, "down", 1s)
+  wait(2s)
+  expect hint(tab) == "It's scorching! Speed up, or tilt away." and gauges(tab)[4] == "96 m"
+  tab.resize(1280, 800)
+  bars = tab.bounding_boxes(css(".leg.scorched"))
+  expect bars.count(bar => bar.height >= 2.0) == 3
+}
+
 test "the Middle gauge says so once the middle has burnt" {
   set_time_limit(5m)
   tab = open_garden()
