@@ -1,9 +1,17 @@
 // A strip that shows how far the cart has come, and how much sun the potato got along the way.
 import icons { Icon }
 import ../game
+import ../rules/drive { Leg }
 
 // A bar is at its tallest after about a second and a half of full sun.
 const most_light = 40_000
+
+fn bar_percent(leg: Leg) -> Int {
+  // The caption says that dark bars are where it smoked, so each has to be tall enough to see.
+  claim if leg.has_scorched { 15 <= result <= 100 }
+
+  min(leg.light, most_light) * 100 / most_light
+}
 
 pub view Route() {
   live legs = game.drive.legs
@@ -19,7 +27,7 @@ pub view Route() {
     >
       <rect class="driven" width={(@driven / @length * F64(@legs.size)).round_to(1)} height="1"/>
       for i, leg in @legs key i {
-        height = (F64(min(leg.light, most_light)) / F64(most_light)).round_to(2)
+        height = F64(bar_percent(leg)) / 100.0
         <rect
           class="leg"
           class.scorched={leg.has_scorched}
