@@ -40,7 +40,7 @@ It's written in Stet, whose pages are experimental. It has been tried only in Ch
 - Only tested: that the page enters that drive's potato under that drive's field, saves it, and shows it on the menu. A test drives all five fields, and another has a second tab's best saved meanwhile.
 
 **The dashboard tells the truth about the potato.**
-- Proved: the Middle figure is that of the least cooked of the four middle patches, and isn't 100 while one is raw. Its word is "done" just when all four are, and "burnt" just when one is. The coach says "cooked" just when no patch is raw, and until then says "scorching" just when a patch is over the heat that chars. Cooked or not, the hint is an urgent one whenever a patch is that hot. The Skin figure is the heat of the hottest patch of skin.
+- Proved: the Middle figure is that of the least cooked of the four middle patches, and isn't 100 while one is raw. Its word is "done" just when all four are, and "burnt" just when one is. The coach says "cooked" just when no patch is raw, and until then says "scorching" just when a patch is over the heat that chars. Cooked or not, the hint is an urgent one whenever a patch is that hot. The Skin figure is the heat of the hottest patch of skin. A stretch of the route that's marked as scorched has a bar tall enough to see.
 - Only tested: the hints' words, the other hints and figures, and that the page shows each of them.
 
 The rest is only tested: that every field can be cooked perfectly with the four controls, that either edge of the green band earns two stars, that rushing or stopping spoils the potato, as does keeping the marked pace without tilting, and the page itself. The page tests press every key and button in the table above, play whole drives, and read the colors of the plate, a cloud and a windmill's sails. The other scenery was checked by eye.

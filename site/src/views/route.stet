@@ -6,11 +6,15 @@ import ../rules/drive { Leg }
 // A bar is at its tallest after about a second and a half of full sun.
 const most_light = 40_000
 
+// A potato can go on smoking where it gets no sun.
+const least_smoke_percent = 20
+
 fn bar_percent(leg: Leg) -> Int {
   // The caption says that dark bars are where it smoked, so each has to be tall enough to see.
   claim if leg.has_scorched { 15 <= result <= 100 }
 
-  min(leg.light, most_light) * 100 / most_light
+  sun = min(leg.light, most_light) * 100 / most_light
+  if leg.has_scorched { max(sun, least_smoke_percent) } else { sun }
 }
 
 pub view Route() {
