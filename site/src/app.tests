@@ -502,6 +502,15 @@ test "on a phone, the controls are all on the screen and clear of one another" {
   }
 }
 
+test "on a phone that's held sideways, the verdict opens at its top, and isn't cut off" {
+  set_time_limit(3m)
+  tab = open_garden()
+  tab.resize(640, 280)
+  hold(tab, "up", 22s)
+  expect tab.bounding_box(css("h1")).y > tab.bounding_box(css(".tasting")).y
+  expect not tab.overflows_horizontally(css(".tasting"))
+}
+
 test "muting is remembered" {
   tab = open_garden()
   tab.press("m")
