@@ -1,4 +1,4 @@
-import test_tabs { BrowserTab, css, open_tab, role, wait }
+import test_tabs { BrowserTab, css, open_blank_tab, open_tab, role, wait }
 import ./paint/camera { Camera }
 import ./paint/skin { lumpy }
 import ./rules/drive { Drive }
@@ -488,17 +488,56 @@ test "a best that another tab saves during a drive is kept too" {
     == [orchard, "Hold on to your lunch", "Best: 90 done, in 41.5 s"]
 }
 
+fn expect_clear_dashboard(tab: BrowserTab, width: Int, height: Int) {
+  boxes = tab.bounding_boxes(css(".pedal, .instruments, .hint, .top-bar > *"))
+  for i, box in boxes {
+    expect box.x >= 0.0 and box.x + box.width <= F64(width) and box.y + box.height <= F64(height)
+    expect boxes[..i].all(other => not other.overlaps(box))
+  }
+
+  expect not tab.overflows_horizontally(css(".gauge"))
+}
+
 test "on a phone, the controls are all on the screen and clear of one another" {
   tab = open_garden()
   for (width, height) in [(360, 640), (667, 340)] {
     tab.resize(width, height)
-    boxes = tab.bounding_boxes(css(".pedal, .instruments, .hint, .top-bar > *"))
-    for i, box in boxes {
-      expect box.x >= 0.0 and box.x + box.width <= F64(width) and box.y + box.height <= F64(height)
-      expect boxes[..i].all(other => not other.overlaps(box))
-    }
+    expect_clear_dashboard(tab, width, height)
+  }
+}
 
-    expect not tab.overflows_horizontally(css(".gauge"))
+fn expect_readable_sheet(tab: BrowserTab) {
+  sheet = tab.bounding_box(css(".paper"))
+  for part in ["h1", "button:focus"] {
+    box = tab.bounding_box(css(part))
+    expect sheet.y <= box.y and box.y + box.height <= sheet.y + sheet.height
+  }
+
+  expect not tab.overflows_horizontally(css(".paper"))
+}
+
+test "each screen opens with its heading in sight and nothing cut off, in any small window" {
+  set_time_limit(5m)
+  for (width, height) in [(568, 260), (640, 280), (740, 300), (320, 480), (640, 600)] {
+    tab = open_blank_tab()
+    tab.resize(width, height)
+    tab.visit("/")
+    tab.set_frame_rate(10)
+    expect_readable_sheet(tab)
+
+    // This gives the longest title, and then the widest reading on the Pace gauge.
+    tab.click("Molehill Meadow")
+    hold(tab, "right", 400ms)
+    expect_clear_dashboard(tab, width, height)
+    hold(tab, "up", 4s)
+    expect_clear_dashboard(tab, width, height)
+
+    tab.resize(160, 90)
+    while tab.count(css(".hint")) > 0 { hold(tab, "up", 1s) }
+    tab.resize(width, height)
+    wait(2s)
+    expect_readable_sheet(tab)
+    tab.close()
   }
 }
 
