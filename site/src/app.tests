@@ -371,6 +371,9 @@ test "following the hints at the marked pace cooks a perfect potato" {
   expect tab.texts(css(".counts li")) == ["0 raw", "100 done", "0 burnt"]
   expect counts_on_plate(tab) == ["0 raw", "100 done", "0 burnt"]
   expect tab.is_visible("Your best")
+  tab.resize(568, 260)
+  expect not tab.overflows_horizontally(css(".tasting"))
+  tab.resize(1280, 800)
 
   // It isn't their best while another tab has saved a quicker one.
   saved = tab.stored(:local, "records")

@@ -24,3 +24,8 @@
 @media (max-height: 560px) {
   .pedal { width: 4rem; height: 3.8rem; font-size: 0.7rem }
 }
+
+/* Here the gauges are between the pedals, and need the room. */
+@media (orientation: landscape) {
+  .pedal { max-width: 8.5vw }
+}

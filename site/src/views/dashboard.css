@@ -39,4 +39,5 @@ h1 { margin: 0 auto 0 0; font-size: 1.3rem; color: white; text-shadow: 0 2px 3px
 /* On a phone that's held sideways, the hint would cover the cart. */
 @media (orientation: landscape) and (max-height: 560px) {
   .hint { position: fixed; inset: 0.7rem 0 auto }
+  h1 { max-width: calc(50vw - 12rem); font-size: min(1.3rem, 2.8vw) }
 }

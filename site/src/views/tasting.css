@@ -13,7 +13,7 @@
 @keyframes appear { from { opacity: 0 } }
 
 h1 { font-size: 2rem; font-weight: 800; line-height: 1.1; color: var(--red) }
-.summary { display: flex; justify-content: space-between; align-items: center; color: var(--faint) }
+.summary { display: flex; flex-wrap: wrap; gap: 0.2rem 0.5rem; justify-content: space-between; align-items: center; color: var(--faint) }
 .summary :global(.stars) { font-size: 1.7em }
 .counts, .where-next { display: flex; gap: 0.5rem; padding: 0; list-style: none }
 .counts li { flex: 1; margin: 0; padding: 0.4rem; border-radius: var(--radius); text-align: center }
@@ -22,7 +22,10 @@ h1 { font-size: 2rem; font-weight: 800; line-height: 1.1; color: var(--red) }
 .done { background: hsl(43 94% 66%) }
 .burnt { background: hsl(14 32% 16%); color: var(--paper) }
 figcaption { margin-top: 0.3rem; font-size: 0.75rem; color: var(--faint) }
-.where-next button { flex: 1; padding-inline: 0.3rem }
+.where-next button { flex: 1; padding-inline: 0.3rem; white-space: normal }
+
+/* These stay in sight, or focusing one would scroll the verdict out of it. */
+.where-next { position: sticky; bottom: 0; background: var(--paper); box-shadow: 0 0.6rem 0 1rem var(--paper) }
 
 @media (orientation: portrait) {
   .tasting { inset: auto auto 0.75rem 50%; width: min(28rem, 100% - 1.5rem); max-height: 53%; translate: -50% 0 }
