@@ -36,7 +36,7 @@ It's written in Stet, whose pages are experimental. It has been tried only in Ch
 - Only tested: the verdict's words, the advice, and that the page shows the counts of the potato on the plate.
 
 **The best potato from each field is kept.**
-- Proved: entering a result keeps whichever has more patches done, or the quicker of two that are equal, and leaves every other field as it was. The page enters one only when the player's own drive has reached the table. That last proof rests on Stet's experimental model of a page.
+- Proved: entering a result keeps whichever has more patches done, or the quicker of two that are equal, and leaves every other field as it was. The page enters one only when the player's own drive has reached the table. That last proof rests on Stet's experimental model of a page. The compiler checks that only arriving and muting write to the browser's storage.
 - Only tested: that the page enters that drive's potato under that drive's field, saves it, and shows it on the menu. A test drives all five fields, and another has a second tab's best saved meanwhile.
 
 **The dashboard tells the truth about the potato.**

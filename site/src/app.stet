@@ -21,6 +21,9 @@ claim never uses Records.enter except [game.arrive]
 
 claim before game.arrive() { game.phase == :driving and game.drive.has_arrived() }
 
+// Nothing else can replace or erase what's saved.
+claim never uses Storage except [Storage.get, game.arrive, sound.toggle]
+
 fn press_key(event: KeyEvent) {
   ignore_repeat(event)
   if game.phase == :choosing { return }

@@ -6,8 +6,8 @@ import ./verdict { Tally }
 pub data Lunch { tally: Tally, ms: Int }
 pub Lunch is Json
 
-// The map's keys are the fields' names.
-pub data Records { bests: Map<Text, Lunch> = Map() }
+// The map's keys are the fields' names. It's private, so that a best can only get in by `enter`.
+pub type Records { bests: Map<Text, Lunch> = Map() }
 pub Records is Json
 
 pub fn Lunch.seconds(self) -> F64 { F64(@ms) / 1000.0 }
@@ -16,6 +16,8 @@ pub fn Lunch.seconds(self) -> F64 { F64(@ms) / 1000.0 }
 fn Lunch.beats(self, other: Lunch) -> Bool {
   if @tally.done == other.tally.done { @ms < other.ms } else { @tally.done > other.tally.done }
 }
+
+pub fn Records.new() -> Records { Records {} }
 
 pub fn Records.best_in(self, field: Field) -> Lunch? { @bests.get(field.name) }
 
