@@ -3,7 +3,9 @@ import ./cart { Cart, Control, most_tilt, top_speed }
 import ./course { Course }
 import ./dish { Dish }
 import ./geometry { Oval }
-import ./potato { Potato, Step, is_untouched, ray_heat_per_ms, stays_cooked, total_heat }
+import ./potato {
+  Potato, Step, cooks_only_where_hot, is_untouched, ray_heat_per_ms, stays_cooked, total_heat,
+}
 import ./sunlight { Beam, gives_heat, lit_patches, shine, sun_rays }
 
 pub const leg_length = 2.0
@@ -105,6 +107,9 @@ fn Drive.step(edit self, held: [Control], ms: Step) {
   // The potato gains no more heat than is brought by the rays that the brief allows.
   claim total_heat(@potato.patches)
     <= total_heat(old @potato.patches) + heating_rays(@course, @cart, @ms) * ray_heat_per_ms * ms
+
+  // Whatever a step calls, a patch has to be hot to cook or to char.
+  claim cooks_only_where_hot(old @potato, @potato)
 
   // What's drawn is what cooks.
   claim identical(

@@ -53,12 +53,21 @@ fn Patch.cooked_for(self, ms: Step) -> Patch {
 pub type Potato { pub readonly patches: List<Patch> }
   claim @patches.size == patch_count
   claim every method { stays_cooked(old self, self) }
+  claim every method { cooks_only_where_hot(old self, self) }
 
 // No cooked patch has become raw, and no burnt one has recovered.
 pub spec fn stays_cooked(before: Potato, after: Potato) -> Bool {
   before.patches.size == after.patches.size and every i, was in before.patches {
     (was.doneness() == :raw or after.patches[i].doneness() != :raw)
       and (was.doneness() != :burnt or after.patches[i].doneness() == :burnt)
+  }
+}
+
+pub spec fn cooks_only_where_hot(before: Potato, after: Potato) -> Bool {
+  before.patches.size == after.patches.size and every i, was in before.patches {
+    now = after.patches[i]
+    (now.cooking == was.cooking or now.heat > cooking_heat)
+      and (now.charring == was.charring or now.heat > scorching_heat)
   }
 }
 
@@ -84,13 +93,8 @@ pub fn Potato.bake(edit self, lit: [PatchId], ms: Step) {
   claim 500 * total_heat(@patches)
     >= 499 * (total_heat(old @patches) + lit.size * ray_heat_per_ms * ms)
 
-  // Time alone cooks nothing. A patch has to be hot.
+  // Time alone cooks nothing.
   claim if lit.is_empty() and is_untouched(old self) { is_untouched(self) }
-  claim every i, was in old @patches {
-    now = @patches[i]
-    (now.cooking == was.cooking or now.heat > cooking_heat)
-      and (now.charring == was.charring or now.heat > scorching_heat)
-  }
 
   absorb(edit @patches, lit, ms)
   conduct(edit @patches, ms)
