@@ -118,3 +118,17 @@ test "rays land just where a speck of light would" (
     expect (follow(ray, dish, [tree]) is :landed(_, _, _)) == left
   }
 }
+
+// Far off the sun, a reflection can strike the mirror again. The model follows it, and `follow`
+// doesn't.
+test "no ray lands from far off the sun, not even by a second bounce" {
+  set_time_limit(2m)
+  distant_tree = Oval.circle(point(90.0, 0.0), 1.0)
+  for degrees in 20..=140 by 5 {
+    dish = Dish { ..upright, angle: F64(degrees).to_radians(), spin: F64(degrees) }
+    for ray in sun_rays(dish.pivot, 0.0) {
+      expect not speck_lands(ray, dish, distant_tree)
+      expect follow(ray, dish, []) is not :landed(_, _, _)
+    }
+  }
+}
