@@ -109,13 +109,25 @@ test "rays land just where a speck of light would" (
 
   ray = sun_rays(dish.pivot, angle)[Int(which) % ray_count]
 
-  // The model moves in steps, so it can't judge a ray that grazes an edge. There, the rays just to
-  // either side disagree.
-  [left, right] = [-0.012, 0.012].map(
+  // The model moves in steps, so it can't judge a ray that grazes an edge. There, a ray just to
+  // one side disagrees with it.
+  [left, lands, right] = [-0.012, 0.0, 0.012].map(
     dx => speck_lands(Ray { ..ray, from: ray.from + point(dx, 0.0) }, dish, tree)
-  ) else panic("there are two")
-  if left == right {
-    expect (follow(ray, dish, [tree]) is :landed(_, _, _)) == left
+  ) else panic("there are three")
+  if left == lands and right == lands {
+    expect (follow(ray, dish, [tree]) is :landed(_, _, _)) == lands
+  }
+}
+
+test "a ray lands through a slit between the rim of the dish and a tree's shade" {
+  sun = 11.0 / 180.0
+  dish = Dish { pivot: point(3.0, 1.0), angle: sun - 32.0 / 450.0 }
+  tree = Oval { center: point(1.875, 6.0), radii: point(0.9, 0.4), angle: 0.5 }
+  middle = sun_rays(dish.pivot, sun)[1]
+  for (dx, lands) in [(-0.012, false), (0.0, true), (0.012, false)] {
+    ray = Ray { ..middle, from: middle.from + point(dx, 0.0) }
+    expect speck_lands(ray, dish, tree) == lands
+    expect (follow(ray, dish, [tree]) is :landed(_, _, _)) == lands
   }
 }
 
