@@ -18,6 +18,15 @@ It's written in Stet, whose pages are experimental. It has been tried only in Ch
     stet prove          # proves the claims
     stet test           # runs the tests, and needs Chromium
 
+## Questions for the owner
+
+The brief doesn't settle these, so each is left as it was built.
+
+- **Should a perfect potato need tilting?** Aiming once at the gate and creeping at about half the marked pace earns three stars in the garden, the meadow and on Windmill Hill. It only costs time, which just settles ties. A time limit or steeper ground would stop that.
+- **Should one damaged best cost the others?** If any saved best can't be read, the menu shows none, and the next lunch starts a new list. The old text is kept under `records.unread`. The page never writes such a best itself. It could keep the ones that it can read.
+- **Should the coach object sooner to speed?** It waits until 1 m/s over the marked pace, though the green band ends at 0.4. At 0.8 over, it seldom objects, and half of the orchard's potato is raw.
+- **Should the shortcuts work everywhere?** R and M do nothing while paused, or on a layout that hasn't got those letters. While a tooltip shows, the first Esc only closes it, and the drive goes on.
+
 ## The rules
 
 **Only rays that reach the dish unshaded and reflect onto the potato add heat.**
@@ -27,7 +36,7 @@ It's written in Stet, whose pages are experimental. It has been tried only in Ch
 - Only tested: rays aren't traced against the ground, nor reflections against shade, so tests check that neither could be in the way. They sample each field every 12 cm, at 13 tilts, and at leans up to the worst that any driving could cause. It's proved that the dish never passes its stops, nor the cart its top speed.
 
 **A cooked patch never becomes raw again.**
-- Proved of every method that changes a potato or a drive. A burnt patch stays burnt, too.
+- Proved of every method that changes a potato or a drive. A burnt patch stays burnt, too. That wouldn't cover a plain function that was added to potato.stet or drive.stet and called from outside a method.
 - Only tested: how long a patch takes to cook or to burn, and when the page swaps the whole drive for a new one, as it does on starting over and not on pausing.
 
 **The raw, done and burnt patches add up to the whole potato, and the verdict comes from those counts.**
@@ -41,9 +50,9 @@ It's written in Stet, whose pages are experimental. It has been tried only in Ch
 
 **The dashboard tells the truth about the potato.**
 - Proved: the Middle figure is that of the least cooked of the four middle patches, and isn't 100 while one is raw. Its word is "done" just when all four are, and "burnt" just when one is. The coach says "cooked" just when no patch is raw, and until then says "scorching" just when a patch is over the heat that chars. Cooked or not, the hint is an urgent one whenever a patch is that hot. The Skin figure is the heat of the hottest patch of skin. A stretch of the route that's marked as scorched has a bar tall enough to see.
-- Only tested: the hints' words, the other hints and figures, and that the page shows each of them.
+- Only tested: the hints' words, the other hints and figures, which stretches are marked, and that the page shows each of them.
 
-The rest is only tested: that every field can be cooked perfectly with the four controls, that either edge of the green band earns two stars, that rushing or stopping spoils the potato, as does keeping the marked pace without tilting, and the page itself. The page tests press every key and button in the table above, play whole drives, and read the colors of the plate, a cloud and a windmill's sails. The other scenery was checked by eye.
+The rest is only tested: that every field can be cooked perfectly with the four controls, that either edge of the green band earns two stars, and three for a driver who tilts away when told to, that rushing or stopping spoils the potato, as does keeping the marked pace without tilting, and the page itself. The page tests press every key and button in the table above, hold keys down, drag with a second finger on the screen, play whole drives, look at each screen in five small windows, and read the colors of the plate, a cloud and a windmill's sails. The other scenery was checked by eye.
 
 No test listens to the sound. Hiding the tab is tested to pause the game, but moving to another window isn't, since the test browser has no step for that. The proofs don't rule out a panic, and most say nothing about a call that ends in one.
 
@@ -58,6 +67,6 @@ No test listens to the sound. Hiding the tab is tested to pause the game, but mo
 
 ## The code
 
-In site/src, rules/ has the game and its claims, with no vars or views. paint/ draws on the canvases, and views/ has the markup. game.stet, input.stet and sound.stet hold the state.
+In site/src, rules/ has the game and its claims, with no vars or views. paint/ draws on the canvases, and views/ has the markup. game.stet, input.stet and sound.stet hold the state, and keyboard.stet says what each key does.
 
 The page uses Stet's look, icons, dialog, tooltips and shortcuts. The driving keys don't go through widgets/shortcuts, which reports presses and not how long a key is held. The line of coaching isn't a toast, since it lasts for as long as it's true and not for a set time.
