@@ -71,22 +71,29 @@ fn speck_lands(ray: Ray, dish: Dish, shade: Oval) -> Bool {
   axis = point(-dish.angle.sin(), dish.angle.cos())
   focus = dish.pivot + axis * 1.5
   potato = Oval { center: focus, radii: point(0.37, 0.28), angle: dish.angle + dish.spin }
+  near_potato = Oval { ..potato, radii: point(0.375, 0.285) }
   var spot = ray.at(50.0), heading = copy ray.heading, has_bounced = false, was_in_bowl = true
-  for _ in 0..3500 {
-    spot += heading * 0.004
+  var step = 0.004, gone = 0.0
+  while gone < 14.0 {
+    spot += heading * step
+    gone += step
     if is_inside(potato, spot) { return has_bounced }
     if is_inside(shade, spot) { return false }
 
-    is_in_bowl = (spot - focus).length() < (spot - dish.pivot).dot(axis) + 1.5
+    depth = (spot - dish.pivot).dot(axis) + 1.5 - (spot - focus).length()
+    is_in_bowl = depth > 0.0
     if is_in_bowl != was_in_bowl and (spot - dish.pivot).cross(axis).abs() <= 1.7 {
       if is_in_bowl { return false }
-      spot -= heading * 0.004
+      spot -= heading * step
       normal = ((focus - spot).normalize_or_zero() + axis).normalize_or_zero()
       heading -= normal * (2.0 * heading.dot(normal))
       has_bounced = true
     } else {
       was_in_bowl = is_in_bowl
     }
+
+    // The mirror brings neighboring rays together, so they may all miss the potato by a hair.
+    step = if depth.abs() < 0.01 or is_inside(near_potato, spot) { 0.00001 } else { 0.004 }
   }
 
   false
@@ -129,6 +136,14 @@ test "a ray lands through a slit between the rim of the dish and a tree's shade"
     expect speck_lands(ray, dish, tree) == lands
     expect (follow(ray, dish, [tree]) is :landed(_, _, _)) == lands
   }
+}
+
+test "a reflection that misses the potato by a tenth of a millimeter doesn't land" {
+  sun = 114.0 / 180.0
+  dish = Dish { pivot: point(3.0, 1.0), angle: sun - 84.0 / 450.0, spin: 42.0 }
+  tree = Oval { center: point(3.0, 6.0), radii: point(0.9, 0.4), angle: 0.5 }
+  ray = sun_rays(dish.pivot, sun)[15]
+  expect follow(ray, dish, [tree]) is :strayed(_) and not speck_lands(ray, dish, tree)
 }
 
 // Far off the sun, a reflection can strike the mirror again. The model follows it, and `follow`
