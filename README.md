@@ -18,14 +18,22 @@ It's written in Stet, whose pages are experimental. It has been tried only in Ch
     stet prove          # proves the claims
     stet test           # runs the tests, and needs Chromium
 
-## Questions for the owner
+## What the owner has settled
 
-The brief doesn't settle these, so each is left as it was built.
+- **A perfect potato needn't take tilting.** Creeping is a fair way for a beginner to win, and the stars come from the three counts alone.
+- **A best that can be read is never hidden or lost because another one is damaged.** One that can't be read counts as none for its own field, and the next save drops it. If the saved text can't be read as a list of bests at all, as when it isn't JSON, the menu shows none and the next lunch starts a new list. The old text is then kept under `records.unread`.
+- **The coach agrees with the green band.** It never says "Sizzling" above the band, and never tells you to slow down within the band or in the shade. The hints for a cooked potato, scorching, tilting and the gate come first. After those, it shows the first of these that applies:
 
-- **Should a perfect potato need tilting?** Aiming once at the gate and creeping at about half the marked pace earns three stars in the garden, the meadow and on Windmill Hill. It only costs time, which just settles ties. A time limit or steeper ground would stop that.
-- **Should one damaged best cost the others?** If any saved best can't be read, the menu shows none, and the next lunch starts a new list. The old text is kept under `records.unread`. The page never writes such a best itself. It could keep the ones that it can read.
-- **Should the coach object sooner to speed?** It waits until 1 m/s over the marked pace, though the green band ends at 0.4. At 0.8 over, it seldom objects, and half of the orchard's potato is raw.
-- **Should the shortcuts work everywhere?** R and M do nothing while paused, or on a layout that hasn't got those letters. While a tooltip shows, the first Esc only closes it, and the drive goes on.
+  | When | Hint | Tone |
+  |-|-|-|
+  | Sun is under 70%, at any speed | In the shade. Hurry through! | calm |
+  | More than 1 m/s over the marked pace | Too fast to cook. Ease off. | urgent |
+  | Past the top of the band, which is 0.4 m/s over | A bit fast. Ease back to the green. | calm |
+  | Under 0.2 m/s | The spit has stopped. Keep rolling! | urgent |
+  | Otherwise | Sizzling. Tap Go to hold a steady pace. | calm |
+
+- **One press of Esc pauses, whichever tooltip shows, and R and M work while paused.** R does what Start over does. M mutes or unmutes, and the game stays paused. A held key acts once, and a driving key is never a shortcut. On a layout without the letters R and M, use the buttons.
+- **A muted game makes no sound.**
 
 ## The rules
 
