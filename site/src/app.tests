@@ -491,6 +491,76 @@ test "a best that another tab saves during a drive is kept too" {
     == [orchard, "Hold on to your lunch", "Best: 90 done, in 41.5 s"]
 }
 
+// The counts don't add up, or there's no time, or it's only a word.
+const damaged_bests: List<Text> = [
+  `{"tally":{"raw":4,"done":99,"burnt":6},"ms":50000}`,
+  `{"tally":{"raw":4,"done":90,"burnt":6}}`,
+  `"oops"`,
+]
+
+fn bests_with(orchard: Str) -> Text {
+  garden = `{"tally":{"raw":4,"done":90,"burnt":6},"ms":41500}`
+  mill = `{"tally":{"raw":0,"done":100,"burnt":0},"ms":52000}`
+  "\{\"bests\":\{\"garden\":{garden},\"orchard\":{orchard},\"mill\":{mill}}}"
+}
+
+fn open_with_saved(records: Str) -> BrowserTab {
+  tab = open_blank_tab()
+  tab.store(:local, "records", records)
+  tab.visit("/")
+  tab.set_frame_rate(10)
+  tab
+}
+
+fn expect_garden_and_mill_kept(
+  tab: BrowserTab,
+  orchard: Str = "In and out of the shade",
+  meadow: Str = "Hold on to your lunch",
+) {
+  menu: List<Text> = [
+    "Best: 90 done, in 41.5 s",
+    orchard,
+    meadow,
+    "Best: 100 done, in 52.0 s",
+    "Low sun, steep ground",
+  ]
+  expect tab.texts(css("li small")) == menu
+  expect List.filled_by(5, i => tab.count(css("li:nth-child({i + 1}) .earned"))) == [2, 0, 0, 3, 0]
+}
+
+test "a damaged best hides no other, and they outlast the next save" {
+  set_time_limit(5m)
+  for damaged in damaged_bests {
+    tab = open_with_saved(bests_with(damaged))
+    expect_garden_and_mill_kept(tab)
+    tab.click("Molehill Meadow")
+    meadow = rush_to_table(tab)
+    tab.reload()
+    expect_garden_and_mill_kept(tab, meadow: meadow)
+    tab.close()
+  }
+}
+
+test "even a poor potato takes the place of a damaged best" {
+  set_time_limit(3m)
+  tab = open_with_saved(bests_with(damaged_bests[0]))
+  tab.click("The Orchard")
+  orchard = rush_to_table(tab)
+  tab.reload()
+  expect_garden_and_mill_kept(tab, orchard: orchard)
+}
+
+test "text that's too damaged to be a list of bests is set aside, and a new list begins" {
+  set_time_limit(3m)
+  tab = open_with_saved("oops")
+  var menu: List<Text> = Field.all.map(field => "{field.about}")
+  expect tab.texts(css("li small")) == menu
+  tab.click("Kitchen Garden")
+  menu[0] = rush_to_table(tab)
+  tab.reload()
+  expect tab.texts(css("li small")) == menu and tab.stored(:local, "records.unread") == "oops"
+}
+
 fn expect_clear_dashboard(tab: BrowserTab, width: Int, height: Int) {
   boxes = tab.bounding_boxes(css(".pedal, .instruments, .hint, .top-bar > *"))
   for i, box in boxes {
