@@ -17,7 +17,7 @@ pub var field = shown_first
 pub var drive = Drive(shown_first.course())
 pub var ms_at_table = 0
 
-live saved = storage.slot("records", Records())
+live saved = storage.slot("records", Records(), from_text: Records.from_saved)
 pub live bests = @saved.value
 
 tested claim @drive.course == @field.course()

@@ -19,6 +19,8 @@ fn Lunch.beats(self, other: Lunch) -> Bool {
 
 pub fn Records.new() -> Records { Records {} }
 
+pub fn Records.from_saved(text: Str) -> Records? { json.try_decode<Records>(text) }
+
 pub fn Records.best_in(self, field: Field) -> Lunch? { @bests.get(field.name) }
 
 pub fn Records.enter(edit self, field: Field, lunch: Lunch) {

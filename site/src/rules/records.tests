@@ -18,5 +18,61 @@ test "saved counts that don't make a whole potato are refused" {
   expect json.try_decode<Tally>(`{"raw":5,"done":100,"burnt":0}`) is none
 }
 
+// What might be saved under a field's name.
+type Entry =
+  | intact(Lunch)
+  | missing
+  | miscounted(raw: u8, done: u8, burnt: u8)
+  | untimed(Tally)
+  | other_json(json.Sample)
+  | odd_json(Oddity)
+
+// Each of these is JSON, but would stop a strict parser that looked inside it.
+type Oddity = repeated_name | half_a_character | huge_number | deep_nest
+
+fn Entry.saved_text(self) -> Text? {
+  match self {
+    :intact(best) => json.encode(best)
+    :missing => none
+    :miscounted(raw, done, burnt) => {
+      spare = if Int(raw) + done + burnt == 100 { 1 } else { 0 }
+      json.fill(`{"tally":{"raw":?,"done":?,"burnt":?},"ms":50000}`, raw + spare, done, burnt)
+    }
+    :untimed(tally) => json.fill(`{"tally":?}`, tally)
+    :other_json(sample) => sample.tree().json()
+    :odd_json(:repeated_name) => `{"ms":1,"ms":2}`
+    :odd_json(:half_a_character) => `"\ud800"`
+    :odd_json(:huge_number) => `{"tally":{"raw":0,"done":100,"burnt":0},"ms":1e999}`
+    :odd_json(:deep_nest) => "[".repeat(2000) + "]".repeat(2000)
+  }
+}
+
+test "just the intact bests are read and saved again, whatever is beside them" (
+  entries: [Entry; 5],
+) {
+  var members = List<Text>()
+  for field in Field.all {
+    if entries[Int(field)].saved_text() is some(text) { members.push("\"{field.name}\":{text}") }
+  }
+
+  records = Records.from_saved("\{\"bests\":\{{members.join(",")}}}")
+  saved_again = Records.from_saved(json.encode(records))
+  for field in Field.all {
+    expected: Lunch? = if entries[Int(field)] is :intact(best) { best } else { none }
+    expect records?.best_in(field) == expected and saved_again?.best_in(field) == expected
+  }
+}
+
+test "a field that's saved twice keeps the best that can be read" {
+  good = "\"mill\":{json.encode(lunch(80, 50_000))}"
+  members = each("{good},\"mill\":0", "\"mill\":0,{good}")
+  expect Records.from_saved("\{\"bests\":\{{members}}}")?.best_in(:mill) == lunch(80, 50_000)
+}
+
+test "text that isn't a list of bests can't be read" {
+  expect Records.from_saved(each("", "oops", "[]", "7", `{"bests":[]}`, `{"bests":{"mill":`))
+    is none
+}
+
 // Bests are saved under these names, so renaming a field would lose its best.
 expect Field.all.map(field => field.name).join(" ") == "garden orchard meadow mill sunset"
