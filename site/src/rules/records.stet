@@ -6,7 +6,7 @@ import ./verdict { Tally }
 pub data Lunch { tally: Tally, ms: Int }
 pub Lunch is Json
 
-// The map's keys are the fields' names. It's private, so that a best can only get in by `enter`.
+// The map's keys are the fields' names. It's private, so a new best can only get in by `enter`.
 pub type Records { bests: Map<Text, Lunch> = Map() }
 pub Records is Json
 
@@ -19,7 +19,24 @@ fn Lunch.beats(self, other: Lunch) -> Bool {
 
 pub fn Records.new() -> Records { Records {} }
 
-pub fn Records.from_saved(text: Str) -> Records? { json.try_decode<Records>(text) }
+// Returns none only if the text isn't a list of bests at all.
+pub fn Records.from_saved(text: Str) -> Records? {
+  if json.try_decode<Records>(text) is some(intact) { return intact }
+  salvage(text) catch _ { return none }
+}
+
+// Keeps each best that can be read. The list is parsed without looking inside its bests, so that
+// nothing in one of them can fail the rest.
+fn salvage(text: Str) -> Records {
+  list_only = json.Options { max_depth: 2, keep_deeper_raw: true, allow_duplicates: true }
+  saved = json.parse_with(text, list_only)
+  var records = Records()
+  for entry in saved.at("bests").entries() {
+    records.bests[entry.name] = json.try_decode<Lunch>(entry.value.json()) else continue
+  }
+
+  records
+}
 
 pub fn Records.best_in(self, field: Field) -> Lunch? { @bests.get(field.name) }
 
