@@ -120,6 +120,20 @@ test "the game stays paused while Escape is held down" {
   expect tab.is_visible("Carry on")
 }
 
+fn is_paused(tab: BrowserTab) -> Bool { tab.is_visible("Carry on") }
+
+test "one press of Escape pauses while the Pause button's tooltip shows, and a second carries on" {
+  tab = open_garden()
+  hold(tab, "up", 500ms)
+  tab.hover("Pause")
+  wait(500ms)
+  expect tab.has_text(role(:tooltip), "Esc")
+  tab.press("escape")
+  expect is_paused(tab)
+  tab.press("escape")
+  expect not is_paused(tab)
+}
+
 test "a key that's held down acts only once, whichever button has the focus" {
   set_time_limit(3m)
   tab = open_garden()
