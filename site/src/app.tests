@@ -134,6 +134,39 @@ test "one press of Escape pauses while the Pause button's tooltip shows, and a s
   expect not is_paused(tab)
 }
 
+test "each press of Escape pauses or carries on, whichever tooltip shows or is about to" {
+  set_time_limit(3m)
+  tab = open_garden()
+  tab.resize(480, 270)
+  buttons = ["Mute", "New potato", "Pause"]
+  expect tab.count(css("[data-tip]")) == buttons.size
+  for by_mouse in [true, false] {
+    for rest in [500ms, 100ms] {
+      for button in buttons {
+        if by_mouse {
+          tab.hover(button)
+        } else {
+          tab.point_at(css(".stage"), 100.0, 100.0)
+          tab.focus(button)
+        }
+
+        wait(rest)
+        if rest == 500ms { expect tab.has_text(role(:tooltip), button) }
+
+        // The key is held for long enough that a tooltip could come back before it repeats.
+        for should_pause in [true, false, true, false] {
+          tab.key_down("escape")
+          expect is_paused(tab) == should_pause
+          wait(500ms)
+          tab.key_repeat("escape")
+          tab.key_up("escape")
+          expect is_paused(tab) == should_pause
+        }
+      }
+    }
+  }
+}
+
 test "a key that's held down acts only once, whichever button has the focus" {
   set_time_limit(3m)
   tab = open_garden()
