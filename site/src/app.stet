@@ -1,4 +1,5 @@
 // A game in which the player drives a mirrored dish across a farm, and cooks a potato on the way.
+import browser
 import widgets/tooltips
 import ./game
 import ./input
@@ -29,14 +30,30 @@ fn press_key(event: KeyEvent) {
   if game.phase == :choosing { return }
   shortcut = input.press_key(event) else return
   match shortcut {
-    :pause => game.pause()
     :start_over => game.start_over()
     :mute => sound.toggle()
   }
 }
 
+// A tooltip keeps Escape from every element's handler, so this hears it at the window first.
+fn pause_on_escape() {
+  window.on_keydown(event => {
+    is_chord = event.shift_key or event.ctrl_key or event.alt_key or event.meta_key
+    if event.key != "Escape" or event.repeat or is_chord or game.phase != :driving { return }
+
+    // Otherwise the same press would close the dialog.
+    event.prevent_default()
+    game.pause()
+  }, capture: true)
+}
+
 view Page() {
-  <main class="light" on.keydown={press_key(event)} on.keyup={input.release_key(event)}>
+  <main
+    class="light"
+    on.mount={pause_on_escape()}
+    on.keydown={press_key(event)}
+    on.keyup={input.release_key(event)}
+  >
     <Stage/>
     match game.phase {
       :choosing => <Menu/>

@@ -2,10 +2,9 @@
 import widgets/shortcuts
 import ./rules/cart { Control }
 
-pub type Shortcut = pause | start_over | mute
+pub type Shortcut = start_over | mute
 
 const commands = [
-  shortcuts.Command { id: Shortcut.pause, label: "Pause", keys: "escape" },
   shortcuts.Command { id: Shortcut.start_over, label: "New potato", keys: "r" },
   shortcuts.Command { id: Shortcut.mute, label: "Mute", keys: "m" },
 ]
