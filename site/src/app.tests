@@ -167,6 +167,12 @@ test "each press of Escape pauses or carries on, whichever tooltip shows or is a
   }
 }
 
+// Any key hides a tooltip, even one that's only repeating.
+fn screen_without_tooltip(tab: BrowserTab) -> Text {
+  [tip] = tab.texts(role(:tooltip)) else return tab.screen()
+  tab.screen().strip_suffix("\n{tip}") else panic("the tooltip is drawn last")
+}
+
 test "a key that's held down acts only once, whichever button has the focus" {
   set_time_limit(3m)
   tab = open_garden()
@@ -177,9 +183,9 @@ test "a key that's held down acts only once, whichever button has the focus" {
       if not tab.is_visible(button) { tab.click("Pause") }
       tab.focus(button)
       tab.key_down(key)
-      after_one_press = tab.screen()
+      after_one_press = screen_without_tooltip(tab)
       tab.key_repeat(key)
-      expect tab.screen() == after_one_press
+      expect screen_without_tooltip(tab) == after_one_press
       tab.key_up(key)
     }
   }
