@@ -27,9 +27,13 @@ claim never uses Storage except [Storage.get, game.arrive, sound.toggle]
 
 fn press_key(event: KeyEvent) {
   ignore_repeat(event)
-  if game.phase == :choosing { return }
-  shortcut = input.press_key(event) else return
-  match shortcut {
+  shortcut = match game.phase {
+    :choosing => none
+    :paused => input.shortcut_for(event)
+    else => input.press_key(event)
+  }
+
+  match shortcut else return {
     :start_over => game.start_over()
     :mute => sound.toggle()
   }
@@ -61,7 +65,7 @@ view Page() {
       :slicing => <p class="sr-only" role="status">"Slicing the potato open"</p>
       :tasting => <Tasting/>
     }
-    if game.phase == :paused { <PauseDialog/> }
+    if game.phase == :paused { <PauseDialog on.key={press_key(value)}/> }
     <tooltips.Tooltips/>
   </main>
 }

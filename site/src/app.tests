@@ -359,6 +359,40 @@ test "both buttons that start over bring a cold potato to the same field" {
   }
 }
 
+fn is_muted(tab: BrowserTab) -> Bool { tab.count(css("[aria-label=Mute][aria-pressed=true]")) == 1 }
+
+test "while paused, M only mutes or unmutes, and R starts over" {
+  set_time_limit(2m)
+  tab = open_garden()
+  hold(tab, "up", 2s)
+  before = gauges(tab)
+  expect before[2] != "Skin 20°C" and before[4] != "100 m"
+  tab.press("escape")
+  for should_mute in [true, false, true] {
+    tab.key_down("m")
+    tab.key_repeat("m")
+    tab.key_up("m")
+    wait(200ms)
+    expect is_muted(tab) == should_mute and is_paused(tab) and gauges(tab) == before
+  }
+
+  tab.key_down("r")
+  expect not is_paused(tab) and gauges(tab)[2] == "Skin 20°C" and gauges(tab)[4] == "100 m"
+
+  // R is still down, and mustn't throw the new drive away too.
+  hold(tab, "up", 500ms)
+  tab.key_repeat("r")
+  expect gauges(tab)[2] != "Skin 20°C"
+}
+
+test "while paused, a driving key does nothing" {
+  tab = open_garden()
+  tab.press("escape")
+  for key in ["up", "down", "left", "right", "w", "a", "s", "d"] { tab.key_down(key) }
+  tab.click("Carry on")
+  expect held(tab).is_empty()
+}
+
 test "the green band on the Pace gauge is around the field's own pace" {
   set_time_limit(2m)
   tab = open_field("The Orchard")

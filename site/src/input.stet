@@ -9,6 +9,7 @@ var pointers = Map<Int, Control>()
 pub live held =
   Control.all.filter(control => @keys.is_holding(control) or @pointers.values().has(control))
 
+pub fn shortcut_for(event: KeyEvent) -> Shortcut? { @keys.shortcut_for(event) }
 pub fn press_key(event: KeyEvent) -> Shortcut? { @keys.press(event) }
 pub fn release_key(event: KeyEvent) { @keys.release(event) }
 pub fn press_pointer(id: Int, control: Control) { @pointers[id] = control }

@@ -26,13 +26,15 @@ pub fn Keyboard.is_holding(self, control: Control) -> Bool {
   @down.any(code => control_for(code) == control)
 }
 
-// Holds the key's control, or else returns its shortcut, if it has either. Shortcuts go by the
-// letter, so some layouts put one on a driving key, and there the driving wins.
-pub fn Keyboard.press(edit self, event: KeyEvent) -> Shortcut? {
-  if control_for(event.code) is none {
-    return if event.repeat { none } else { @listener.press(event, commands) }
-  }
+// Shortcuts go by the letter, so some layouts put one on a driving key, and there the driving wins.
+pub fn Keyboard.shortcut_for(edit self, event: KeyEvent) -> Shortcut? {
+  if event.repeat or control_for(event.code) is not none { return none }
+  @listener.press(event, commands)
+}
 
+// Holds the key's control, or else returns its shortcut, if it has either.
+pub fn Keyboard.press(edit self, event: KeyEvent) -> Shortcut? {
+  if control_for(event.code) is none { return @shortcut_for(event) }
   if event.ctrl or event.alt or event.meta { return none }
   event.prevent_default()
   @down.add(event.code)

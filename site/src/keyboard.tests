@@ -22,6 +22,7 @@ test "a driving key drives and does nothing else, whatever the layout has it typ
     for typed in u8('!')..=u8('~') {
       var keys = Keyboard()
       event = KeyEvent { key: "{Char(typed)}", code }
+      expect keys.shortcut_for(event) is none and keys.held().is_empty()
       expect keys.press(event) is none and keys.held() == [control]
       keys.release(event)
       expect keys.held().is_empty()

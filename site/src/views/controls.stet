@@ -3,7 +3,6 @@ import icons { Icon }
 import widgets/dialog
 import ../game
 import ../input
-import ../keyboard { ignore_repeat }
 import ../rules/cart { Control }
 
 // These light up under the keys too, which teaches them. The keys are how a keyboard works them, so
@@ -34,12 +33,13 @@ pub view Pedals() {
   </div>
 }
 
-pub view PauseDialog() {
+// A key that's pressed in a dialog doesn't reach the page, so this passes each one on.
+pub view PauseDialog(on.key: KeyEvent) {
   <dialog.Dialog
     class="paper pause"
     aria-label="Paused"
     on.close={game.resume()}
-    on.keydown={ignore_repeat(event)}
+    on.keydown={on.key(event)}
   >
     <h2>"Paused"</h2>
     <p>"The potato will wait."</p>
