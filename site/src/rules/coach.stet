@@ -6,6 +6,9 @@ import ./sunlight { light_percent }
 // Within this many radians of the sun, any light that's missing has been shaded.
 const well_aimed = 0.1
 
+// The Pace gauge's green band reaches this many meters a second to either side of the marked pace.
+pub const pace_margin = 0.4
+
 pub table Hint | is_urgent: Bool | words: Str {
   scorching    | true            | "It's scorching! Speed up, or tilt away."
   tilt_left    | false           | "← Tilt left to face the sun"
@@ -13,8 +16,9 @@ pub table Hint | is_urgent: Bool | words: Str {
   pull_away    | false           | "Lined up. Press Go to start cooking."
   overcooking  | true            | "Cooked! Tilt away, or it will burn."
   cooked       | false           | "Cooked! Race for the table."
+  shaded       | false           | "In the shade. Hurry through!"
   rushing      | true            | "Too fast to cook. Ease off."
-  shaded       | false           | "In the shade"
+  a_bit_fast   | false           | "A bit fast. Ease back to the green."
   stopped      | true            | "The spit has stopped. Keep rolling!"
   sizzling     | false           | "Sizzling. Tap Go to hold a steady pace."
 }
@@ -29,6 +33,21 @@ pub fn hint_for(drive: Drive, pace: F64) -> Hint {
   // No patch ever chars behind a calm hint.
   claim if is_charring { result.is_urgent }
 
+  // It never praises a speed past the green band, or objects to one within it or in the shade.
+  spec is_past_the_band = drive.cart.speed > pace + 0.4
+  spec is_in_the_sun = light_percent(drive.beams) >= 70
+  claim if result == :sizzling { not is_past_the_band }
+  claim if result is :rushing | :a_bit_fast { is_past_the_band and is_in_the_sun }
+
+  // Once under way in the sun, it does object, unless the potato is cooked or charring.
+  claim if drive.has_started()
+      and is_in_the_sun
+      and is_past_the_band
+      and has_raw
+      and not is_charring {
+    result == if drive.cart.speed > pace + 1.0 { Hint.rushing } else { Hint.a_bit_fast }
+  }
+
   is_dim = light_percent(drive.beams) < 70
   if drive.potato.patches.all(patch => patch.doneness() != :raw) {
     // The light counts too, or the hint would flash while the heat hovers about the mark.
@@ -40,7 +59,8 @@ pub fn hint_for(drive: Drive, pace: F64) -> Hint {
   if is_dim and drive.aim_error() > well_aimed { return :tilt_left }
   if is_dim and drive.aim_error() < -well_aimed { return :tilt_right }
   if not drive.has_started() { return :pull_away }
-  if drive.cart.speed > pace + 1.0 { return :rushing }
   if is_dim { return :shaded }
+  if drive.cart.speed > pace + 1.0 { return :rushing }
+  if drive.cart.speed > pace + pace_margin { return :a_bit_fast }
   if drive.cart.speed < 0.2 { :stopped } else { :sizzling }
 }

@@ -60,3 +60,48 @@ test "tilting away when the coach says to gives a perfect potato, all across the
     }
   }
 }
+
+test "aiming well, and braking only when the coach objects, gives a perfect potato in every field" {
+  set_time_limit(2m)
+  for field in Field.all {
+    var drive = Drive(field.course())
+    while drive.aim_error().abs() > 0.03 { drive.advance(tilts_for(drive), 40) }
+    while not drive.has_arrived() {
+      is_too_fast = hint_for(drive, field.pace) is :a_bit_fast | :rushing
+      drive.advance(tilts_for(drive) + [if is_too_fast { Control.brake } else { Control.go }], 40)
+    }
+
+    expect Tally.of_potato(drive.potato).verdict().stars == 3
+  }
+}
+
+fn tilts_for(drive: Drive) -> List<Control> {
+  if drive.aim_error().abs() <= 0.03 { return [] }
+  [if drive.aim_error() > 0.0 { :tilt_left } else { :tilt_right }]
+}
+
+// The hint in the garden, well aimed, when the cart is `excess` meters a second over the pace.
+fn hint_at(x: F64, excess: F64) -> Hint {
+  var drive = Drive(Field.garden.course())
+  while drive.cart.x < x { drive.advance(controls_for(drive, 3.0), 40) }
+  hint_for(drive, drive.cart.speed - excess)
+}
+
+// The tree shades the dish at 52 m.
+test hint_at {
+  5.0, -1.0  => :sizzling
+  5.0, 0.39  => :sizzling
+  5.0, 0.41  => :a_bit_fast
+  5.0, 1.0   => :a_bit_fast
+  5.0, 1.01  => :rushing
+  52.0, -1.0 => :shaded
+  52.0, 0.41 => :shaded
+  52.0, 1.01 => :shaded
+}
+
+test "a cart that has stopped in the shade is told to hurry through" {
+  var drive = Drive(Field.garden.course())
+  while drive.cart.x < 51.0 { drive.advance(controls_for(drive, 3.0), 40) }
+  drive.advance([:brake], 1000)
+  expect drive.cart.speed == 0.0 and hint_for(drive, 2.3) == :shaded
+}

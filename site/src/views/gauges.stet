@@ -4,11 +4,10 @@ import ../game
 import ../paint/brush { Brush }
 import ../paint/scene { paint_close_up }
 import ../rules/cart { top_speed }
+import ../rules/coach { pace_margin }
 import ../rules/potato { celsius, scorching_heat }
 import ../rules/sunlight { light_percent }
 import ./route { Route }
-
-const pace_margin = 0.4
 
 // The skin's gauge turns red this far along.
 const scorch_mark = 0.8
