@@ -485,6 +485,8 @@ test "following the hints at the marked pace cooks a perfect potato" {
   expect tab.texts(css(".counts li")) == ["0 raw", "100 done", "0 burnt"]
   expect counts_on_plate(tab) == ["0 raw", "100 done", "0 burnt"]
   expect tab.is_visible("Your best")
+  tab.resize(640, 280)
+  expect_counts_in_sight(tab)
   tab.resize(568, 260)
   expect not tab.overflows_horizontally(css(".tasting"))
   tab.resize(1280, 800)
@@ -703,6 +705,18 @@ fn expect_readable_sheet(tab: BrowserTab) {
   expect not tab.overflows_horizontally(css(".paper"))
 }
 
+// The buttons stay put over whatever scrolls, and their backing reaches 0.4rem above them.
+fn expect_counts_in_sight(tab: BrowserTab) {
+  (sheet, buttons) = (tab.bounding_box(css(".tasting")), tab.bounding_box(css(".where-next")))
+  counts = tab.bounding_boxes(css(".counts li"))
+  expect counts.size == 3
+  for count in counts {
+    expect sheet.y <= count.y and count.y + count.height <= buttons.y - 6.4
+  }
+
+  expect not tab.overflows_horizontally(css(".tasting, .counts, .counts li"))
+}
+
 test "each screen opens with its heading in sight and nothing cut off, in any small window" {
   set_time_limit(5m)
   for (width, height) in [(568, 260), (640, 280), (740, 300), (320, 480), (640, 600)] {
@@ -735,6 +749,8 @@ test "on a phone that's held sideways, the verdict opens at its top, and isn't c
   hold(tab, "up", 22s)
   expect tab.bounding_box(css("h1")).y > tab.bounding_box(css(".tasting")).y
   expect not tab.overflows_horizontally(css(".tasting"))
+  expect tab.texts(css(".counts li")) == ["100 raw", "0 done", "0 burnt"]
+  expect_counts_in_sight(tab)
 }
 
 test "muting is remembered" {
