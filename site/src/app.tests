@@ -485,11 +485,7 @@ test "following the hints at the marked pace cooks a perfect potato" {
   expect tab.texts(css(".counts li")) == ["0 raw", "100 done", "0 burnt"]
   expect counts_on_plate(tab) == ["0 raw", "100 done", "0 burnt"]
   expect tab.is_visible("Your best")
-  tab.resize(640, 280)
-  expect_counts_in_sight(tab)
-  tab.resize(568, 260)
-  expect not tab.overflows_horizontally(css(".tasting"))
-  tab.resize(1280, 800)
+  expect_counts_in_sight_in_small_windows(tab)
 
   // It isn't their best while another tab has saved a quicker one.
   saved = tab.stored(:local, "records")
@@ -557,6 +553,7 @@ test "a stop and then a rush is burnt and raw, and the plate agrees with the cou
     expect seen_on_plate(tab, place) != :burnt
   }
 
+  expect_counts_in_sight_in_small_windows(tab)
   tab.press("enter")
   expect tab.texts(css("h1")) == ["Kitchen Garden"]
 
@@ -717,9 +714,32 @@ fn expect_counts_in_sight(tab: BrowserTab) {
   expect not tab.overflows_horizontally(css(".tasting, .counts, .counts li"))
 }
 
+const small_windows = [(568, 260), (640, 280), (740, 300), (320, 480), (640, 600)]
+
+fn expect_counts_in_sight_in_small_windows(tab: BrowserTab) {
+  for (width, height) in small_windows {
+    tab.resize(width, height)
+    expect_counts_in_sight(tab)
+  }
+
+  tab.resize(1280, 800)
+}
+
+test "the longest verdict, with a badge above it, leaves each count in sight" {
+  set_time_limit(5m)
+  tab = open_garden()
+  tab.resize(320, 180)
+  line_up(tab)
+  hold(tab, "up", 100ms)
+  hold(tab, "down", 22s)
+  _ = drive_to_table(tab, 13)
+  expect tab.texts(css(".badge, h1")) == ["Your best", "Scrape off the black bits"]
+  expect_counts_in_sight_in_small_windows(tab)
+}
+
 test "each screen opens with its heading in sight and nothing cut off, in any small window" {
   set_time_limit(5m)
-  for (width, height) in [(568, 260), (640, 280), (740, 300), (320, 480), (640, 600)] {
+  for (width, height) in small_windows {
     tab = open_blank_tab()
     tab.resize(width, height)
     tab.visit("/")
@@ -738,6 +758,7 @@ test "each screen opens with its heading in sight and nothing cut off, in any sm
     tab.resize(width, height)
     wait(2s)
     expect_readable_sheet(tab)
+    expect_counts_in_sight(tab)
     tab.close()
   }
 }
