@@ -731,8 +731,9 @@ test "the longest verdict, with a badge above it, leaves each count in sight" {
   tab.resize(320, 180)
   line_up(tab)
   hold(tab, "up", 100ms)
-  hold(tab, "down", 22s)
-  _ = drive_to_table(tab, 13)
+  hold(tab, "down", 20s)
+  _ = drive_to_table(tab, 17)
+  expect tab.texts(css(".counts b")).all(count => count.size == 2)
   expect tab.texts(css(".badge, h1")) == ["Your best", "Scrape off the black bits"]
   expect_counts_in_sight_in_small_windows(tab)
 }

@@ -36,3 +36,11 @@ figcaption { margin-top: 0.3rem; font-size: 0.75rem; color: var(--faint) }
   h1 { font-size: 1.4rem }
   .counts b { font-size: 1.4em }
 }
+
+/* Here the rest has to scroll, so the counts come before the advice, and each keeps to one line. */
+@media (max-height: 560px) {
+  .summary, h1, .counts { order: -1 }
+  .counts { flex-wrap: wrap; gap: 0.25rem }
+  .counts li { flex: auto; padding: 0.3rem 0.15rem; white-space: nowrap }
+  .counts b { font-size: 1.2em }
+}
