@@ -8,11 +8,14 @@ import ./rules/drive { Drive }
 import ./rules/potato { Potato }
 import ./rules/records { Records }
 import ./sound
+import ./speakers { BrowserSpeakers, Speakers }
 import ./views/controls { PauseDialog }
 import ./views/dashboard { Dashboard }
 import ./views/menu { Menu }
 import ./views/stage { Stage }
 import ./views/tasting { Tasting }
+
+with Speakers = BrowserSpeakers {}
 
 // No handler or task, on any screen, heats a potato except by a step of a drive.
 claim never uses Potato.bake except [Drive.step]

@@ -785,6 +785,40 @@ test "muting is remembered" {
   expect tab.attribute("Mute", "aria-pressed") == "false"
 }
 
+// Notes each kind of sound that the page has made, and what it's making now.
+shared type Ears { heard: Set<Text> = Set(), playing: Set<Text> = Set() }
+
+fn Ears.hear(edit self, name: Str, is_playing: Bool) {
+  if is_playing {
+    @heard.add(name)
+    @playing.add(name)
+  } else {
+    _ = @playing.swap_remove(name)
+  }
+}
+
+Ears is Speakers {
+  fn switch_on(self) {}
+  fn sizzle(edit self, volume: F64) { @hear("sizzle", volume != 0.0) }
+  fn hum(edit self, volume: F64, _frequency: F64) { @hear("hum", volume != 0.0) }
+  fn ring(edit self, _frequency: F64, _seconds_from_now: F64) { @hear("bell", true) }
+}
+
+test "a drive has a sizzle, a hum and a bell, unless it's muted" with Speakers = Ears {} {
+  set_time_limit(3m)
+  tab = open_garden()
+  tab.click("Mute")
+  line_up(tab)
+  _ = rush_to_table(tab)
+  expect Speakers.heard.is_empty()
+
+  tab.click("Try again")
+  tab.click("Mute")
+  line_up(tab)
+  _ = rush_to_table(tab)
+  expect Speakers.heard == Set.of(["sizzle", "hum", "bell"])
+}
+
 test "pressing things at random breaks nothing" {
   set_time_limit(5m)
   tab = open_garden()

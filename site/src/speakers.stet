@@ -1,0 +1,72 @@
+// The sounds themselves. They're behind a port, so that a test can listen.
+import browser
+import random
+
+pub port Speakers {
+  // A browser allows sound only after a click or a key press, so call this from one.
+  switch_on()
+  // These two go on until they're given a volume of 0.
+  sizzle(volume: F64)
+  hum(volume: F64, frequency: F64)
+  ring(frequency: F64, seconds_from_now: F64)
+}
+
+data Wiring { context: AudioContext, sizzle: GainNode, hum: GainNode, motor: OscillatorNode }
+
+var wiring: Wiring? = none
+
+pub data BrowserSpeakers {}
+
+pub BrowserSpeakers is Speakers {
+  fn switch_on(self) {
+    if speakers.wiring is not none or not window.supports("AudioContext") { return }
+    context = AudioContext()
+    frying = AudioBufferSourceNode(context, buffer: crackle(), loop_value: true)
+    motor = OscillatorNode(context, type: :triangle)
+    speakers.wiring = Wiring { context, sizzle: play(context, frying), hum: play(context, motor), motor }
+  }
+
+  fn sizzle(self, volume: F64) {
+    audio = speakers.wiring else return
+    audio.sizzle.gain.set_target_at_time(volume, audio.context.current_time, 0.08)
+  }
+
+  fn hum(self, volume: F64, frequency: F64) {
+    audio = speakers.wiring else return
+    audio.hum.gain.set_target_at_time(volume, audio.context.current_time, 0.08)
+    audio.motor.frequency.set_target_at_time(frequency, audio.context.current_time, 0.08)
+  }
+
+  fn ring(self, frequency: F64, seconds_from_now: F64) {
+    audio = speakers.wiring else return
+    time = audio.context.current_time + seconds_from_now
+    bell = OscillatorNode(audio.context, frequency: frequency)
+    volume = play(audio.context, bell)
+    volume.gain.set_value_at_time(0.15, time)
+    volume.gain.exponential_ramp_to_value_at_time(0.001, time + 1.2)
+    bell.stop(time + 1.2)
+  }
+}
+
+// Starts a source in silence, and returns its volume control.
+fn play(context: AudioContext, source: AudioScheduledSourceNode) -> GainNode {
+  volume = GainNode(context, gain: 0.0)
+  source.connect(volume)
+  volume.connect(context.destination)
+  source.start()
+  volume
+}
+
+// Two seconds of soft hiss, with pops in it that die away quickly.
+fn crackle() -> AudioBuffer {
+  rate = 22_050
+  var rng = random.new(1), pop = 0.0, samples = List<F32>()
+  for _ in 0..2 * rate {
+    pop = if rng.chance(0.002) { 0.8 * rng.float() } else { pop * 0.97 }
+    samples.push(F32((2.0 * rng.float() - 1.0) * (0.12 + pop)))
+  }
+
+  buffer = AudioBuffer(length: samples.size, sample_rate: rate)
+  buffer.copy_to_channel(samples, 0)
+  buffer
+}
