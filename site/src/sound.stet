@@ -13,6 +13,8 @@ live is_audible = game.phase == :driving and game.drive.has_started() and not @i
 live light = if @is_audible { light_percent(game.drive.beams) } else { 0 }
 live speed = if @is_audible { game.drive.cart.speed.round_to(1) } else { 0.0 }
 
+tested claim if @is_muted { @light == 0 and @speed == 0.0 }
+
 pub fn toggle() { @muted.set(not @is_muted) }
 
 // A browser allows sound only after a click or a key press, so call this from one.

@@ -5,6 +5,7 @@ import random
 pub port Speakers {
   // A browser allows sound only after a click or a key press, so call this from one.
   switch_on()
+
   // These two go on until they're given a volume of 0.
   sizzle(volume: F64)
   hum(volume: F64, frequency: F64)
@@ -23,7 +24,12 @@ pub BrowserSpeakers is Speakers {
     context = AudioContext()
     frying = AudioBufferSourceNode(context, buffer: crackle(), loop_value: true)
     motor = OscillatorNode(context, type: :triangle)
-    speakers.wiring = Wiring { context, sizzle: play(context, frying), hum: play(context, motor), motor }
+    speakers.wiring = Wiring {
+      context,
+      sizzle: play(context, frying),
+      hum: play(context, motor),
+      motor,
+    }
   }
 
   fn sizzle(self, volume: F64) {
