@@ -819,6 +819,17 @@ test "a drive has a sizzle, a hum and a bell, unless it's muted" with Speakers =
   expect Speakers.heard == Set.of(["sizzle", "hum", "bell"])
 }
 
+test "muting at the verdict stops the bells" with Speakers = Ears {} {
+  set_time_limit(3m)
+  tab = open_garden()
+
+  // This sees the verdict within a second, and a bell rings for longer than that.
+  _ = rush_to_table(tab)
+  expect Speakers.playing == Set.of(["bell"])
+  tab.press("m")
+  expect Speakers.playing.is_empty()
+}
+
 test "pressing things at random breaks nothing" {
   set_time_limit(5m)
   tab = open_garden()
