@@ -830,6 +830,29 @@ test "muting at the verdict stops the bells" with Speakers = Ears {} {
   expect Speakers.playing.is_empty()
 }
 
+test "muting silences whatever is playing, at any time and from any tab" with Speakers = Ears {} {
+  set_time_limit(5m)
+  tab = open_garden()
+  tab.resize(320, 180)
+  for is_from_here in [false, true] {
+    tab.press("r")
+    line_up(tab)
+    Speakers.heard = Set()
+    for _ in 0..22 {
+      hold(tab, "up", 1s)
+      lasting = Speakers.playing.filter(name => name != "bell")
+      if is_from_here { tab.press("m") } else { tab.store(:local, "muted", "true") }
+      expect Speakers.playing.is_empty()
+
+      // Unmuting brings back the sizzle and the hum, but doesn't ring for lunch again.
+      if is_from_here { tab.press("m") } else { tab.store(:local, "muted", "false") }
+      expect Speakers.playing == lasting
+    }
+
+    expect Speakers.heard == Set.of(["sizzle", "hum", "bell"])
+  }
+}
+
 test "pressing things at random breaks nothing" {
   set_time_limit(5m)
   tab = open_garden()
