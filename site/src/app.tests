@@ -802,6 +802,7 @@ Ears is Speakers {
   fn sizzle(edit self, volume: F64) { @hear("sizzle", volume != 0.0) }
   fn hum(edit self, volume: F64, _frequency: F64) { @hear("hum", volume != 0.0) }
   fn ring(edit self, _frequency: F64, _seconds_from_now: F64) { @hear("bell", true) }
+  fn stop_bells(edit self) { @hear("bell", false) }
 }
 
 test "a drive has a sizzle, a hum and a bell, unless it's muted" with Speakers = Ears {} {

@@ -36,3 +36,9 @@ task ring_for_lunch {
     }
   }
 }
+
+task hush_the_bells {
+  run while @is_muted
+
+  Speakers.stop_bells()
+}

@@ -9,12 +9,18 @@ pub port Speakers {
   // These two go on until they're given a volume of 0.
   sizzle(volume: F64)
   hum(volume: F64, frequency: F64)
+
+  // A bell dies away by itself. Stopping them also stops those that are still to come.
   ring(frequency: F64, seconds_from_now: F64)
+  stop_bells()
 }
 
 data Wiring { context: AudioContext, sizzle: GainNode, hum: GainNode, motor: OscillatorNode }
 
 var wiring: Wiring? = none
+
+// Every bell is heard through this, so unplugging it stops them all.
+var belfry: GainNode? = none
 
 pub data BrowserSpeakers {}
 
@@ -26,8 +32,8 @@ pub BrowserSpeakers is Speakers {
     motor = OscillatorNode(context, type: :triangle)
     speakers.wiring = Wiring {
       context,
-      sizzle: play(context, frying),
-      hum: play(context, motor),
+      sizzle: play(frying, context.destination),
+      hum: play(motor, context.destination),
       motor,
     }
   }
@@ -46,19 +52,27 @@ pub BrowserSpeakers is Speakers {
   fn ring(self, frequency: F64, seconds_from_now: F64) {
     audio = speakers.wiring else return
     time = audio.context.current_time + seconds_from_now
+    outlet = speakers.belfry else GainNode(audio.context)
+    outlet.connect(audio.context.destination)
+    speakers.belfry = outlet
+
     bell = OscillatorNode(audio.context, frequency: frequency)
-    volume = play(audio.context, bell)
+    volume = play(bell, outlet)
     volume.gain.set_value_at_time(0.15, time)
     volume.gain.exponential_ramp_to_value_at_time(0.001, time + 1.2)
     bell.stop(time + 1.2)
   }
+
+  fn stop_bells(self) {
+    if speakers.belfry.take() is some(outlet) { outlet.disconnect() }
+  }
 }
 
 // Starts a source in silence, and returns its volume control.
-fn play(context: AudioContext, source: AudioScheduledSourceNode) -> GainNode {
-  volume = GainNode(context, gain: 0.0)
+fn play(source: AudioScheduledSourceNode, outlet: AudioNode) -> GainNode {
+  volume = GainNode(source.context, gain: 0.0)
   source.connect(volume)
-  volume.connect(context.destination)
+  volume.connect(outlet)
   source.start()
   volume
 }
