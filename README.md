@@ -33,7 +33,7 @@ It's written in Stet, whose pages are experimental. It has been tried only in Ch
   | Otherwise | Sizzling. Tap Go to hold a steady pace. | calm |
 
 - **One press of Esc pauses, whichever tooltip shows, and R and M work while paused.** R does what Start over does. M mutes or unmutes, and the game stays paused. A held key acts once, and a driving key is never a shortcut. On a layout without the letters R and M, use the buttons.
-- **A muted game makes no sound.**
+- **A muted game makes no sound.** Muting stops the bells at once, and the sizzle and the hum fade out in about half a second.
 
 ## The rules
 
@@ -54,15 +54,21 @@ It's written in Stet, whose pages are experimental. It has been tried only in Ch
 
 **The best potato from each field is kept.**
 - Proved: entering a result keeps whichever has more patches done, or the quicker of two that are equal, and leaves every other field as it was. The page enters one only when the player's own drive has reached the table. That last proof rests on Stet's experimental model of a page. The compiler checks that only arriving and muting write to the browser's storage.
-- Only tested: that the page enters that drive's potato under that drive's field, saves it, and shows it on the menu. A test drives all five fields, and another has a second tab's best saved meanwhile.
+- Only tested: that the page enters that drive's potato under that drive's field, saves it, and shows it on the menu. A test drives all five fields, and another has a second tab's best saved meanwhile. So is reading the bests back, with generated mixes of intact and damaged ones.
 
 **The dashboard tells the truth about the potato.**
 - Proved: the Middle figure is that of the least cooked of the four middle patches, and isn't 100 while one is raw. Its word is "done" just when all four are, and "burnt" just when one is. The coach says "cooked" just when no patch is raw, and until then says "scorching" just when a patch is over the heat that chars. Cooked or not, the hint is an urgent one whenever a patch is that hot. The Skin figure is the heat of the hottest patch of skin. A stretch of the route that's marked as scorched has a bar tall enough to see.
-- Only tested: the hints' words, the other hints and figures, which stretches are marked, and that the page shows each of them.
+- Proved of the coach's word on speed: it never says "Sizzling" at more than 0.4 m/s over the pace that it's given. It says "A bit fast" or "Too fast" only past that speed, with Sun at 70% or more. There, once under way, it always says the right one of the two, unless the potato is cooked or scorching.
+- Only tested: the hints' words, the other hints and figures, that the green band is drawn where the coach has it, which stretches are marked, and that the page shows each of them.
 
-The rest is only tested: that every field can be cooked perfectly with the four controls, that either edge of the green band earns two stars, and three for a driver who tilts away when told to, that rushing or stopping spoils the potato, as does keeping the marked pace without tilting, and the page itself. The page tests press every key and button in the table above, hold keys down, drag with a second finger on the screen, play whole drives, look at each screen in five small windows, and read the colors of the plate, a cloud and a windmill's sails. The other scenery was checked by eye.
+**A muted game makes no sound.**
+- The compiler checks that only speakers.stet uses the browser's audio.
+- Only tested: with fake speakers, a muted drive has no sizzle, hum or bell, and an unmuted one has all three. Muting at any second of a drive or its lunch, from this tab or another, stops whatever is playing.
+- Not tested: what the real speakers then play. That was measured by hand in Chromium.
 
-No test listens to the sound. Hiding the tab is tested to pause the game, but moving to another window isn't, since the test browser has no step for that. The proofs don't rule out a panic, and most say nothing about a call that ends in one.
+The rest is only tested: that every field can be cooked perfectly with the four controls, that either edge of the green band earns two stars, and three for a driver who tilts away when told to, that rushing or stopping spoils the potato, as does keeping the marked pace without tilting, and the page itself. The page tests press every key and button in the table above, hold keys down, press Esc under each tooltip, drag with a second finger on the screen, play whole drives, look at each screen and at four verdicts' counts in five small windows, and read the colors of the plate, a cloud and a windmill's sails. The other scenery was checked by eye.
+
+Hiding the tab is tested to pause the game, but moving to another window isn't, since the test browser has no step for that. The proofs don't rule out a panic, and most say nothing about a call that ends in one.
 
 ## What the brief left open
 
@@ -72,9 +78,10 @@ No test listens to the sound. Hiding the tab is tested to pause the game, but mo
 - Leaves, clouds and sails cast shade. Trunks, towers, the fence, the barn and the hen don't.
 - Heat that's already in the potato goes on spreading and cooking in the shade.
 - There's no time limit. The best potato is the one with most patches done, and time settles a tie.
+- In a short window, the verdict's counts come before its advice, so that each opens in sight with its word.
 
 ## The code
 
-In site/src, rules/ has the game and its claims, with no vars or views. paint/ draws on the canvases, and views/ has the markup. game.stet, input.stet and sound.stet hold the state, and keyboard.stet says what each key does.
+In site/src, rules/ has the game and its claims, with no vars or views. paint/ draws on the canvases, and views/ has the markup. game.stet, input.stet and sound.stet hold the state, keyboard.stet says what the driving keys, R and M do, and speakers.stet makes the sounds.
 
-The page uses Stet's look, icons, dialog, tooltips and shortcuts. The driving keys don't go through widgets/shortcuts, which reports presses and not how long a key is held. The line of coaching isn't a toast, since it lasts for as long as it's true and not for a set time.
+The page uses Stet's look, icons, dialog, tooltips and shortcuts. The driving keys don't go through widgets/shortcuts, which reports presses and not how long a key is held. Nor does Esc, which app.stet has to hear before a tooltip takes it. The line of coaching isn't a toast, since it lasts for as long as it's true and not for a set time.

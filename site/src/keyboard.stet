@@ -1,4 +1,4 @@
-// What each key does, and which of the driving keys are down.
+// What each key does, and which of the driving keys are down. Pausing on Escape is in app.stet.
 import widgets/shortcuts
 import ./rules/cart { Control }
 
