@@ -21,6 +21,7 @@ pub fn Records.new() -> Records { Records {} }
 
 // Returns none only if the text isn't a list of bests at all.
 pub fn Records.from_saved(text: Str) -> Records? {
+  // This is the read that saved/ tracks, so it's what lets check stop a change that loses bests.
   if json.try_decode<Records>(text) is some(intact) { return intact }
   salvage(text) catch _ { return none }
 }
