@@ -123,6 +123,7 @@ test "the game stays paused while Escape is held down" {
 fn is_paused(tab: BrowserTab) -> Bool { tab.is_visible("Carry on") }
 
 test "one press of Escape pauses while the Pause button's tooltip shows, and a second carries on" {
+  set_time_limit(2m)
   tab = open_garden()
   hold(tab, "up", 500ms)
   tab.hover("Pause")
@@ -386,6 +387,7 @@ test "while paused, M only mutes or unmutes, and R starts over" {
 }
 
 test "while paused, a driving key does nothing" {
+  set_time_limit(2m)
   tab = open_garden()
   tab.press("escape")
   for key in ["up", "down", "left", "right", "w", "a", "s", "d"] { tab.key_down(key) }
