@@ -18,6 +18,25 @@ It's written in Stet, whose pages are experimental. It has been tried only in Ch
     stet prove          # proves the claims
     stet test           # runs the tests, and needs Chromium
 
+## Racing
+
+A perfect potato earns the best medal whose time it meets or beats, and any other potato earns none. Times are shown to the nearest tenth, with a half going up, and medals go by the time as shown. So 38.049 s is gold in the garden, and 38.050 s is silver.
+
+| Field | Gold | Silver | Bronze |
+|-|-|-|-|
+| Kitchen Garden | 38 s | 44 s | 55 s |
+| The Orchard | 46 s | 56 s | 80 s |
+| Molehill Meadow | 40 s | 49 s | 60 s |
+| Windmill Hill | 44 s | 52 s | 70 s |
+| Late Lunch | 45 s | 55 s | 75 s |
+
+- **The menu shows each best's medal,** and no later drive lowers it. The verdict shows that drive's medal, and what the next one needs.
+- **The clock shows the best medal that's still open.** It says "No medal" once bronze has passed or a patch has burnt, and the drive goes on.
+- **The ghost is the drive that was the field's best when you began,** even if another tab saves a better one meanwhile. It's a see-through cart that goes by your clock, so it waits at the gate until you press Go, stops when you pause, and stays at the table. The gap to it is beside the clock. It changes nothing about your drive.
+- **A new best is saved with its ghost if it has a star and took five minutes or less.** Any other new best leaves its field without a ghost. A drive that's worse, equal or abandoned changes nothing.
+- **A ghost never costs you a best.** A best whose ghost is missing or damaged still counts, with its medal. If the browser has no room for a ghost, the best is saved without it.
+- **The route strip shows the road ahead:** the ghost, every molehill, and the stretches where trees shade a well-aimed dish. Fainter stretches are where clouds or sails may. Gold takes hurrying through the shade.
+
 ## What the owner has settled
 
 - **A perfect potato needn't take tilting.** Creeping is a fair way for a beginner to win, and the stars come from the three counts alone.
