@@ -1,6 +1,7 @@
 // The best potato from each field.
 import json { Json }
 import ./farm { Field }
+import ./medal { Medal, is_at_least, medal_for }
 import ./verdict { Tally }
 
 pub data Lunch { tally: Tally, ms: Int }
@@ -10,7 +11,7 @@ pub Lunch is Json
 pub type Records { bests: Map<Text, Lunch> = Map() }
 pub Records is Json
 
-pub fn Lunch.seconds(self) -> F64 { F64(@ms) / 1000.0 }
+pub fn Lunch.medal_in(self, field: Field) -> Medal? { medal_for(field, @tally, @ms) }
 
 // The better potato wins, and time only settles a tie.
 fn Lunch.beats(self, other: Lunch) -> Bool {
@@ -47,6 +48,13 @@ pub fn Records.enter(edit self, field: Field, lunch: Lunch) {
   // A bad drive never costs the player a record, in this field or any other.
   claim every name, was in old @bests {
     @bests.get(name) is some(now) and now.tally.done >= was.tally.done
+  }
+
+  // No later drive lowers a medal.
+  claim every place: Field, medal: Medal {
+    if old @best_in(place) is some(was) and is_at_least(was.medal_in(place), medal) {
+      @best_in(place) is some(now) and is_at_least(now.medal_in(place), medal)
+    }
   }
 
   // The field keeps the lunch with more patches done, or the quicker of two that are equal. This

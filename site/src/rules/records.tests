@@ -1,6 +1,4 @@
-fn lunch(done: Int, ms: Int) -> Lunch {
-  Lunch { tally: json.decode<Tally>("\{\"raw\":{100 - done},\"done\":{done},\"burnt\":0}"), ms }
-}
+import ./drivers { lunch }
 
 test "a record falls to a better potato, or to an equal one that came sooner" {
   var records = Records {}

@@ -1,6 +1,7 @@
 // The first screen, where the player picks a field.
 import ../game
 import ../rules/farm { Field }
+import ../rules/medal { time_shown }
 import ../sound
 import ./stars { Stars }
 
@@ -11,7 +12,7 @@ view FieldSummary(field: Field) {
     <b>{field.title}</b>
     <small>
       if @best is some(best) {
-        "Best: {best.tally.done} done, in {best.seconds().to_fixed(1)} s"
+        "Best: {best.tally.done} done, in {time_shown(best.ms)}"
       } else {
         {field.about}
       }

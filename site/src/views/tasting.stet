@@ -1,5 +1,6 @@
 // The verdict, which is given once the potato lies open.
 import ../game
+import ../rules/medal { time_shown }
 import ./route { Route }
 import ./stars { Stars }
 
@@ -9,7 +10,7 @@ pub view Tasting() {
 
   <section class="paper tasting" aria-label="The verdict">
     <p class="summary">
-      <span class="time">"{game.field.title}, in {@lunch.seconds().to_fixed(1)} s"</span>
+      <span class="time">"{game.field.title}, in {time_shown(@lunch.ms)}"</span>
       if game.bests.best_in(game.field) == @lunch and @tally.verdict().stars > 0 {
         <span class="badge success">"Your best"</span>
       }

@@ -1,0 +1,26 @@
+// Drivers and results that the tests of racing share.
+import json
+import ./cart { Control }
+import ./coach { hint_for }
+import ./drive { Drive }
+import ./farm { Field }
+import ./records { Lunch }
+import ./verdict { Tally }
+
+pub fn lunch(done: Int, ms: Int) -> Lunch {
+  Lunch { tally: json.decode<Tally>("\{\"raw\":{100 - done},\"done\":{done},\"burnt\":0}"), ms }
+}
+
+pub fn lunch_from(drive: Drive) -> Lunch {
+  Lunch { tally: Tally.of_potato(drive.potato), ms: drive.ms }
+}
+
+// This driver lines up, and then holds Go unless the coach objects.
+pub fn racer_controls(drive: Drive, field: Field) -> List<Control> {
+  var held = List<Control>()
+  if drive.aim_error() > 0.03 { held.push(:tilt_left) }
+  if drive.aim_error() < -0.03 { held.push(:tilt_right) }
+  if not drive.has_started() and not held.is_empty() { return held }
+  held.push(if hint_for(drive, field.pace) is :a_bit_fast | :rushing { :brake } else { :go })
+  held
+}
