@@ -1,6 +1,10 @@
 import test_tabs { BrowserTab, css, open_blank_tab, open_tab, role, wait }
 import ./paint/camera { Camera }
 import ./paint/skin { lumpy }
+import ./player {
+  expect_clear_dashboard, expect_counts_in_sight, expect_counts_in_sight_in_small_windows, gauges,
+  hint, hold, line_up, open_field, open_garden, open_with_saved, rush_to_table, small_windows,
+}
 import ./rules/drive { Drive }
 import ./rules/farm { Field }
 import ./rules/geometry { point, turned }
@@ -16,16 +20,6 @@ test "the farm is drawn with blue sky over green grass" {
   grass = tab.color_at(css(".stage"), 5.0, 795.0)
   expect sky.b > sky.g > sky.r and grass.g > max(grass.r, grass.b)
 }
-
-fn open_field(title: Str) -> BrowserTab {
-  tab = open_tab("/")
-  tab.set_frame_rate(10)
-  tab.click(title)
-  wait(200ms)
-  tab
-}
-
-fn open_garden() -> BrowserTab { open_field("Kitchen Garden") }
 
 fn held(tab: BrowserTab) -> List<Text> { tab.texts(css(".pedal[aria-pressed=true]")) }
 
@@ -191,18 +185,6 @@ test "a key that's held down acts only once, whichever button has the focus" {
     }
   }
 }
-
-fn hold(tab: BrowserTab, key: Str, time: Duration) {
-  tab.key_down(key)
-  wait(time)
-  tab.key_up(key)
-}
-
-fn gauges(tab: BrowserTab) -> List<Text> { tab.texts(css(".gauge, .to-go")) }
-fn hint(tab: BrowserTab) -> Text { tab.texts(css(".hint")).join("") }
-
-// The garden's sun is 0.2 radians to the right, and a key tilts the dish by 0.8 in a second.
-fn line_up(tab: BrowserTab) { hold(tab, "right", 300ms) }
 
 test "lining the dish up lights the potato, but doesn't start it cooking" {
   tab = open_garden()
@@ -565,17 +547,6 @@ test "a stop and then a rush is burnt and raw, and the plate agrees with the cou
   expect tab.count(css(".earned")) == 2
 }
 
-// Holds Go until the verdict, and returns what the menu would say of that potato.
-fn rush_to_table(tab: BrowserTab) -> Text {
-  tab.resize(320, 180)
-  tab.key_down("up")
-  while tab.count(css(".tasting")) == 0 { wait(1s) }
-  tab.key_up("up")
-  tab.resize(1280, 800)
-  (_, time) = tab.texts(css(".time"))[0].cut(',')
-  "Best: {tab.texts(css(".counts .done"))[0]},{time else panic("no time is shown")}"
-}
-
 test "each field's potato is kept under that field, and no other" {
   set_time_limit(5m)
   tab = open_tab("/")
@@ -617,14 +588,6 @@ fn bests_with(orchard: Str) -> Text {
   garden = `{"tally":{"raw":4,"done":90,"burnt":6},"ms":41500}`
   mill = `{"tally":{"raw":0,"done":100,"burnt":0},"ms":52000}`
   "\{\"bests\":\{\"garden\":{garden},\"orchard\":{orchard},\"mill\":{mill}}}"
-}
-
-fn open_with_saved(records: Str) -> BrowserTab {
-  tab = open_blank_tab()
-  tab.store(:local, "records", records)
-  tab.visit("/")
-  tab.set_frame_rate(10)
-  tab
 }
 
 fn expect_garden_and_mill_kept(
@@ -676,16 +639,6 @@ test "text that's too damaged to be a list of bests is set aside, and a new list
   expect tab.texts(css("li small")) == menu and tab.stored(:local, "records.unread") == "oops"
 }
 
-fn expect_clear_dashboard(tab: BrowserTab, width: Int, height: Int) {
-  boxes = tab.bounding_boxes(css(".pedal, .instruments, .hint, .top-bar > *"))
-  for i, box in boxes {
-    expect box.x >= 0.0 and box.x + box.width <= F64(width) and box.y + box.height <= F64(height)
-    expect boxes[..i].all(other => not other.overlaps(box))
-  }
-
-  expect not tab.overflows_horizontally(css(".gauge"))
-}
-
 test "on a phone, the controls are all on the screen and clear of one another" {
   tab = open_garden()
   for (width, height) in [(360, 640), (667, 340)] {
@@ -702,29 +655,6 @@ fn expect_readable_sheet(tab: BrowserTab) {
   }
 
   expect not tab.overflows_horizontally(css(".paper"))
-}
-
-// The buttons stay put over whatever scrolls, and their backing reaches 0.4rem above them.
-fn expect_counts_in_sight(tab: BrowserTab) {
-  (sheet, buttons) = (tab.bounding_box(css(".tasting")), tab.bounding_box(css(".where-next")))
-  counts = tab.bounding_boxes(css(".counts li"))
-  expect counts.size == 3
-  for count in counts {
-    expect sheet.y <= count.y and count.y + count.height <= buttons.y - 6.4
-  }
-
-  expect not tab.overflows_horizontally(css(".tasting, .counts, .counts li"))
-}
-
-const small_windows = [(568, 260), (640, 280), (740, 300), (320, 480), (640, 600)]
-
-fn expect_counts_in_sight_in_small_windows(tab: BrowserTab) {
-  for (width, height) in small_windows {
-    tab.resize(width, height)
-    expect_counts_in_sight(tab)
-  }
-
-  tab.resize(1280, 800)
 }
 
 test "the longest verdict, with a badge above it, leaves each count in sight" {
