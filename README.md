@@ -97,7 +97,7 @@ Hiding the tab is tested to pause the game, but moving to another window isn't, 
 - Leaves, clouds and sails cast shade. Trunks, towers, the fence, the barn and the hen don't.
 - Heat that's already in the potato goes on spreading and cooking in the shade.
 - There's no time limit. The best potato is the one with most patches done, and time settles a tie.
-- In a short window, the verdict's counts come before its advice, so that each opens in sight with its word.
+- In a short window, the verdict's medal and counts come before its advice, so that they open in sight.
 
 ## The code
 

@@ -1,5 +1,11 @@
 // Steps that the page's tests share.
+import json
 import test_tabs { BrowserTab, css, open_blank_tab, open_tab, wait }
+import ./rules/cart { Control }
+import ./rules/drive { Drive }
+import ./rules/drivers { cruiser_controls }
+import ./rules/farm { Field }
+import ./rules/records { Lunch, Records }
 
 pub fn open_field(title: Str) -> BrowserTab {
   tab = open_tab("/")
@@ -35,6 +41,53 @@ pub fn rush_to_table(tab: BrowserTab) -> Text {
   "Best: {tab.texts(css(".counts .done"))[0]},{time else panic("no time is shown")}"
 }
 
+table key_for(control: Control) -> Str {
+  :go         => "up"
+  :brake      => "down"
+  :tilt_left  => "left"
+  :tilt_right => "right"
+}
+
+// Drives a twin of the page's new drive, presses the same keys, and returns the twin once the
+// verdict shows. A step of a test takes far longer than a frame does, so this takes few of them.
+pub fn cruise_to_table(tab: BrowserTab, field: Field, pace: F64, look_ms: Int = 400) -> Drive {
+  tab.resize(160, 90)
+  var twin = Drive(field.course()), down = List<Control>()
+  while not twin.has_arrived() {
+    wanted = cruiser_controls(twin, pace, look_ms)
+    for control in down.filter(held => not wanted.has(held)) { tab.key_up(key_for(control)) }
+    for control in wanted.filter(held => not down.has(held)) { tab.key_down(key_for(control)) }
+    down = wanted
+    var ms = 0
+    while not twin.has_arrived() and cruiser_controls(twin, pace, look_ms) == down {
+      twin.advance(down, look_ms)
+      ms += look_ms
+    }
+
+    wait(Duration.from_ms(ms))
+  }
+
+  for control in down { tab.key_up(key_for(control)) }
+  wait(2s)
+  tab.resize(1280, 800)
+  twin
+}
+
+pub fn saved_bests(bests: [(Field, Lunch)]) -> Text {
+  var records = Records()
+  for (field, best) in bests { records.enter(field, best) }
+  json.encode(records)
+}
+
+// Gives each field's medal on the menu, as a screen reader hears it after the button's name.
+pub fn medals_on_menu(tab: BrowserTab) -> List<Text> {
+  Field.all.map(field => {
+    id = tab.attribute(field.title, "aria-describedby") else panic("it has no description")
+    medal = css("li:nth-child({Int(field) + 1}) #{id}")
+    if tab.is_visible(medal) { tab.name_of(medal) } else { "" }
+  })
+}
+
 pub fn open_with_saved(records: Str) -> BrowserTab {
   tab = open_blank_tab()
   tab.store(:local, "records", records)
@@ -55,16 +108,17 @@ pub fn expect_clear_dashboard(tab: BrowserTab, width: Int, height: Int) {
 
 pub const small_windows = [(568, 260), (640, 280), (740, 300), (320, 480), (640, 600)]
 
-// The buttons stay put over whatever scrolls, and their backing reaches 0.4rem above them.
+// This looks for the medal's line too. The buttons stay put over whatever scrolls, and their
+// backing reaches 0.4rem above them.
 pub fn expect_counts_in_sight(tab: BrowserTab) {
   (sheet, buttons) = (tab.bounding_box(css(".tasting")), tab.bounding_box(css(".where-next")))
-  counts = tab.bounding_boxes(css(".counts li"))
-  expect counts.size == 3
+  counts = tab.bounding_boxes(css(".counts li, .award"))
+  expect counts.size == 4
   for count in counts {
     expect sheet.y <= count.y and count.y + count.height <= buttons.y - 6.4
   }
 
-  expect not tab.overflows_horizontally(css(".tasting, .counts, .counts li"))
+  expect not tab.overflows_horizontally(css(".tasting, .award, .counts, .counts li"))
 }
 
 pub fn expect_counts_in_sight_in_small_windows(tab: BrowserTab) {

@@ -24,3 +24,20 @@ pub fn racer_controls(drive: Drive, field: Field) -> List<Control> {
   held.push(if hint_for(drive, field.pace) is :a_bit_fast | :rushing { :brake } else { :go })
   held
 }
+
+// This one keeps to a pace but hurries through the shade, and looks only every `look_ms`. That
+// takes few key presses, which are what make a page test slow.
+pub fn cruiser_controls(drive: Drive, pace: F64, look_ms: Int) -> List<Control> {
+  var held = List<Control>()
+  half_a_turn = F64(look_ms) * 0.00041
+  if drive.aim_error() > half_a_turn { held.push(:tilt_left) }
+  if drive.aim_error() < -half_a_turn { held.push(:tilt_right) }
+  if not drive.has_started() and not held.is_empty() { return held }
+  if drive.cart.speed < pace or hint_for(drive, pace) is :shaded | :cooked | :overcooking {
+    held.push(:go)
+  } else if drive.cart.speed > pace + 1.0 {
+    held.push(:brake)
+  }
+
+  held
+}

@@ -36,6 +36,8 @@ li button::before {
   text-align: center;
 }
 
+.prizes { display: flex; align-items: center; gap: 0.5rem }
+li :global(.medal) { margin-block: -0.3em; font-size: 1.15em }
 li :global(.stars) { font-size: 1.1rem }
 small, .keys { display: block; font-size: 0.8rem; color: var(--faint) }
 

@@ -3,6 +3,7 @@ import ../game
 import ../rules/farm { Field }
 import ../rules/medal { time_shown }
 import ../sound
+import ./rosette { Rosette }
 import ./stars { Stars }
 
 view FieldSummary(field: Field) {
@@ -18,7 +19,10 @@ view FieldSummary(field: Field) {
       }
     </small>
   </span>
-  <Stars earned={@best.map(lunch => lunch.tally.verdict().stars) else 0}/>
+  <span class="prizes">
+    if @best?.medal_in(field) is some(medal) { <Rosette id="medal-{field.name}" medal={medal}/> }
+    <Stars earned={@best.map(lunch => lunch.tally.verdict().stars) else 0}/>
+  </span>
 }
 
 pub view Menu() {
@@ -31,10 +35,12 @@ pub view Menu() {
     </p>
     <ol aria-label="Fields">
       for field in Field.all {
+        // The label hides what's in the button from a screen reader, so the medal describes it.
         <li>
           <button
             class="plain"
             aria-label={field.title}
+            aria-describedby="medal-{field.name}"
             autofocus={field == :garden}
             on.click={
               sound.switch_on()

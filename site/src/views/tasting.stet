@@ -1,6 +1,7 @@
 // The verdict, which is given once the potato lies open.
 import ../game
-import ../rules/medal { time_shown }
+import ../rules/medal { medal_words, time_shown }
+import ./rosette { Rosette }
 import ./route { Route }
 import ./stars { Stars }
 
@@ -17,6 +18,10 @@ pub view Tasting() {
       <Stars earned={@tally.verdict().stars}/>
     </p>
     <h1>{@tally.verdict().title}</h1>
+    <p class="award">
+      if @lunch.medal_in(game.field) is some(medal) { <Rosette medal={medal}/> }
+      {medal_words(game.field, @tally, @lunch.ms)}
+    </p>
     <p>{@tally.advice()}</p>
     <ul class="counts" aria-label="The potato's 100 patches">
       <li class="raw"><b>"{@tally.raw}"</b> " raw"</li>
