@@ -51,6 +51,15 @@ pub fn medal_for(field: Field, tally: Tally, ms: Int) -> Medal? {
   if tally.verdict() == :perfect { medal_in_time(field, ms) } else { none }
 }
 
+// The best medal that a drive could still earn.
+pub fn open_medal(field: Field, so_far: Tally, ms: Int) -> Medal? {
+  claim every medal: Medal {
+    is_at_least(result, medal) == (so_far.burnt == 0 and is_in_time(medal, field, ms))
+  }
+
+  if so_far.burnt == 0 { medal_in_time(field, ms) } else { none }
+}
+
 // What the verdict says of the medal, and of the next one up.
 pub fn medal_words(field: Field, tally: Tally, ms: Int) -> Text {
   if tally.verdict() != :perfect { return "Medals are for perfect potatoes." }

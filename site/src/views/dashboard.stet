@@ -3,6 +3,7 @@ import icons { Icon }
 import ../game
 import ../rules/coach { hint_for }
 import ../sound
+import ./clock { RaceClock }
 import ./controls { Pedals }
 import ./gauges { Gauges }
 
@@ -39,6 +40,7 @@ pub view Dashboard() {
     >
       <Icon name={icons.pause}/>
     </button>
+    <RaceClock/>
   </header>
   <footer class="dashboard">
     <p class="hint" class.urgent={@hint.is_urgent}>{@hint.words}</p>
