@@ -1,10 +1,13 @@
 // The game's state, and everything that changes it.
 import storage
+import ./ghosts
 import ./input
 import ./rules/chauffeur
 import ./rules/drive { Drive }
 import ./rules/farm { Field }
+import ./rules/ghost { Ghost }
 import ./rules/records { Lunch, Records }
+import ./rules/trail { Trail, longest_trail_ms }
 import ./rules/verdict { Tally }
 
 pub type Phase = choosing | driving | paused | slicing | tasting
@@ -17,16 +20,30 @@ pub var field = shown_first
 pub var drive = Drive(shown_first.course())
 pub var ms_at_table = 0
 
+// The drive is told of neither of these, so they can't change it.
+var trail = Trail()
+var ghost: Ghost? = none
+pub live ghost_cart = @ghost?.cart_at(@drive.ms)
+
 live saved = storage.slot("records", Records(), from_text: Records.from_saved)
 pub live bests = @saved.value
 
 tested claim @drive.course == @field.course()
 tested claim (@phase is :slicing | :tasting) == @drive.has_arrived()
 
+tested claim if @phase != :choosing and @drive.ms <= longest_trail_ms {
+  @trail.end_ms() == @drive.ms
+}
+
 pub fn start(chosen: Field) {
   input.release_all()
   @field = chosen
   @drive = Drive(chosen.course())
+  @trail = Trail()
+
+  // A tab that was frozen may not have heard of another's best.
+  @saved.read_again()
+  @ghost = ghosts.load(chosen, @bests.best_in(chosen))
   @phase = :driving
 }
 
@@ -34,6 +51,7 @@ pub fn start_over() { start(@field) }
 
 pub fn leave() {
   @drive = Drive(@field.course())
+  @ghost = none
   @phase = :choosing
 }
 
@@ -56,7 +74,11 @@ pub fn lunch() -> Lunch {
 
 fn arrive() {
   (crossed, served) = (@field, lunch())
-  @saved.change(it => it.enter(crossed, served))
+  if @saved.change(it => it.enter(crossed, served)) {
+    ghosts.forget(crossed)
+    if Ghost.of(served, @trail) is some(earned) { ghosts.save(crossed, earned) }
+  }
+
   @ms_at_table = 0
   @phase = :slicing
 }
@@ -69,6 +91,7 @@ pub fn tick(ms: Int) {
     }
     :driving => {
       @drive.advance(input.held, ms)
+      @trail.note(@drive.ms, @drive.cart)
       if @drive.has_arrived() { arrive() }
     }
     :slicing | :tasting => {

@@ -5,6 +5,7 @@ import ./rules/cart { Control }
 import ./rules/drive { Drive }
 import ./rules/drivers { cruiser_controls }
 import ./rules/farm { Field }
+import ./rules/ghost { Ghost }
 import ./rules/records { Lunch, Records }
 
 pub fn open_field(title: Str) -> BrowserTab {
@@ -94,6 +95,31 @@ pub fn open_with_saved(records: Str) -> BrowserTab {
   tab.visit("/")
   tab.set_frame_rate(10)
   tab
+}
+
+// Saves these as another tab would, in place of all the bests.
+pub fn store_ghosts(tab: BrowserTab, ghosts: [(Field, Ghost)], is_heard: Bool = true) {
+  bests = saved_bests(ghosts.map(((field, ghost)) => (field, ghost.lunch)))
+  tab.store(:local, "records", bests, is_heard: is_heard)
+  for (field, ghost) in ghosts {
+    tab.store(:local, "ghost.{field.name}", ghost.saved_text(), is_heard: is_heard)
+  }
+}
+
+// The window is small, which makes the frames quick.
+pub fn open_with_ghosts(ghosts: [(Field, Ghost)]) -> BrowserTab {
+  tab = open_blank_tab()
+  store_ghosts(tab, ghosts)
+  tab.resize(320, 180)
+  tab.visit("/")
+  tab.set_frame_rate(10)
+  tab
+}
+
+// Starts the clock, and then stands at the gate until it shows this time.
+pub fn stand_until(tab: BrowserTab, time: Duration) {
+  hold(tab, "up", 100ms)
+  hold(tab, "down", time - 100ms)
 }
 
 pub fn expect_clear_dashboard(tab: BrowserTab, width: Int, height: Int) {

@@ -4,7 +4,9 @@ import ./cart { Control }
 import ./coach { hint_for }
 import ./drive { Drive }
 import ./farm { Field }
+import ./ghost { Ghost }
 import ./records { Lunch }
+import ./trail { Trail }
 import ./verdict { Tally }
 
 pub fn lunch(done: Int, ms: Int) -> Lunch {
@@ -40,4 +42,19 @@ pub fn cruiser_controls(drive: Drive, pace: F64, look_ms: Int) -> List<Control> 
   }
 
   held
+}
+
+// Drives a whole field without a page.
+pub fn ghost_of(field: Field, look_ms: Int, driver: fn(Drive) -> List<Control>) -> Ghost {
+  var drive = Drive(field.course()), trail = Trail()
+  while not drive.has_arrived() {
+    drive.advance(driver(drive), look_ms)
+    trail.note(drive.ms, drive.cart)
+  }
+
+  Ghost.of(lunch_from(drive), trail) else panic("this driver earns no ghost")
+}
+
+pub fn gold_ghost(field: Field) -> Ghost {
+  ghost_of(field, 40, drive => racer_controls(drive, field))
 }

@@ -42,7 +42,9 @@ fn salvage(text: Str) -> Records {
 
 pub fn Records.best_in(self, field: Field) -> Lunch? { @bests.get(field.name) }
 
-pub fn Records.enter(edit self, field: Field, lunch: Lunch) {
+// Returns whether the lunch is a new best.
+pub fn Records.enter(edit self, field: Field, lunch: Lunch) -> ignorable Bool {
+  claim result == (@best_in(field) != old @best_in(field))
   claim @best_in(field) is some(best) and best.tally.done >= lunch.tally.done
 
   // A bad drive never costs the player a record, in this field or any other.
@@ -72,6 +74,7 @@ pub fn Records.enter(edit self, field: Field, lunch: Lunch) {
 
   claim every other: Field { other == field or @best_in(other) == old @best_in(other) }
 
-  if @best_in(field) is some(best) and not lunch.beats(best) { return }
+  if @best_in(field) is some(best) and not lunch.beats(best) { return false }
   @bests[field.name] = lunch
+  true
 }

@@ -1,6 +1,5 @@
 import ./cart { Control }
 import ./farm { Field }
-import ./potato { Step }
 
 type FrameMs = Int where 1 <= it <= 100
 type Stint = (List<Control>, FrameMs, i8)

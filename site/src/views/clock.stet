@@ -1,5 +1,6 @@
-// The drive's time, and the best medal that it could still earn.
+// The drive's time, its gap to the ghost, and the best medal that it could still earn.
 import ../game
+import ../rules/ghost { gap_words }
 import ../rules/medal { open_medal, time_shown }
 import ./rosette { Rosette }
 
@@ -8,6 +9,9 @@ pub view RaceClock() {
 
   <div class="clock" role="timer" aria-label="The race">
     <b class="elapsed">{time_shown(game.drive.ms)}</b>
+    if game.ghost_cart is some(ghost) {
+      <b class="gap">{gap_words(game.drive.cart.x - ghost.x)}</b>
+    }
     <span class="goal">
       if @goal is some(medal) {
         <Rosette medal={medal} aria-hidden="true"/>

@@ -1,0 +1,150 @@
+import test_tabs { BrowserTab, css, wait }
+import ./player {
+  cruise_to_table, hold, medals_on_menu, open_garden, open_with_ghosts, open_with_saved,
+  rush_to_table, saved_bests, stand_until, store_ghosts,
+}
+import ./rules/drive { Drive }
+import ./rules/drivers { cruiser_controls, ghost_of, gold_ghost, lunch, lunch_from }
+
+with test_tabs
+
+fn race(tab: BrowserTab) -> List<Text> { tab.texts(css(".elapsed, .gap")) }
+
+fn cruiser_ghost(field: Field, pace: F64, look_ms: Int = 400) -> Ghost {
+  ghost_of(field, look_ms, drive => cruiser_controls(drive, pace, look_ms))
+}
+
+fn has_ghost(tab: BrowserTab, field: Field) -> Bool {
+  tab.reload()
+  tab.click(field.title)
+  shown = race(tab)
+  expect shown == ["0.0 s"] or shown == ["0.0 s", "Level"]
+  shown.size == 2
+}
+
+fn all_saved(tab: BrowserTab) -> List<(Text, Text?)> {
+  tab.stored_keys(:local).map(key => (key, tab.stored(:local, key)))
+}
+
+test "the ghost keeps to my clock, and an abandoned or worse drive leaves it as it was" {
+  set_time_limit(4m)
+  gold = gold_ghost(:garden)
+  expect gold.cart_at(10_000).x.is_near(24.0, 0.1)
+  tab = open_with_ghosts([(:garden, gold)])
+  before = all_saved(tab)
+  tab.click("Kitchen Garden")
+  wait(2s)
+  expect race(tab) == ["0.0 s", "Level"]
+  stand_until(tab, 10s)
+  expect race(tab) == ["10.0 s", "24 m behind"]
+  tab.press("escape")
+  wait(5s)
+  tab.press("escape")
+  expect race(tab) == ["10.0 s", "24 m behind"]
+  hold(tab, "down", 30s)
+  expect race(tab) == ["40.0 s", "100 m behind"]
+
+  tab.press("r")
+  expect race(tab) == ["0.0 s", "Level"]
+  hold(tab, "up", 10s)
+  expect race(tab) == ["10.0 s", "27 m ahead"]
+  expect rush_to_table(tab) == "Best: 0 done, in 18.3 s"
+  tab.click("All fields")
+  expect all_saved(tab) == before and medals_on_menu(tab)[0] == "Gold medal"
+  expect has_ghost(tab, :garden) and not has_ghost(tab, :orchard)
+}
+
+test "a best from before there were ghosts has none" {
+  set_time_limit(2m)
+  tab = open_with_saved(`{"bests":{"garden":{"tally":{"raw":0,"done":100,"burnt":0},"ms":38049}}}`)
+  expect not has_ghost(tab, :garden)
+}
+
+test "a best with no star has no ghost" {
+  set_time_limit(3m)
+  tab = open_garden()
+  best = rush_to_table(tab)
+  expect tab.texts(css(".time, h1, .award"))
+    == ["Kitchen Garden, in 18.3 s", "You could still plant it", "Medals are for perfect potatoes."]
+  tab.click("Try again")
+  expect race(tab) == ["0.0 s"] and tab.stored_keys(:local) == ["records"]
+  tab.reload()
+  expect tab.texts(css("li small"))[0] == best
+}
+
+test "a drive keeps its ghost when another tab saves a better one, and the next drive has that" {
+  set_time_limit(5m)
+  (silver, gold) = (cruiser_ghost(:garden, 1.64), gold_ghost(:garden))
+  tab = open_with_ghosts([(:garden, silver)])
+  expect tab.attribute(css("#medal-garden"), "aria-label") == "Silver medal"
+  tab.click("Kitchen Garden")
+  store_ghosts(tab, [(:garden, gold)])
+  _ = cruise_to_table(tab, :garden, 1.88)
+  expect tab.texts(css(".time, .badge, .award"))
+    == ["Kitchen Garden, in 40.0 s", "Silver medal. Gold needs 38 s."]
+  tab.click("All fields")
+  expect medals_on_menu(tab)[0] == "Gold medal"
+  tab.resize(320, 180)
+  tab.click("Kitchen Garden")
+  stand_until(tab, 37s)
+  expect race(tab) == ["37.0 s", "100 m behind"]
+
+  // The silver drive was still some way from the table then.
+  store_ghosts(tab, [(:garden, silver)])
+  tab.press("r")
+  stand_until(tab, 1s)
+  store_ghosts(tab, [(:garden, gold)])
+  hold(tab, "down", 36s)
+  expect race(tab) == ["37.0 s", "{silver.cart_at(37_000).x.to_fixed(0)} m behind"]
+  expect silver.cart_at(37_000).x < 95.0
+}
+
+test "a tab that missed another's best still races that best's ghost" {
+  set_time_limit(2m)
+  tab = open_with_ghosts([(:garden, cruiser_ghost(:garden, 1.64))])
+  store_ghosts(tab, [(:garden, gold_ghost(:garden))], is_heard: false)
+  tab.click("Kitchen Garden")
+  stand_until(tab, 10s)
+  expect race(tab) == ["10.0 s", "24 m behind"]
+}
+
+test "a ghost that's damaged, or is an earlier best's, costs nothing but itself" {
+  set_time_limit(3m)
+  garden = gold_ghost(:garden)
+  tab = open_with_ghosts([(:garden, garden), (:orchard, gold_ghost(:orchard))])
+  tab.resize(640, 600)
+  for damaged in [
+    "oops",
+    garden.saved_text().replace("[40,", "[41,"),
+    cruiser_ghost(:garden, 1.64).saved_text(),
+  ] {
+    tab.store(:local, "ghost.garden", damaged)
+    tab.reload()
+    expect tab.texts(css("li small"))[..2]
+      == ["Best: 100 done, in 36.7 s", "Best: 100 done, in 43.5 s"]
+    expect medals_on_menu(tab)[..2] == ["Gold medal", "Gold medal"]
+    expect not has_ghost(tab, :garden) and has_ghost(tab, :orchard)
+  }
+}
+
+test "a ghost changes nothing of my drive, which is then saved as the next ghost" {
+  set_time_limit(5m)
+  tab = open_with_ghosts([(:garden, cruiser_ghost(:garden, 1.64))])
+  tab.click("Kitchen Garden")
+
+  // The twin has no ghost.
+  twin = cruise_to_table(tab, :garden, 2.34)
+  expect tab.stored(:local, "records") == saved_bests([(:garden, lunch_from(twin))])
+  saved = Ghost.from_saved(tab.stored(:local, "ghost.garden") else "", lunch_from(twin))
+    else panic("no ghost was saved")
+  var again = Drive(Field.garden.course())
+  while not again.has_arrived() {
+    again.advance(cruiser_controls(again, 2.34, 400), 400)
+    (seen, was) = (saved.cart_at(again.ms), again.cart)
+    expect seen.x.is_near(was.x, 0.01) and seen.lean.is_near(was.lean, 0.001)
+    expect seen.tilt.is_near(was.tilt, 0.001)
+  }
+
+  tab.click("Try again")
+  expect race(tab) == ["0.0 s", "Level"]
+}
