@@ -72,9 +72,23 @@ pub fn lunch() -> Lunch {
   Lunch { tally: Tally.of_potato(@drive.potato), ms: @drive.ms }
 }
 
+// Returns whether the lunch is a new best, and has been saved.
+fn save_best(crossed: Field, served: Lunch) -> Bool {
+  if not @saved.change(it => it.enter(crossed, served)) { return false }
+
+  // Ghosts make way for a best that doesn't fit, starting with the one that it replaces.
+  for haunted in Field.all.sorted_by(other => other != crossed) {
+    if @saved.has_failed and ghosts.give_up(haunted) {
+      _ = @saved.change(it => it.enter(crossed, served))
+    }
+  }
+
+  not @saved.has_failed
+}
+
 fn arrive() {
   (crossed, served) = (@field, lunch())
-  if @saved.change(it => it.enter(crossed, served)) {
+  if save_best(crossed, served) {
     ghosts.forget(crossed)
     if Ghost.of(served, @trail) is some(earned) { ghosts.save(crossed, earned) }
   }

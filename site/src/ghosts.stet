@@ -14,6 +14,15 @@ pub fn load(field: Field, best: Lunch?) -> Ghost? {
 
 pub fn forget(field: Field) { _ = Storage.set(:local, key_for(field), none) }
 
+// Frees the room that a ghost takes, and returns whether it did. Blanking it first finds out
+// whether the browser will take any text at all, since otherwise it would be lost for nothing.
+pub fn give_up(field: Field) -> Bool {
+  key = key_for(field)
+  if Storage.get(:local, key) is none or not Storage.set(:local, key, "") { return false }
+  forget(field)
+  true
+}
+
 // If there's no room, the field goes without.
 pub fn save(field: Field, ghost: Ghost) {
   _ = Storage.set(:local, key_for(field), ghost.saved_text())

@@ -1,10 +1,11 @@
 import test_tabs { BrowserTab, css, wait }
 import ./player {
-  cruise_to_table, hold, medals_on_menu, open_garden, open_with_ghosts, open_with_saved,
+  cruise_on, cruise_to_table, hold, medals_on_menu, open_garden, open_with_ghosts, open_with_saved,
   rush_to_table, saved_bests, stand_until, store_ghosts,
 }
 import ./rules/drive { Drive }
 import ./rules/drivers { cruiser_controls, ghost_of, gold_ghost, lunch, lunch_from }
+import ./rules/trail { Trail }
 
 with test_tabs
 
@@ -147,4 +148,76 @@ test "a ghost changes nothing of my drive, which is then saved as the next ghost
 
   tab.click("Try again")
   expect race(tab) == ["0.0 s", "Level"]
+}
+
+test "a better potato that took over five minutes is the best, and the old ghost goes" {
+  set_time_limit(5m)
+  good = Ghost.of(lunch(90, 41_500), Trail()) else panic("it has two stars")
+  tab = open_with_ghosts([(:garden, good)])
+  tab.click("Kitchen Garden")
+  expect race(tab) == ["0.0 s", "Level"]
+  tab.resize(160, 90)
+
+  // With the dish facing away, the potato is as cold at the end of this as at the start.
+  var twin = Drive(Field.garden.course())
+  hold(tab, "left", 800ms)
+  twin.advance([:tilt_left], 800)
+  tab.key_down("down")
+  hold(tab, "up", 257_100ms)
+  twin.advance([:go, :brake], 257_100)
+  hold(tab, "right", 1000ms)
+  twin.advance([:tilt_right, :brake], 1000)
+  tab.key_up("down")
+  _ = cruise_on(tab, twin, 1.88)
+  expect tab.texts(css(".time, .badge, .award, .counts .done"))
+    == ["Kitchen Garden, in 301.0 s", "Your best", "Bronze needs 55 s.", "100 done"]
+  expect tab.stored_keys(:local) == ["records"] and not has_ghost(tab, :garden)
+}
+
+// Leaves the browser's storage with room for just this many more characters.
+fn leave_room(tab: BrowserTab, room: Int) {
+  used = all_saved(tab).sum(((key, text)) => key.size + (text?.size else 0))
+  tab.store(:local, "x", "x".repeat(5 * 1024 * 1024 - used - 1 - room))
+}
+
+test "with room for a best but not its ghost, the best is saved, and has no ghost" {
+  set_time_limit(5m)
+
+  // The old ghost has a third as many frames as the new one will.
+  slower = cruiser_ghost(:orchard, 1.94, 300)
+  tab = open_with_ghosts([(:garden, gold_ghost(:garden)), (:orchard, slower)])
+  leave_room(tab, 100)
+  tab.click("The Orchard")
+  _ = cruise_to_table(tab, :orchard, 1.82, look_ms: 300)
+  expect tab.texts(css(".badge, .award, [role=alert]")) == ["Your best", "Gold medal!"]
+  tab.reload()
+  expect tab.texts(css("li small"))[1] == "Best: 100 done, in 45.2 s"
+  expect not has_ghost(tab, :orchard) and has_ghost(tab, :garden)
+}
+
+test "when ghosts have taken the last of the room, one makes way for a best" {
+  set_time_limit(3m)
+  tab = open_with_ghosts([(:garden, gold_ghost(:garden)), (:orchard, gold_ghost(:orchard))])
+  leave_room(tab, 0)
+  tab.click("Molehill Meadow")
+  best = rush_to_table(tab)
+  expect not tab.screen().contains("couldn't be saved")
+  tab.reload()
+  expect tab.texts(css("li small"))[..3]
+    == ["Best: 100 done, in 36.7 s", "Best: 100 done, in 43.5 s", best]
+  expect has_ghost(tab, :garden) != has_ghost(tab, :orchard)
+}
+
+test "a best that can't be saved at all is reported, and lasts until the page is left" {
+  set_time_limit(3m)
+  tab = open_with_ghosts([(:garden, gold_ghost(:garden))])
+  before = all_saved(tab)
+  tab.set_storage_full(true)
+  tab.click("The Orchard")
+  best = rush_to_table(tab)
+  expect tab.screen().contains("couldn't be saved")
+  tab.click("Try again")
+  tab.click("Pause")
+  tab.click("All fields")
+  expect tab.texts(css("li small"))[1] == best and all_saved(tab) == before
 }

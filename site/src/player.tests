@@ -52,8 +52,12 @@ table key_for(control: Control) -> Str {
 // Drives a twin of the page's new drive, presses the same keys, and returns the twin once the
 // verdict shows. A step of a test takes far longer than a frame does, so this takes few of them.
 pub fn cruise_to_table(tab: BrowserTab, field: Field, pace: F64, look_ms: Int = 400) -> Drive {
+  cruise_on(tab, Drive(field.course()), pace, look_ms: look_ms)
+}
+
+pub fn cruise_on(tab: BrowserTab, so_far: Drive, pace: F64, look_ms: Int = 400) -> Drive {
   tab.resize(160, 90)
-  var twin = Drive(field.course()), down = List<Control>()
+  var twin = copy so_far, down = List<Control>()
   while not twin.has_arrived() {
     wanted = cruiser_controls(twin, pace, look_ms)
     for control in down.filter(held => not wanted.has(held)) { tab.key_up(key_for(control)) }
