@@ -1,7 +1,8 @@
 // The cart, its dish, and the hen who rides along.
 import browser
 import math { pi, tau }
-import ../rules/cart { mast_height, wheel_radius }
+import ../rules/cart { Cart, mast_height, wheel_radius }
+import ../rules/course { Course }
 import ../rules/dish { focal_length, half_width, rise_at }
 import ../rules/drive { Drive }
 import ../rules/geometry { point, turned }
@@ -10,8 +11,7 @@ import ./brush { Brush }
 const iron = "#3d3a40"
 
 pub fn paint_rig(brush: Brush, drive: Drive) {
-  (cart, dish) = (drive.cart, drive.dish())
-  (rear, front) = cart.axles(drive.course)
+  cart = drive.cart
   brush.at(cart.middle(drive.course), cart.lean, () => {
     paint_mast(brush, cart.rolled)
     alarm = if drive.potato.is_scorching() { 1.0 } else { min(cart.lean_speed.abs() * 1.5, 1.0) }
@@ -24,6 +24,23 @@ pub fn paint_rig(brush: Brush, drive: Drive) {
     paint_body(brush)
   })
 
+  paint_wheels_and_dish(brush, cart, drive.course)
+}
+
+// It has no hen and no potato, so it can't be taken for the player's.
+pub fn paint_ghost(brush: Brush, cart: Cart, course: Course) {
+  brush.pen.global_alpha = 0.4
+  brush.at(cart.middle(course), cart.lean, () => {
+    paint_mast(brush, cart.rolled)
+    paint_body(brush)
+  })
+
+  paint_wheels_and_dish(brush, cart, course)
+  brush.pen.global_alpha = 1.0
+}
+
+fn paint_wheels_and_dish(brush: Brush, cart: Cart, course: Course) {
+  ((rear, front), dish) = (cart.axles(course), cart.dish(course))
   for axle in [rear, front] { brush.at(axle, cart.wheel_angle(), () => paint_wheel(brush)) }
   brush.at(dish.pivot, dish.angle, () => paint_dish(brush, dish.spin))
 }

@@ -1,5 +1,6 @@
 // Puts the picture of a drive together, from back to front.
 import browser
+import ../rules/cart { Cart }
 import ../rules/drive { Drive }
 import ../rules/geometry { Point, point }
 import ./backdrop { paint_far_hills, paint_sky }
@@ -8,12 +9,12 @@ import ./camera { Camera }
 import ./colors { Colors }
 import ./land { paint_fence, paint_foreground, paint_track }
 import ./light { paint_hot_spots, paint_reflections, paint_sunbeams }
-import ./rig { paint_rig }
+import ./rig { paint_ghost, paint_rig }
 import ./shade { paint_shade_casters, paint_shadows }
 import ./skin { paint_fumes, paint_potato }
 import ./yard { paint_yard }
 
-pub fn paint_drive(brush: Brush, drive: Drive, colors: Colors, framing: Point) {
+pub fn paint_drive(brush: Brush, drive: Drive, ghost: Cart?, colors: Colors, framing: Point) {
   course = drive.course
   camera = Camera.following(course, drive.cart.x, brush.size, framing)
   sun = camera.sun_spot(course.sun)
@@ -28,6 +29,7 @@ pub fn paint_drive(brush: Brush, drive: Drive, colors: Colors, framing: Point) {
     paint_shadows(brush, drive.shades(), course.sun)
     paint_shade_casters(brush, course, colors, drive.seconds())
     paint_track(brush, camera, course, colors)
+    if ghost is some(cart) { paint_ghost(brush, cart, course) }
     paint_sunbeams(brush, drive, sun)
     paint_rig(brush, drive)
     paint_cooking(brush, drive)

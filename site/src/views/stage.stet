@@ -35,7 +35,7 @@ fn paint(brush: Brush) {
   }
 
   framing = framing_for(brush.size.x > brush.size.y, game.phase)
-  paint_drive(brush, game.drive, colors_of(game.field), framing)
+  paint_drive(brush, game.drive, game.ghost_cart, colors_of(game.field), framing)
 }
 
 // The cart keeps clear of the menu or the dashboard, and leaves room to see ahead.

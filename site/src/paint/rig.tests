@@ -1,0 +1,57 @@
+import test_tabs { BrowserTab, TestColor, css, wait }
+import ../player { open_with_ghosts, stand_until }
+import ../rules/drivers { lunch }
+import ../rules/farm { Field }
+import ../rules/geometry { Point }
+import ../rules/ghost { Ghost }
+import ../rules/trail { Trail }
+import ./camera { Camera }
+
+with test_tabs
+
+const garden = Field.garden.course()
+
+// A spot on the cart's red side, and one on the back of its dish, near the rim.
+fn spots_on(cart: Cart) -> List<Point> {
+  dish = cart.dish(garden)
+  [
+    cart.middle(garden) + turned(point(0.2, 0.42), cart.lean),
+    dish.pivot + turned(point(1.35, 0.23), dish.angle),
+  ]
+}
+
+// The player's cart is at the gate.
+fn colors_at(tab: BrowserTab, spots: [Point]) -> List<TestColor> {
+  camera = Camera.following(garden, 0.0, point(1280.0, 800.0), point(0.34, 0.28))
+  spots.map(spot => {
+    pixel = point(spot.x - camera.left, camera.top - spot.y) * camera.scale
+    tab.color_at(css(".stage"), pixel.x, pixel.y)
+  })
+}
+
+fn distance(a: TestColor, b: TestColor) -> Int {
+  (a.r - b.r).abs() + (a.g - b.g).abs() + (a.b - b.b).abs()
+}
+
+test "the ghost is drawn see-through and behind me, as its drive stood, leaned and tilted" {
+  set_time_limit(3m)
+  cart = Cart { x: 8.0, lean: 0.3, tilt: 0.6 }
+  var trail = Trail()
+  trail.note(1000, cart)
+  tab = open_with_ghosts([(:garden, Ghost.of(lunch(100, 40_000), trail) else panic("no ghost"))])
+  tab.click("Kitchen Garden")
+  tab.resize(1280, 800)
+  wait(100ms)
+  red = TestColor { r: 0xc9, g: 0x43, b: 0x2e, a: 255 }
+  expect colors_at(tab, spots_on(Cart {}))[0] == red
+
+  // The last two are where the dish would be if it didn't lean, or didn't tilt.
+  spots = spots_on(cart)
+    + [Cart { ..cart, lean: 0.0 }, Cart { ..cart, tilt: 0.0 }].map(other => spots_on(other)[1])
+  without = colors_at(tab, spots)
+  stand_until(tab, 1s)
+  seen = colors_at(tab, spots)
+  expect distance(seen[0], without[0]) > 40 and distance(seen[0], red) > 60
+  expect distance(seen[1], without[1]) > 40
+  expect distance(seen[2], without[2]) < 10 and distance(seen[3], without[3]) < 10
+}
