@@ -67,7 +67,7 @@ pub view Gauges() {
         reading={if @doneness == :raw and @middle > 0 { "{@middle}%" } else { @doneness.name }}
         level={F64(@middle) / 100.0}
       />
-      <Route/>
+      <Route is_driving={true}/>
     </div>
   </div>
 }

@@ -1,7 +1,9 @@
 // A strip that shows how far the cart has come, and how much sun the potato got along the way.
+// During a drive, it also shows what lies ahead.
 import icons { Icon }
 import ../game
-import ../rules/drive { Leg }
+import ../rules/drive { Leg, leg_length }
+import ../rules/road { Stretch, moving_shade, tree_shade }
 
 // A bar is at its tallest after about a second and a half of full sun.
 const most_light = 40_000
@@ -17,18 +19,53 @@ fn bar_percent(leg: Leg) -> Int {
   if leg.has_scorched { max(sun, least_smoke_percent) } else { sun }
 }
 
-pub view Route() {
+// The strip's unit is a leg, and the bars are 1 high. The molehills have a lane of their own below.
+const lane_height = 0.3
+
+view Shade(kind: Literal, stretches: [Stretch]) {
+  for i, stretch in stretches key i {
+    <rect
+      class="shade {kind}"
+      x={stretch.from / leg_length}
+      width={(stretch.to - stretch.from) / leg_length}
+      height={1.0 + lane_height}
+    />
+  }
+}
+
+// This goes by the field, and not the drive, so that it isn't worked out on every frame.
+view RoadAhead() {
+  live course = game.field.course()
+  live moving = moving_shade(@course)
+  live trees = tree_shade(@course)
+
+  <Shade kind="moving" stretches={@moving}/>
+  <Shade kind="trees" stretches={@trees}/>
+  for i, bump in @course.bumps key i {
+    <path class="molehill" d="M{bump / leg_length} 1l0.6 {lane_height}h-1.2z"/>
+  }
+}
+
+pub view Route(is_driving: Bool = false) {
   live legs = game.drive.legs
   live length = game.drive.course.length()
   live driven = min(game.drive.cart.x, @length)
 
-  <div class="route">
+  <div class="route" class.driving={is_driving}>
     <svg
-      viewBox="0 0 {@legs.size} 1"
+      viewBox="0 0 {@legs.size} {if is_driving { 1.0 + lane_height } else { 1.0 }}"
       preserveAspectRatio="none"
       role="img"
-      aria-label="Sun on the potato, from the start to the table"
+      aria-label={
+        if is_driving {
+          "Sun on the potato so far, and the shade and molehills ahead"
+        } else {
+          "Sun on the potato, from the start to the table"
+        }
+      }
     >
+      // This comes first, so that the shade is never behind a bar.
+      if is_driving { <RoadAhead/> }
       <rect class="driven" width={(@driven / @length * F64(@legs.size)).round_to(1)} height="1"/>
       for i, leg in @legs key i {
         height = F64(bar_percent(leg)) / 100.0
@@ -40,6 +77,10 @@ pub view Route() {
           width="0.8"
           height={height}
         />
+      }
+      if is_driving and game.ghost_cart is some(ghost) {
+        x = (min(ghost.x, @length) / leg_length).round_to(2)
+        <line class="ghost-mark" x1={x} x2={x} y2={1.0 + lane_height}/>
       }
     </svg>
     <span class="to-go">

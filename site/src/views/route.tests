@@ -1,0 +1,59 @@
+import test_tabs { BrowserTab, css, wait }
+import ../player {
+  expect_clear_dashboard, hint, hold, open_field, open_with_ghosts, rush_to_table, small_windows,
+  stand_until,
+}
+import ../rules/drivers { gold_ghost }
+import ../rules/farm { Field }
+
+with test_tabs
+
+// Where each mark begins and ends, in meters from the gate.
+fn marks(tab: BrowserTab, selector: Str, length: F64) -> List<(F64, F64)> {
+  if tab.count(css(selector)) == 0 { return [] }
+  strip = tab.bounding_box(css(".route > svg"))
+  scale = length / strip.width
+  tab.bounding_boxes(css(selector)).map(box => {
+    ((box.x - strip.x) * scale, (box.x + box.width - strip.x) * scale)
+  })
+}
+
+fn is_about(mark: (F64, F64), from: F64, to: F64) -> Bool {
+  mark.0.is_near(from, 0.6) and mark.1.is_near(to, 0.6)
+}
+
+test "at the gate, the strip shows each field's shade and molehills" {
+  set_time_limit(3m)
+  tab = open_field("Kitchen Garden")
+  shade = marks(tab, ".shade", 100.0)
+  expect shade.size == 1 and is_about(shade[0], 49.0, 55.0)
+  expect tab.count(css(".molehill, .ghost-mark, .shade.moving")) == 0
+
+  tab.reload()
+  tab.click("Molehill Meadow")
+  molehills = marks(tab, ".molehill", 110.0)
+  expect molehills.size == 16
+  for i, bump in Field.meadow.course().bumps {
+    expect ((molehills[i].0 + molehills[i].1) / 2.0).is_near(bump, 0.1)
+  }
+
+  tab.reload()
+  tab.click("Late Lunch")
+  expect is_about(marks(tab, ".shade.trees", 120.0)[0], 9.0, 17.0)
+  expect tab.count(css(".shade.trees")) == 3 and tab.count(css(".shade.moving")) == 2
+}
+
+test "the strip follows the ghost to the table, and the verdict's has only the sun" {
+  set_time_limit(3m)
+  tab = open_with_ghosts([(:garden, gold_ghost(:garden))])
+  tab.click("Kitchen Garden")
+  expect tab.attribute(css(".ghost-mark"), "x1") == "0"
+  stand_until(tab, 10s)
+  tab.resize(1280, 800)
+  expect is_about(marks(tab, ".ghost-mark", 100.0)[0], 24.0, 24.0)
+  tab.resize(320, 180)
+  hold(tab, "down", 30s)
+  expect tab.attribute(css(".ghost-mark"), "x1") == "50"
+  _ = rush_to_table(tab)
+  expect tab.count(css(".leg")) == 50 and tab.count(css(".shade, .ghost-mark")) == 0
+}
