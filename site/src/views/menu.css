@@ -49,7 +49,10 @@ small, .keys { display: block; font-size: 0.8rem; color: var(--faint) }
   .menu { gap: 0.6rem; padding: 1rem; font-size: 0.85rem; line-height: 1.35 }
   h1 { font-size: 1.7rem }
   ol { gap: 0.25rem }
-  li button { padding: 0.3rem 0.6rem }
+  li button { gap: 0.4rem; padding: 0.3rem 0.5rem }
+  .prizes { gap: 0.2rem }
+  li :global(.medal) { font-size: 1em }
+  li :global(.stars) { font-size: 0.9rem }
   li button::before { width: 1.6rem; line-height: 1.6rem }
   small, .keys { display: none }
 }
