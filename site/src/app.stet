@@ -2,6 +2,7 @@
 import browser
 import widgets/tooltips
 import ./game
+import ./ghosts
 import ./input
 import ./keyboard { ignore_repeat }
 import ./rules/drive { Drive }
@@ -24,6 +25,9 @@ claim never uses Potato.bake except [Drive.step]
 claim never uses Records.enter except [game.arrive]
 
 claim before game.arrive() { game.phase == :driving and game.drive.has_arrived() }
+
+// A ghost is only loaded as a drive begins.
+claim never uses ghosts.load except [game.start]
 
 // Nothing else can replace or erase what's saved.
 claim never uses Storage except [Storage.get, game.arrive, sound.toggle]
