@@ -1,6 +1,6 @@
 # Potato in the Dish
 
-Lunch is at the far end of the farm, and the oven is a mirrored satellite dish on a cart. Keep the dish facing the sun as you drive over slopes and molehills, and under trees, clouds and windmills. The wheels turn the spit, so stopping scorches one side and rushing leaves it raw. At the table, the potato is sliced open to show how you did. There are five fields, and your browser keeps your best potato from each.
+Lunch is at the far end of the farm, and the oven is a mirrored satellite dish on a cart. Keep the dish facing the sun as you drive over slopes and molehills, and under trees, clouds and windmills. The wheels turn the spit, so stopping scorches one side and rushing leaves it raw. At the table, the potato is sliced open to show how you did. There are five fields, and your browser keeps your best potato from each. Once you can cook a perfect one, race for a medal against the ghost of your best drive.
 
 | To | Press | Or |
 |-|-|-|
@@ -80,12 +80,22 @@ A perfect potato earns the best medal whose time it meets or beats, and any othe
 - Proved of the coach's word on speed: it never says "Sizzling" at more than 0.4 m/s over the pace that it's given. It says "A bit fast" or "Too fast" only past that speed, with Sun at 70% or more. There, once under way, it always says the right one of the two, unless the potato is cooked or scorching.
 - Only tested: the hints' words, the other hints and figures, that the green band is drawn where the coach has it, which stretches are marked, and that the page shows each of them.
 
+**A medal is given exactly when the potato is perfect and in time, and no later drive lowers it.**
+- Proved: a drive earns a given medal or a better one just when no patch is raw or burnt, and its time to the nearest tenth is within that medal's. A medal is open on the clock just when no patch is burnt and the time is within it. Entering a result lowers no field's medal.
+- Only tested: the table of times, the words, and that the menu, the clock and the verdict show the right medal. So is that gold can be won in every field.
+
+**The ghost is the best that the drive began with, changes nothing, and never costs a best.**
+- Proved: a ghost is made just for a lunch with at least 60 patches done in five minutes or less, and one that's loaded has the counts and the time of the best that it was loaded for. Entering a result says that it's a new best just when the field's best changed. The compiler checks that a ghost is only loaded as a drive begins.
+- Checked at run time: a saved ghost whose checksum is wrong, or whose times are out of order, is refused.
+- Only tested: that the page loads the ghost of the newest best, and saves one just for a new best. So is where the ghost stands, leans and tilts, with generated driving and frames of 1 to 100 ms, and how it's drawn. A drive is never given the ghost, and a test finds the same potato and time with one as without. Tests fill Chromium's real storage, and check that the best is saved all the same.
+- Only tested: the strip's shade, which is compared with the rays that cook, to within half a meter.
+
 **A muted game makes no sound.**
 - The compiler checks that only speakers.stet uses the browser's audio.
 - Only tested: with fake speakers, a muted drive has no sizzle, hum or bell, and an unmuted one has all three. Muting at any second of a drive or its lunch, from this tab or another, stops whatever is playing.
 - Not tested: what the real speakers then play. That was measured by hand in Chromium.
 
-The rest is only tested: that every field can be cooked perfectly with the four controls, that either edge of the green band earns two stars, and three for a driver who tilts away when told to, that rushing or stopping spoils the potato, as does keeping the marked pace without tilting, and the page itself. The page tests press every key and button in the table above, hold keys down, press Esc under each tooltip, drag with a second finger on the screen, play whole drives, look at each screen and at four verdicts' counts in five small windows, and read the colors of the plate, a cloud and a windmill's sails. The other scenery was checked by eye.
+The rest is only tested: that every field can be cooked perfectly with the four controls, that either edge of the green band earns two stars, and three for a driver who tilts away when told to, that rushing or stopping spoils the potato, as does keeping the marked pace without tilting, and the page itself. The page tests press every key and button in the table above, hold keys down, press Esc under each tooltip, drag with a second finger on the screen, play whole drives, look at each screen and at five verdicts' medals and counts in five small windows, and read the colors of the plate, a cloud and a windmill's sails. The other scenery was checked by eye.
 
 Hiding the tab is tested to pause the game, but moving to another window isn't, since the test browser has no step for that. The proofs don't rule out a panic, and most say nothing about a call that ends in one.
 
@@ -97,10 +107,13 @@ Hiding the tab is tested to pause the game, but moving to another window isn't, 
 - Leaves, clouds and sails cast shade. Trunks, towers, the fence, the barn and the hen don't.
 - Heat that's already in the potato goes on spreading and cooking in the shade.
 - There's no time limit. The best potato is the one with most patches done, and time settles a tie.
+- A ghost's five minutes go by the exact time, and not the time as shown.
+- If ghosts have taken the room that a new best needs, they're given up one at a time until it fits, starting with that field's own.
+- The strip counts as shade wherever a well-aimed dish gets under 70% Sun, as the coach does. The verdict's strip has only the sun bars.
 - In a short window, the verdict's medal and counts come before its advice, so that they open in sight.
 
 ## The code
 
-In site/src, rules/ has the game and its claims, with no vars or views. paint/ draws on the canvases, and views/ has the markup. game.stet, input.stet and sound.stet hold the state, keyboard.stet says what the driving keys, R and M do, and speakers.stet makes the sounds.
+In site/src, rules/ has the game and its claims, with no vars or views. paint/ draws on the canvases, and views/ has the markup. game.stet, input.stet and sound.stet hold the state, ghosts.stet keeps the ghosts in the browser, keyboard.stet says what the driving keys, R and M do, and speakers.stet makes the sounds.
 
-The page uses Stet's look, icons, dialog, tooltips and shortcuts. The driving keys don't go through widgets/shortcuts, which reports presses and not how long a key is held. Nor does Esc, which app.stet has to hear before a tooltip takes it. The line of coaching isn't a toast, since it lasts for as long as it's true and not for a set time.
+The page uses Stet's look, icons, dialog, tooltips and shortcuts. The driving keys don't go through widgets/shortcuts, which reports presses and not how long a key is held. Nor does Esc, which app.stet has to hear before a tooltip takes it. The line of coaching isn't a toast, since it lasts for as long as it's true and not for a set time. The medals are drawn by hand and aren't icons, so that the three match and each has its own outline and numeral.
