@@ -6,9 +6,10 @@ Lunch is at the far end of the farm, and the oven is a mirrored satellite dish o
 |-|-|-|
 | Tilt the dish | ← → or A D | drag the picture sideways, or hold the buttons |
 | Go and brake | ↑ ↓ or W S | hold the buttons |
+| Splash the potato, once | F | use the Splash button |
 | Pause, start over or mute | Esc, R or M | use the buttons at the top |
 
-W, A, S and D go by their place on the keyboard. Where one of them types R or M, as on Colemak, it only drives.
+W, A, S and D go by their place on the keyboard. Where one of them types R, M or F, as on Colemak, it only drives.
 
 The green band on the Pace gauge is a good speed if your aim is good. Go slower if it isn't. Tilt away once the coach says that the potato is cooked, or it may burn.
 
@@ -17,6 +18,17 @@ It's written in Stet, whose pages are experimental. It has been tried only in Ch
     stet run --watch    # serves the page, and needs Node 22.15 or later
     stet prove          # proves the claims
     stet test           # runs the tests, and needs Chromium
+
+## The splash
+
+Each potato comes with one splash of water, to get it out of trouble. An unused one isn't carried over.
+
+- **It cools the skin to 80°C at once, however hot it was.** It doesn't touch the patches under the skin, undoes no cooking or charring, and never moves the cart, the dish or the clock. From there the potato heats and cooks as usual.
+- **It never warms anything.** A patch of skin that's already under 80°C stays as it is, and the splash is used up all the same. The ticket said that every patch of skin is left at 80°C, but the brief says that only rays add heat, and that rule comes first.
+- **It works from when the clock starts until you reach the table, but not while paused.** At any other time it does nothing and isn't used up. The button is disabled whenever a splash would be refused.
+- **F follows the same keyboard rules as R and M.** The button acts as soon as it's touched, even while another finger holds a driving button.
+- **There's a short spray, which casts no shade, and a hiss unless the game is muted.** Both go by the drive's clock, so a pause holds them.
+- **A splashed drive earns stars, medals, a best and a ghost like any other.** Its ghost shows no spray.
 
 ## Racing
 
