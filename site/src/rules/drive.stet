@@ -4,7 +4,8 @@ import ./course { Course }
 import ./dish { Dish }
 import ./geometry { Oval }
 import ./potato {
-  Potato, Step, cooks_only_where_hot, is_untouched, ray_heat_per_ms, stays_cooked, total_heat,
+  Potato, Step, cooks_only_where_hot, is_splashed, is_untouched, ray_heat_per_ms, stays_cooked,
+  total_heat,
 }
 import ./sunlight { Beam, gives_heat, lit_patches, shine, sun_rays }
 
@@ -25,6 +26,7 @@ pub type Drive {
   pub readonly beams: List<Beam> = [],
   pub readonly legs: List<Leg>,
   pub readonly ms: Int = 0,
+  pub readonly splashed_at_ms: Int? = none,
   exposures: ProofOnly<List<Exposure>> = proof_only([]),
 }
   claim every method { stays_cooked(old @potato, @potato) }
@@ -48,11 +50,17 @@ pub type Drive {
   claim not (@cart.tilt < -most_tilt or @cart.tilt > most_tilt)
   claim not (@cart.speed < 0.0 or @cart.speed > top_speed)
 
-  // Only the passing of time changes the potato.
-  claim every method except [step, advance] { @potato == old @potato }
+  // Only the passing of time and the splash change the potato.
+  claim every method except [step, advance, splash] { @potato == old @potato }
+
+  // Nothing else uses the splash up, and nothing brings it back.
+  claim every method except [splash] { @splashed_at_ms == old @splashed_at_ms }
+  claim every method {
+    old @splashed_at_ms is none or @splashed_at_ms == old @splashed_at_ms
+  }
 
 pub fn Drive.new(course: Course) -> Drive {
-  claim result.potato == Potato() and result.ms == 0
+  claim result.potato == Potato() and result.ms == 0 and result.splashed_at_ms is none
 
   legs = List.filled((course.length() / leg_length).to_int_clamped(1), Leg {})
   var drive = Drive { course, legs }
@@ -70,6 +78,27 @@ pub fn Drive.has_arrived(self) -> Bool { @cart.x >= @course.length() }
 pub fn Drive.aim_error(self) -> F64 { @course.sun - (@cart.lean + @cart.tilt) }
 
 pub fn Drive.tilt_by(edit self, angle: F64) { @cart.tilt_by(angle) }
+
+pub fn Drive.can_splash(self) -> Bool {
+  claim result == (@ms > 0 and @cart.x < @course.length() and @splashed_at_ms is none)
+
+  @has_started() and not @has_arrived() and @splashed_at_ms is none
+}
+
+pub fn Drive.splash(edit self) {
+  claim if old @can_splash() {
+    is_splashed(old @potato, @potato) and @splashed_at_ms == @ms
+  } else {
+    identical(self, old self)
+  }
+
+  // It never moves the cart, the dish, the light or the clock.
+  claim identical(self, Drive { ..old self, potato: @potato, splashed_at_ms: @splashed_at_ms })
+
+  if not @can_splash() { return }
+  @potato.splash()
+  @splashed_at_ms = @ms
+}
 
 pub fn Drive.advance(edit self, held: [Control], ms: Int) {
   // From the gate to the table, the clock keeps up with the time that's passed, and never gains.

@@ -1,4 +1,11 @@
+import fnv
+import ./coach { hint_for }
 import ./course { Tree }
+import ./drivers { gardener_controls, lunch_from, tilted_in_garden }
+import ./farm { Field }
+import ./medal { open_medal, time_shown }
+import ./potato { celsius }
+import ./verdict { Tally }
 
 const lawn = Course { sun: 0.0, heights: [0.0, 0.0, 0.0] }
 
@@ -85,4 +92,98 @@ test "a fast screen cooks the potato as a slow one does" {
   while not slow.has_arrived() { slow.advance([:go], 33) }
   while not fast.has_arrived() { fast.advance([:go], 4) }
   expect (F64(fast.potato.hottest()) / F64(slow.potato.hottest())).is_near(1.0, 0.03)
+}
+
+test "a splash doesn't warm a potato that no ray has reached" {
+  var drive = Drive(Course { ..lawn, trees: [Tree { x: 0.0, size: 1.2 }] })
+  drive.advance([:go, :brake], 1000)
+  drive.splash()
+  expect drive.potato == Potato() and not drive.can_splash()
+}
+
+test "a splash works from the clock's first millisecond, and not at the gate or the table" {
+  var drive = Drive(lawn)
+  drive.advance([:brake], 1000)
+  drive.splash()
+  expect not drive.can_splash()
+  drive.advance([:go], 1)
+  expect drive.can_splash()
+  drive.advance([:go, :brake], 10_000)
+  drive.advance([:go], 20_000)
+  served = copy drive.potato
+  drive.splash()
+  expect drive.has_arrived() and celsius(served.hottest_skin()) > 80
+  expect not drive.can_splash() and drive.potato == served
+}
+
+fn Drive.race(edit self, stalls: Bool, until_ms: Int = 60_000) {
+  while @ms < until_ms and not @has_arrived() { @advance(gardener_controls(self, stalls), 100) }
+}
+
+fn Drive.skin(self) -> Int { celsius(@potato.hottest_skin()) }
+
+fn Drive.counts(self) -> (Int, Int, Int) {
+  tally = Tally.of_potato(@potato)
+  (tally.raw, tally.done, tally.burnt)
+}
+
+fn garden_result(stalls: Bool, splash_times: [Int]) -> Text {
+  var drive = tilted_in_garden()
+  for ms in splash_times {
+    drive.race(stalls, until_ms: ms)
+    drive.splash()
+  }
+
+  drive.race(stalls)
+  (_, done, burnt) = drive.counts()
+  medal = lunch_from(drive).medal_in(:garden)?.name else "none"
+  "{done} done, {burnt} burnt, {time_shown(drive.ms)}, {medal}"
+}
+
+test garden_result {
+  false, []              => "100 done, 0 burnt, 37.4 s, gold"
+  true, []               => "97 done, 3 burnt, 38.1 s, none"
+  true, [26_000]         => "100 done, 0 burnt, 39.0 s, silver"
+  true, [26_000, 27_000] => "100 done, 0 burnt, 39.0 s, silver"
+  true, [27_000]         => "99 done, 1 burnt, 39.0 s, none"
+  false, [25_000]        => "100 done, 0 burnt, 37.8 s, gold"
+  true, [0, 26_000]      => "100 done, 0 burnt, 39.0 s, silver"
+}
+
+test "a splash in time stops the scorching at once, and a second does nothing" {
+  var drive = tilted_in_garden()
+  drive.race(true, until_ms: 26_000)
+  expect drive.skin() == 161 and drive.counts() == (68, 32, 0)
+  expect hint_for(drive, Field.garden.pace) == :scorching
+  drive.splash()
+  expect drive.skin() == 80 and drive.counts() == (68, 32, 0)
+  expect hint_for(drive, Field.garden.pace) == :stopped
+
+  drive.race(true, until_ms: 27_000)
+  before = copy drive.potato
+  drive.splash()
+  expect drive.skin() == 141 and drive.potato == before
+}
+
+test "a splash that comes too late leaves a burnt patch burnt" {
+  var drive = tilted_in_garden()
+  drive.race(true, until_ms: 27_000)
+  expect drive.skin() == 189 and drive.counts().2 == 1
+  drive.splash()
+  expect drive.skin() == 80 and drive.counts().2 == 1
+  expect open_medal(:garden, Tally.of_potato(drive.potato), drive.ms) is none
+}
+
+// Gives the time, and a checksum of every patch's heat, cooking and charring.
+fn unsplashed(stalls: Bool) -> (Int, u32) {
+  var drive = tilted_in_garden()
+  drive.race(stalls)
+  numbers = drive.potato.patches.map(patch => "{patch.heat} {patch.cooking} {patch.charring}")
+  (drive.ms, fnv.hash_32(numbers.join(" ").bytes))
+}
+
+// These are from the game as it was before it had a splash.
+test unsplashed {
+  false => (37_420, 3_400_912_523)
+  true  => (38_140, 1_919_043_755)
 }

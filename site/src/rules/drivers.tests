@@ -27,6 +27,22 @@ pub fn racer_controls(drive: Drive, field: Field) -> List<Control> {
   held
 }
 
+pub fn tilted_in_garden() -> Drive {
+  var drive = Drive(Field.garden.course())
+  drive.advance([:tilt_right], 300)
+  drive
+}
+
+// This one races on from there without lining up any more. To stall is to brake from 25 s to 27 s.
+pub fn gardener_controls(drive: Drive, stalls: Bool) -> List<Control> {
+  var held = List<Control>()
+  if drive.aim_error() > 0.03 { held.push(:tilt_left) }
+  if drive.aim_error() < -0.03 { held.push(:tilt_right) }
+  is_too_fast = hint_for(drive, Field.garden.pace) is :a_bit_fast | :rushing
+  held.push(if is_too_fast or (stalls and 25_000 <= drive.ms < 27_000) { :brake } else { :go })
+  held
+}
+
 // This one keeps to a pace but hurries through the shade, and looks only every `look_ms`. That
 // takes few key presses, which are what make a page test slow.
 pub fn cruiser_controls(drive: Drive, pace: F64, look_ms: Int) -> List<Control> {

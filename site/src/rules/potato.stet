@@ -10,6 +10,7 @@ pub const ray_heat_per_ms = 20_000
 pub const cooking_heat = 50 * degree
 pub const boiling_heat = 80 * degree
 pub const scorching_heat = 135 * degree
+const splashed_heat = 60 * degree
 
 // These are in degrees over the threshold, times milliseconds.
 const cooking_needed = 300_000
@@ -126,6 +127,29 @@ fn cool(edit patches: List<Patch>, ms: Step) {
   claim 500 * total_heat(patches) >= 499 * total_heat(old patches)
 
   for id in first_skin..patch_count { patches[id].heat -= patches[id].heat * ms / air_resistance }
+}
+
+// Water only takes heat away, so skin that's already cooler than a splash leaves it stays as it is.
+pub fn Potato.splash(edit self) {
+  claim is_splashed(old self, self)
+
+  // Only rays add heat, and a splash neither cooks nor uncooks.
+  claim every i, was in old @patches {
+    @patches[i].heat <= was.heat and @patches[i].doneness() == was.doneness()
+  }
+
+  claim total_heat(@patches) <= total_heat(old @patches)
+
+  for id in first_skin..patch_count { @patches[id].heat = min(@patches[id].heat, splashed_heat) }
+}
+
+// Each patch of skin that was over 80°C is at 80°C, and nothing else has changed.
+pub spec fn is_splashed(before: Potato, after: Potato) -> Bool {
+  at_80 = (80 - air_celsius) * degree
+  before.patches.size == after.patches.size and every i, was in before.patches {
+    after.patches[i]
+      == if i >= first_skin and was.heat > at_80 { Patch { ..was, heat: at_80 } } else { was }
+  }
 }
 
 // What a skewer would tell you: how near the rawest part of the middle is to being done.

@@ -78,3 +78,15 @@ test "a potato that's lit from one side isn't done in the middle until the far s
   while potato.patches[2].doneness() == :raw { potato.bake(one_side, 20) }
   expect potato.middle_percent() == 100
 }
+
+test "a splash cools hot skin to 80°C, and leaves the cooler skin and the flesh as they were" {
+  var potato = Potato()
+  bake_for(edit potato, List.filled(26, 70), 10)
+  before = copy potato
+  expect celsius(before.patches[70].heat) > 200 and celsius(before.patches[88].heat) < 40
+  potato.splash()
+  expect potato.patches[70] == Patch { ..before.patches[70], heat: 60_000_000 }
+  expect potato.patches[70].doneness() == :burnt and celsius(potato.hottest_skin()) == 80
+  expect potato.patches[88] == before.patches[88]
+  expect potato.patches[..64] == before.patches[..64] and potato.is_scorching()
+}
