@@ -126,6 +126,6 @@ Hiding the tab is tested to pause the game, but moving to another window isn't, 
 
 ## The code
 
-In site/src, rules/ has the game and its claims, with no vars or views. paint/ draws on the canvases, and views/ has the markup. game.stet, input.stet and sound.stet hold the state, ghosts.stet keeps the ghosts in the browser, keyboard.stet says what the driving keys, R and M do, and speakers.stet makes the sounds.
+In site/src, rules/ has the game and its claims, with no vars or views. paint/ draws on the canvases, and views/ has the markup. game.stet, input.stet and sound.stet hold the state, ghosts.stet keeps the ghosts in the browser, keyboard.stet says what the driving keys, R, M and F do, and speakers.stet makes the sounds.
 
 The page uses Stet's look, icons, dialog, tooltips and shortcuts. The driving keys don't go through widgets/shortcuts, which reports presses and not how long a key is held. Nor does Esc, which app.stet has to hear before a tooltip takes it. The line of coaching isn't a toast, since it lasts for as long as it's true and not for a set time. The medals are drawn by hand and aren't icons, so that the three match and each has its own outline and numeral.

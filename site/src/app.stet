@@ -21,6 +21,10 @@ with Speakers = BrowserSpeakers {}
 // No handler or task, on any screen, heats a potato except by a step of a drive.
 claim never uses Potato.bake except [Drive.step]
 
+// Nor does any splash one, except with its drive's one splash, and while the player is driving.
+claim never uses Potato.splash except [Drive.splash]
+claim before Drive.splash() { game.phase == :driving }
+
 // Nor does any enter a result, except when the player's own drive has reached the table.
 claim never uses Records.enter except [game.arrive]
 
@@ -43,6 +47,7 @@ fn press_key(event: KeyEvent) {
   match shortcut else return {
     :start_over => game.start_over()
     :mute => sound.toggle()
+    :splash => game.splash()
   }
 }
 

@@ -3,7 +3,7 @@ import ./paint/camera { Camera }
 import ./paint/skin { lumpy }
 import ./player {
   expect_clear_dashboard, expect_counts_in_sight, expect_counts_in_sight_in_small_windows, gauges,
-  hint, hold, line_up, open_field, open_garden, open_with_saved, rush_to_table, small_windows,
+  held, hint, hold, line_up, open_field, open_garden, open_with_saved, rush_to_table, small_windows,
 }
 import ./rules/drive { Drive }
 import ./rules/farm { Field }
@@ -20,8 +20,6 @@ test "the farm is drawn with blue sky over green grass" {
   grass = tab.color_at(css(".stage"), 5.0, 795.0)
   expect sky.b > sky.g > sky.r and grass.g > max(grass.r, grass.b)
 }
-
-fn held(tab: BrowserTab) -> List<Text> { tab.texts(css(".pedal[aria-pressed=true]")) }
 
 const titles: List<Text> = [
   "Kitchen Garden", "The Orchard", "Molehill Meadow", "Windmill Hill", "Late Lunch",

@@ -19,6 +19,7 @@ pub var phase = Phase.choosing
 pub var field = shown_first
 pub var drive = Drive(shown_first.course())
 pub var ms_at_table = 0
+pub live can_splash = @phase == :driving and @drive.can_splash()
 
 // The drive is told of neither of these, so they can't change it.
 var trail = Trail()
@@ -66,6 +67,10 @@ pub fn resume() {
 
 pub fn tilt_by(angle: F64) {
   if @phase == :driving { @drive.tilt_by(angle) }
+}
+
+pub fn splash() {
+  if @phase == :driving { @drive.splash() }
 }
 
 pub fn lunch() -> Lunch {

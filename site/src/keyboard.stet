@@ -2,11 +2,12 @@
 import widgets/shortcuts
 import ./rules/cart { Control }
 
-pub type Shortcut = start_over | mute
+pub type Shortcut = start_over | mute | splash
 
 const commands = [
   shortcuts.Command { id: Shortcut.start_over, label: "New potato", keys: "r" },
   shortcuts.Command { id: Shortcut.mute, label: "Mute", keys: "m" },
+  shortcuts.Command { id: Shortcut.splash, label: "Splash", keys: "f" },
 ]
 
 // These are physical keys, so WASD is in the same place on any keyboard.

@@ -29,3 +29,25 @@ test "a driving key drives and does nothing else, whatever the layout has it typ
     }
   }
 }
+
+test "F follows the same rules as R and M" {
+  for (letter, capital, shortcut) in [
+    ("r", "R", Shortcut.start_over),
+    ("m", "M", :mute),
+    ("f", "F", :splash),
+  ] {
+    var keys = Keyboard()
+    event = KeyEvent { key: letter, code: "KeyE" }
+    expect keys.press(event) == shortcut and keys.held().is_empty()
+    expect keys.press(KeyEvent { ..event, key: capital }) == shortcut
+    for other in [
+      KeyEvent { ..event, repeat: true },
+      KeyEvent { ..event, ctrl: true },
+      KeyEvent { ..event, alt: true },
+      KeyEvent { ..event, meta: true },
+      KeyEvent { ..event, code: "KeyD" },
+    ] {
+      expect keys.press(other) is none
+    }
+  }
+}

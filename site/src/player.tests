@@ -26,6 +26,8 @@ pub fn hold(tab: BrowserTab, key: Str, time: Duration) {
 
 pub fn gauges(tab: BrowserTab) -> List<Text> { tab.texts(css(".gauge, .to-go")) }
 
+pub fn held(tab: BrowserTab) -> List<Text> { tab.texts(css(".pedal[aria-pressed=true]")) }
+
 pub fn hint(tab: BrowserTab) -> Text { tab.texts(css(".hint")).join("") }
 
 // The garden's sun is 0.2 radians to the right, and a key tilts the dish by 0.8 in a second.
@@ -57,14 +59,29 @@ pub fn cruise_to_table(tab: BrowserTab, field: Field, pace: F64, look_ms: Int = 
 
 pub fn cruise_on(tab: BrowserTab, so_far: Drive, pace: F64, look_ms: Int = 400) -> Drive {
   tab.resize(160, 90)
-  var twin = copy so_far, down = List<Control>()
-  while not twin.has_arrived() {
-    wanted = cruiser_controls(twin, pace, look_ms)
-    for control in down.filter(held => not wanted.has(held)) { tab.key_up(key_for(control)) }
-    for control in wanted.filter(held => not down.has(held)) { tab.key_down(key_for(control)) }
+  var twin = copy so_far
+  follow_twin(tab, edit twin, look_ms, none, drive => cruiser_controls(drive, pace, look_ms))
+  wait(2s)
+  tab.resize(1280, 800)
+  twin
+}
+
+// Drives the twin and the page alike, to the table or until the clock says `until_ms`.
+pub fn follow_twin(
+  tab: BrowserTab,
+  edit twin: Drive,
+  look_ms: Int,
+  until_ms: Int?,
+  driver: fn(Drive) -> List<Control>,
+) {
+  var down = List<Control>()
+  while not twin.has_arrived() and twin.ms != until_ms {
+    wanted = driver(twin)
+    for control in down.filter(other => not wanted.has(other)) { tab.key_up(key_for(control)) }
+    for control in wanted.filter(other => not down.has(other)) { tab.key_down(key_for(control)) }
     down = wanted
     var ms = 0
-    while not twin.has_arrived() and cruiser_controls(twin, pace, look_ms) == down {
+    while not twin.has_arrived() and twin.ms != until_ms and driver(twin) == down {
       twin.advance(down, look_ms)
       ms += look_ms
     }
@@ -73,9 +90,6 @@ pub fn cruise_on(tab: BrowserTab, so_far: Drive, pace: F64, look_ms: Int = 400) 
   }
 
   for control in down { tab.key_up(key_for(control)) }
-  wait(2s)
-  tab.resize(1280, 800)
-  twin
 }
 
 pub fn saved_bests(bests: [(Field, Lunch)]) -> Text {
@@ -127,13 +141,13 @@ pub fn stand_until(tab: BrowserTab, time: Duration) {
 }
 
 pub fn expect_clear_dashboard(tab: BrowserTab, width: Int, height: Int) {
-  boxes = tab.bounding_boxes(css(".pedal, .instruments, .hint, .top-bar > *"))
+  boxes = tab.bounding_boxes(css(".pedal, .splash, .instruments, .hint, .top-bar > *"))
   for i, box in boxes {
     expect box.x >= 0.0 and box.x + box.width <= F64(width) and box.y + box.height <= F64(height)
     expect boxes[..i].all(other => not other.overlaps(box))
   }
 
-  expect not tab.overflows_horizontally(css(".gauge"))
+  expect not tab.overflows_horizontally(css(".gauge, .splash"))
 }
 
 pub const small_windows = [(568, 260), (640, 280), (740, 300), (320, 480), (640, 600)]

@@ -54,6 +54,7 @@ test "in any small window, the clock, its medal, the gap and the hint can be rea
     tab.resize(width, height)
     expect tab.texts(css(".elapsed, .gap, .goal")) == ["45.0 s", "100 m behind", "Bronze by 55 s"]
     expect hint(tab) == "Tilt right to face the sun →"
+    expect tab.is_visible("Splash") and tab.count(css(".pedal")) == 4
     expect_clear_dashboard(tab, width, height)
     expect not tab.overflows_horizontally(css(".clock"))
   }

@@ -1,4 +1,4 @@
-// The buttons that drive the cart, and the dialog that stops the game.
+// The buttons that drive the cart and splash the potato, and the dialog that stops the game.
 import icons { Icon }
 import widgets/dialog
 import ../game
@@ -31,6 +31,21 @@ pub view Pedals() {
     <Pedal control={:brake} label="Brake" icon={icons.arrow_down}/>
     <Pedal control={:go} label="Go" icon={icons.arrow_up}/>
   </div>
+}
+
+// A browser sends no click for a second finger, so this acts as it's touched. That leaves the
+// clicks that no pointer made, which come from a keyboard or a screen reader.
+pub view SplashButton() {
+  <button
+    class="plain splash"
+    aria-keyshortcuts="F"
+    disabled={not game.can_splash}
+    on.pointerdown={if event.button == 0 { game.splash() }}
+    on.click={if event.click_count == 0 { game.splash() }}
+    on.contextmenu={event.prevent_default()}
+  >
+    <Icon name={icons.droplets}/>"Splash"
+  </button>
 }
 
 // A key that's pressed in a dialog doesn't reach the page, so this passes each one on.

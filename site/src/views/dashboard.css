@@ -14,12 +14,12 @@ h1 { margin: 0 auto 0 0; font-size: 1.3rem; color: white; text-shadow: 0 2px 3px
 .dashboard {
   inset: auto 0 0;
   display: grid;
-  grid-template: ". hint ." auto "tilting gauges rolling" auto / 1fr minmax(0, 42rem) 1fr;
+  grid-template: ". hint splash" auto "tilting gauges rolling" auto / 1fr minmax(0, 42rem) 1fr;
   align-items: end;
 }
 
 @media (orientation: portrait) {
-  .dashboard { grid-template: "hint hint" "gauges gauges" "tilting rolling" / 1fr 1fr }
+  .dashboard { grid-template: ". splash" "hint hint" "gauges gauges" "tilting rolling" / 1fr 1fr }
 }
 
 .hint {

@@ -4,7 +4,7 @@ import ../game
 import ../rules/coach { hint_for }
 import ../sound
 import ./clock { RaceClock }
-import ./controls { Pedals }
+import ./controls { Pedals, SplashButton }
 import ./gauges { Gauges }
 
 pub view Dashboard() {
@@ -46,5 +46,6 @@ pub view Dashboard() {
     <p class="hint" class.urgent={@hint.is_urgent}>{@hint.words}</p>
     <Gauges/>
     <Pedals/>
+    <SplashButton/>
   </footer>
 }

@@ -52,6 +52,6 @@ pub view Menu() {
         </li>
       }
     </ol>
-    <p class="keys">"← → or drag to tilt · ↑ to go · ↓ to brake · or use WASD"</p>
+    <p class="keys">"← → or drag to tilt · ↑ to go · ↓ to brake · or use WASD · F to splash"</p>
   </section>
 }

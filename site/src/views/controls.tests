@@ -1,0 +1,173 @@
+import test_tabs { BrowserTab, css, open_tab, wait }
+import ../player {
+  follow_twin, gauges, held, hint, hold, line_up, open_garden, saved_bests, stand_until,
+}
+import ../rules/drive { Drive }
+import ../rules/drivers { gardener_controls, lunch_from, tilted_in_garden }
+
+with test_tabs
+
+fn skin(tab: BrowserTab) -> Text { tab.texts(css(".gauge.skin")).join("") }
+
+// The window is small, which makes the frames quick.
+fn open_lined_up() -> BrowserTab {
+  tab = open_garden()
+  tab.resize(160, 90)
+  line_up(tab)
+  tab
+}
+
+fn race(tab: BrowserTab, edit twin: Drive, stalls: Bool, until_ms: Int? = none) {
+  follow_twin(tab, edit twin, 100, until_ms, drive => gardener_controls(drive, stalls))
+}
+
+fn verdict(tab: BrowserTab) -> List<Text> {
+  wait(2s)
+  tab.resize(568, 260)
+  tab.texts(css(".time, .award, .counts .done, .counts .burnt"))
+}
+
+test "one press of F saves a stalled potato, and those that are refused change nothing" {
+  set_time_limit(8m)
+  tab = open_lined_up()
+  var twin = tilted_in_garden()
+  expect tab.is_disabled("Splash")
+  tab.press("f")
+  race(tab, edit twin, true, until_ms: 25_500)
+  tab.press("escape")
+  before = skin(tab)
+  expect tab.count(css(".splash:disabled")) == 1
+  tab.press("f")
+  tab.press("escape")
+  expect skin(tab) == before and tab.is_enabled("Splash")
+
+  race(tab, edit twin, true, until_ms: 26_000)
+  expect skin(tab) == "Skin 161°C" and hint(tab) == "It's scorching! Speed up, or tilt away."
+  others = tab.texts(css(".gauge:not(.skin), .to-go, .elapsed, .goal"))
+  tab.press("f")
+  twin.splash()
+  expect skin(tab) == "Skin 80°C" and hint(tab) == "The spit has stopped. Keep rolling!"
+  expect tab.texts(css(".gauge:not(.skin), .to-go, .elapsed, .goal")) == others
+
+  race(tab, edit twin, true, until_ms: 27_000)
+  for _ in 0..2 {
+    expect skin(tab) == "Skin 141°C" and tab.is_disabled("Splash")
+    tab.press("f")
+    tab.press("escape")
+    tab.press("escape")
+  }
+
+  race(tab, edit twin, true)
+  expect verdict(tab)
+    == ["Kitchen Garden, in 39.0 s", "Silver medal. Gold needs 38 s.", "100 done", "0 burnt"]
+  expect tab.stored(:local, "records") == saved_bests([(:garden, lunch_from(twin))])
+  tab.click("Try again")
+  expect tab.texts(css(".gap")) == ["Level"] and tab.is_disabled("Splash")
+  hold(tab, "up", 100ms)
+  expect tab.is_enabled("Splash")
+}
+
+test "a splash after a patch has burnt doesn't bring the medal back" {
+  set_time_limit(8m)
+  tab = open_lined_up()
+  var twin = tilted_in_garden()
+  race(tab, edit twin, true, until_ms: 27_000)
+  expect tab.texts(css(".goal, .gauge.skin")) == ["No medal", "Skin 189°C"]
+  tab.press("f")
+  twin.splash()
+  expect tab.texts(css(".goal, .gauge.skin")) == ["No medal", "Skin 80°C"]
+  race(tab, edit twin, true)
+  expect verdict(tab)
+    == ["Kitchen Garden, in 39.0 s", "Medals are for perfect potatoes.", "99 done", "1 burnt"]
+}
+
+test "a drive that a second finger splashes can win gold" {
+  set_time_limit(8m)
+  tab = open_lined_up()
+  var twin = tilted_in_garden()
+  race(tab, edit twin, false, until_ms: 25_000)
+  tab.resize(568, 260)
+  tab.finger_down("Go", 20.0, 20.0)
+  expect skin(tab) == "Skin 124°C"
+  tab.finger_down("Splash", 20.0, 20.0, finger: 2)
+  tab.finger_up(finger: 2)
+  twin.splash()
+  expect skin(tab) == "Skin 80°C" and held(tab) == ["Go"]
+  tab.finger_up()
+  tab.resize(160, 90)
+  race(tab, edit twin, false)
+  expect verdict(tab) == ["Kitchen Garden, in 37.8 s", "Gold medal!", "100 done", "0 burnt"]
+}
+
+fn heat_new_potato(tab: BrowserTab) {
+  tab.press("r")
+  line_up(tab)
+  stand_until(tab, 1500ms)
+  expect skin(tab) == "Skin 100°C" and tab.is_enabled("Splash")
+}
+
+test "the button works while a finger holds any pedal, even if the second finger slides" {
+  set_time_limit(3m)
+  tab = open_garden()
+  tab.resize(568, 260)
+  for pedal in ["Go", "Brake", "Tilt left", "Tilt right"] {
+    heat_new_potato(tab)
+    tab.finger_down(pedal, 20.0, 20.0)
+    tab.finger_down("Splash", 20.0, 20.0, finger: 2)
+    tab.finger_move(css(".stage"), 400.0, 100.0, finger: 2)
+    tab.finger_up(finger: 2)
+    expect skin(tab) == "Skin 80°C" and tab.is_disabled("Splash") and held(tab) == [pedal]
+    tab.finger_up()
+    expect held(tab).is_empty()
+  }
+}
+
+test "a click, a tap, Enter or Space works the button, and the driving keys are still heard" {
+  set_time_limit(3m)
+  tab = open_garden()
+  tab.resize(568, 260)
+  for way in ["click", "tap", "enter", "space"] {
+    heat_new_potato(tab)
+    tab.key_down("up")
+    match way {
+      "click" => tab.click("Splash")
+      "tap" => tab.tap("Splash")
+      else => tab.press_in("Splash", way)
+    }
+
+    expect skin(tab) == "Skin 80°C" and tab.is_disabled("Splash") and held(tab) == ["Go"]
+    tab.key_up("up")
+    tab.key_down("down")
+    expect held(tab) == ["Brake"]
+    tab.key_up("down")
+  }
+}
+
+test "a press that began at the gate, or a right click, doesn't use the splash up" {
+  set_time_limit(2m)
+  tab = open_garden()
+  tab.resize(568, 260)
+  tab.key_down("f")
+  button = tab.bounding_box(css(".splash"))
+  tab.point_at(css("main"), button.x + 20.0, button.y + 20.0)
+  tab.pointer_down()
+  hold(tab, "up", 500ms)
+  tab.key_repeat("f")
+  tab.pointer_up()
+  tab.right_click("Splash")
+  expect tab.is_enabled("Splash")
+}
+
+test "an unused splash isn't carried over to the next potato" {
+  set_time_limit(2m)
+  tab = open_lined_up()
+  heat_new_potato(tab)
+  heat_new_potato(tab)
+  tab.press("f")
+  expect skin(tab) == "Skin 80°C" and tab.is_disabled("Splash")
+}
+
+test "the menu's line of keys mentions the splash" {
+  tab = open_tab("/")
+  expect tab.has_text(css(".keys"), "F to splash")
+}
