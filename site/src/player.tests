@@ -1,10 +1,12 @@
 // Steps that the page's tests share.
 import json
 import test_tabs { BrowserTab, css, open_blank_tab, open_tab, wait }
+import ./paint/camera { Camera }
 import ./rules/cart { Control }
 import ./rules/drive { Drive }
 import ./rules/drivers { cruiser_controls }
 import ./rules/farm { Field }
+import ./rules/geometry { point }
 import ./rules/ghost { Ghost }
 import ./rules/records { Lunch, Records }
 
@@ -90,6 +92,16 @@ pub fn follow_twin(
   }
 
   for control in down { tab.key_up(key_for(control)) }
+}
+
+// Water turns the middle of the potato from brown to blue. The twin says where the potato is.
+pub fn shows_spray(tab: BrowserTab, twin: Drive) -> Bool {
+  stage = tab.bounding_box(css(".stage"))
+  camera = Camera.following(twin.course, twin.cart.x, point(stage.width, stage.height), point(0.34, 0.28))
+  center = twin.dish().potato().center
+  pixel = point(center.x - camera.left, camera.top - center.y) * camera.scale
+  color = tab.color_at(css(".stage"), pixel.x, pixel.y)
+  color.b > color.r
 }
 
 pub fn saved_bests(bests: [(Field, Lunch)]) -> Text {

@@ -11,7 +11,7 @@ import ./land { paint_fence, paint_foreground, paint_track }
 import ./light { paint_hot_spots, paint_reflections, paint_sunbeams }
 import ./rig { paint_ghost, paint_rig }
 import ./shade { paint_shade_casters, paint_shadows }
-import ./skin { paint_fumes, paint_potato }
+import ./skin { paint_fumes, paint_potato, paint_spray }
 import ./yard { paint_yard }
 
 pub fn paint_drive(brush: Brush, drive: Drive, ghost: Cart?, colors: Colors, framing: Point) {
@@ -43,6 +43,7 @@ fn paint_cooking(brush: Brush, drive: Drive) {
   paint_fumes(brush, drive.potato, oval.center, drive.cart.speed, drive.seconds())
   paint_potato(brush, drive.potato, oval)
   paint_hot_spots(brush, drive.beams)
+  if drive.spray_age() is some(age) { paint_spray(brush, oval.center, age) }
 }
 
 pub fn paint_close_up(brush: Brush, drive: Drive) {

@@ -86,3 +86,17 @@ pub fn paint_fumes(brush: Brush, potato: Potato, from: Point, speed: F64, second
     )
   }
 }
+
+// The drops start on the potato, since it cools at once, and then bounce off and fall. `age` runs
+// from 0 to 1.
+pub fn paint_spray(brush: Brush, center: Point, age: F64) {
+  opacity = 1.0 - age * age
+  brush.glow(center, 0.6 + 0.5 * age, "70 170 255", 0.8 * opacity)
+  for i in 0..40 {
+    reach = 0.1 + 0.35 * scatter(i) + (0.3 + 1.3 * scatter(i + 40)) * age
+    drop = center + turned(point(reach, 0.0), F64(i) * 2.4) + point(0.0, (0.9 - 1.6 * age) * age)
+    size = 0.035 + 0.035 * scatter(i + 80)
+    brush.blob(drop.x, drop.y, size, size * 1.3, "rgb(20 120 235 / {opacity})")
+    brush.disc(drop.x - size * 0.3, drop.y + size * 0.4, size * 0.4, "rgb(235 248 255 / {opacity})")
+  }
+}

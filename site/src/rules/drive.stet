@@ -11,6 +11,7 @@ import ./sunlight { Beam, gives_heat, lit_patches, shine, sun_rays }
 
 pub const leg_length = 2.0
 const longest_step = 20
+const spray_ms = 800
 
 // What happened on two meters of the course. `light` is rays times milliseconds.
 pub data Leg { light: Int = 0, has_scorched: Bool = false }
@@ -98,6 +99,12 @@ pub fn Drive.splash(edit self) {
   if not @can_splash() { return }
   @potato.splash()
   @splashed_at_ms = @ms
+}
+
+// How far through the splash's spray the clock is, from 0 to 1, for as long as the spray lasts.
+pub fn Drive.spray_age(self) -> F64? {
+  since = @ms - try @splashed_at_ms
+  if since < spray_ms { F64(since) / F64(spray_ms) } else { none }
 }
 
 pub fn Drive.advance(edit self, held: [Control], ms: Int) {

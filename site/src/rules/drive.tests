@@ -116,6 +116,19 @@ test "a splash works from the clock's first millisecond, and not at the gate or 
   expect not drive.can_splash() and drive.potato == served
 }
 
+test "the spray lasts 0.8 s by the drive's clock, and casts no shade" {
+  var wet = Drive(lawn)
+  wet.advance([:go], 1000)
+  var dry = copy wet
+  wet.splash()
+  for (ms, age) in [(0, some(0.0)), (400, 0.5), (200, 0.75), (200, none)] {
+    wet.advance([:go], ms)
+    dry.advance([:go], ms)
+    expect wet.spray_age() == age and dry.spray_age() is none
+    expect (wet.beams, wet.cart, wet.ms) == (dry.beams, dry.cart, dry.ms)
+  }
+}
+
 fn Drive.race(edit self, stalls: Bool, until_ms: Int = 60_000) {
   while @ms < until_ms and not @has_arrived() { @advance(gardener_controls(self, stalls), 100) }
 }
