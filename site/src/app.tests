@@ -2,10 +2,12 @@ import test_tabs { BrowserTab, css, open_blank_tab, open_tab, role, wait }
 import ./paint/camera { Camera }
 import ./paint/skin { lumpy }
 import ./player {
-  expect_clear_dashboard, expect_counts_in_sight, expect_counts_in_sight_in_small_windows, gauges,
-  held, hint, hold, line_up, open_field, open_garden, open_with_saved, rush_to_table, small_windows,
+  expect_clear_dashboard, expect_counts_in_sight, expect_counts_in_sight_in_small_windows,
+  follow_twin, gauges, held, hint, hold, line_up, open_field, open_garden, open_with_saved,
+  rush_to_table, shows_spray, small_windows,
 }
 import ./rules/drive { Drive }
+import ./rules/drivers { gardener_controls, tilted_in_garden }
 import ./rules/farm { Field }
 import ./rules/geometry { point, turned }
 import ./rules/patches { Place, places }
@@ -731,6 +733,7 @@ Ears is Speakers {
   fn switch_on(self) {}
   fn sizzle(edit self, volume: F64) { @hear("sizzle", volume != 0.0) }
   fn hum(edit self, volume: F64, _frequency: F64) { @hear("hum", volume != 0.0) }
+  fn hiss(edit self, volume: F64) { @hear("hiss", volume != 0.0) }
   fn ring(edit self, _frequency: F64, _seconds_from_now: F64) { @hear("bell", true) }
   fn stop_bells(edit self) { @hear("bell", false) }
 }
@@ -782,6 +785,65 @@ test "muting silences whatever is playing, at any time and from any tab" with Sp
 
     expect Speakers.heard == Set.of(["sizzle", "hum", "bell"])
   }
+}
+
+test "a splash hisses for as long as its spray lasts, and one that's refused doesn't"
+    with Speakers = Ears {} {
+  set_time_limit(3m)
+  tab = open_garden()
+  tab.resize(320, 180)
+  tab.press("f")
+  hold(tab, "up", 500ms)
+  for key in ["escape", "f", "escape"] { tab.press(key) }
+  wait(100ms)
+  expect not Speakers.heard.has("hiss")
+
+  tab.press("f")
+  expect Speakers.playing.has("hiss")
+  wait(700ms)
+  expect Speakers.playing.has("hiss")
+  wait(100ms)
+  expect not Speakers.playing.has("hiss")
+
+  Speakers.heard = Set()
+  tab.press("f")
+  tab.press("r")
+  _ = rush_to_table(tab)
+  tab.press("f")
+  expect not Speakers.heard.has("hiss")
+}
+
+test "muting, pausing or starting over stops a hiss" with Speakers = Ears {} {
+  set_time_limit(2m)
+  tab = open_garden()
+  tab.resize(320, 180)
+  for key in ["r", "escape", "m"] {
+    tab.press("r")
+    hold(tab, "up", 200ms)
+    tab.press("f")
+    expect Speakers.playing.has("hiss")
+    tab.press(key)
+    expect Speakers.playing.is_empty()
+  }
+}
+
+test "a muted splash has its spray and saves the potato, with no sound" with Speakers = Ears {} {
+  set_time_limit(8m)
+  tab = open_garden()
+  tab.press("m")
+  tab.resize(160, 90)
+  line_up(tab)
+  var twin = tilted_in_garden()
+  follow_twin(tab, edit twin, 100, 26_000, drive => gardener_controls(drive, true))
+  expect not shows_spray(tab, twin)
+  tab.press("f")
+  twin.splash()
+  follow_twin(tab, edit twin, 100, 26_100, drive => gardener_controls(drive, true))
+  expect shows_spray(tab, twin)
+  follow_twin(tab, edit twin, 100, none, drive => gardener_controls(drive, true))
+  wait(2s)
+  expect tab.texts(css(".time, .counts .done")) == ["Kitchen Garden, in 39.0 s", "100 done"]
+  expect Speakers.heard.is_empty()
 }
 
 test "pressing things at random breaks nothing" {

@@ -1,4 +1,5 @@
-// The potato sizzles while the light is on it, the motor hums, and bells ring for lunch.
+// The potato sizzles while the light is on it, a splash hisses, the motor hums, and bells ring for
+// lunch.
 import storage
 import ./game
 import ./rules/sunlight { light_percent }
@@ -12,8 +13,9 @@ pub live is_muted = @muted.value
 live is_audible = game.phase == :driving and game.drive.has_started() and not @is_muted
 live light = if @is_audible { light_percent(game.drive.beams) } else { 0 }
 live speed = if @is_audible { game.drive.cart.speed.round_to(1) } else { 0.0 }
+live steam = if @is_audible and game.drive.spray_age() is some(age) { 1.0 - age } else { 0.0 }
 
-tested claim if @is_muted { @light == 0 and @speed == 0.0 }
+tested claim if @is_muted { @light == 0 and @speed == 0.0 and @steam == 0.0 }
 
 pub fn toggle() { @muted.set(not @is_muted) }
 
@@ -25,6 +27,12 @@ task follow_the_drive {
 
   Speakers.sizzle(F64(@light) * 0.0012)
   Speakers.hum(min(@speed, 1.0) * 0.04, 50.0 + 18.0 * @speed)
+}
+
+task follow_the_spray {
+  restart on @steam
+
+  Speakers.hiss(@steam)
 }
 
 task ring_for_lunch {

@@ -6,16 +6,17 @@ pub port Speakers {
   // A browser allows sound only after a click or a key press, so call this from one.
   switch_on()
 
-  // These two go on until they're given a volume of 0.
+  // These three go on until they're given a volume of 0.
   sizzle(volume: F64)
   hum(volume: F64, frequency: F64)
+  hiss(volume: F64)
 
   // A bell dies away by itself. Stopping them also stops those that are still to come.
   ring(frequency: F64, seconds_from_now: F64)
   stop_bells()
 }
 
-data Wiring { context: AudioContext, sizzle: GainNode, hum: GainNode, motor: OscillatorNode }
+data Wiring { context: AudioContext, sizzle: GainNode, hum: GainNode, hiss: GainNode, motor: OscillatorNode }
 
 var wiring: Wiring? = none
 
@@ -28,12 +29,16 @@ pub BrowserSpeakers is Speakers {
   fn switch_on(self) {
     if speakers.wiring is not none or not window.supports("AudioContext") { return }
     context = AudioContext()
-    frying = AudioBufferSourceNode(context, buffer: crackle(), loop_value: true)
+    frying = AudioBufferSourceNode(context, buffer: crackle(0.002), loop_value: true)
+    steam = AudioBufferSourceNode(context, buffer: crackle(0.0), loop_value: true)
+    treble = BiquadFilterNode(context, type: :highpass, frequency: 3000.0)
+    treble.connect(context.destination)
     motor = OscillatorNode(context, type: :triangle)
     speakers.wiring = Wiring {
       context,
       sizzle: play(frying, context.destination),
       hum: play(motor, context.destination),
+      hiss: play(steam, treble),
       motor,
     }
   }
@@ -47,6 +52,11 @@ pub BrowserSpeakers is Speakers {
     audio = speakers.wiring else return
     audio.hum.gain.set_target_at_time(volume, audio.context.current_time, 0.08)
     audio.motor.frequency.set_target_at_time(frequency, audio.context.current_time, 0.08)
+  }
+
+  fn hiss(self, volume: F64) {
+    audio = speakers.wiring else return
+    audio.hiss.gain.set_target_at_time(volume, audio.context.current_time, 0.01)
   }
 
   fn ring(self, frequency: F64, seconds_from_now: F64) {
@@ -77,12 +87,12 @@ fn play(source: AudioScheduledSourceNode, outlet: AudioNode) -> GainNode {
   volume
 }
 
-// Two seconds of soft hiss, with pops in it that die away quickly.
-fn crackle() -> AudioBuffer {
+// Two seconds of soft hiss, where each sample has this chance of a pop that dies away quickly.
+fn crackle(pop_chance: F64) -> AudioBuffer {
   rate = 22_050
   var rng = random.new(1), pop = 0.0, samples = List<F32>()
   for _ in 0..2 * rate {
-    pop = if rng.chance(0.002) { 0.8 * rng.float() } else { pop * 0.97 }
+    pop = if rng.chance(pop_chance) { 0.8 * rng.float() } else { pop * 0.97 }
     samples.push(F32((2.0 * rng.float() - 1.0) * (0.12 + pop)))
   }
 
