@@ -21,9 +21,9 @@ with Speakers = BrowserSpeakers {}
 // No handler or task, on any screen, heats a potato except by a step of a drive.
 claim never uses Potato.bake except [Drive.step]
 
-// Nor does any splash one, except with its drive's one splash, and while the player is driving.
+// Nor does any splash one, except with its drive's one splash, by way of `game.splash`.
 claim never uses Potato.splash except [Drive.splash]
-claim before Drive.splash() { game.phase == :driving }
+claim never uses Drive.splash except [game.splash]
 
 // Nor does any enter a result, except when the player's own drive has reached the table.
 claim never uses Records.enter except [game.arrive]

@@ -70,6 +70,8 @@ pub fn tilt_by(angle: F64) {
 }
 
 pub fn splash() {
+  claim if @phase != :driving { Drive.splash never called }
+
   if @phase == :driving { @drive.splash() }
 }
 

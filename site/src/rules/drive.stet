@@ -81,7 +81,7 @@ pub fn Drive.aim_error(self) -> F64 { @course.sun - (@cart.lean + @cart.tilt) }
 pub fn Drive.tilt_by(edit self, angle: F64) { @cart.tilt_by(angle) }
 
 pub fn Drive.can_splash(self) -> Bool {
-  claim result == (@ms > 0 and @cart.x < @course.length() and @splashed_at_ms is none)
+  claim result == (@ms > 0 and not (@cart.x >= @course.length()) and @splashed_at_ms is none)
 
   @has_started() and not @has_arrived() and @splashed_at_ms is none
 }
