@@ -64,7 +64,7 @@ A perfect potato earns the best medal whose time it meets or beats, and any othe
   | Otherwise | Sizzling. Tap Go to hold a steady pace. | calm |
 
 - **One press of Esc pauses, whichever tooltip shows, and R and M work while paused.** R does what Start over does. M mutes or unmutes, and the game stays paused. A held key acts once, and a driving key is never a shortcut. On a layout without the letters R and M, use the buttons.
-- **A muted game makes no sound.** Muting stops the bells at once, and the sizzle and the hum fade out in about half a second.
+- **A muted game makes no sound.** Muting stops the bells and a splash's hiss at once, and the sizzle and the hum fade out in about half a second.
 
 ## The rules
 
@@ -82,6 +82,10 @@ A perfect potato earns the best medal whose time it meets or beats, and any othe
 - Proved: the three counts are those of the potato's 100 patches, and add up to 100. The verdict is given nothing else. It has three stars just when every patch is done, two from 85 and one from 60. With no stars, it's "burnt and raw" just when at least 10 patches are each. Any other verdict under two stars blames the greater fault, or the burning in a tie. None blames a fault that the potato hasn't got.
 - Checked at run time: saved counts that don't add up to 100 are refused.
 - Only tested: the verdict's words, the advice, and that the page shows the counts of the potato on the plate.
+
+**A potato gets one splash at most, which only cools its skin.**
+- Proved: a new drive has its splash, nothing but splashing uses it up, and nothing brings it back. A drive takes it just when the clock has started, the table isn't reached and it's unused, and otherwise stays exactly as it was. It takes each patch of skin that's over 80°C to 80°C, and changes nothing else of the potato, nor the cart, the dish, the rays or the clock. The page only splashes while the player is driving, and so never while paused. That last proof rests on Stet's experimental model of a page. The compiler checks that nothing else on the page splashes a potato.
+- Only tested: that F and the button splash, when the button is disabled, the spray and the hiss, and that a splashed drive earns its medal, best and ghost. So is that a drive without a splash is as it was: two whole drives are compared, to the last unit of heat, with the game from before it had one.
 
 **The best potato from each field is kept.**
 - Proved: entering a result keeps whichever has more patches done, or the quicker of two that are equal, and leaves every other field as it was. The page enters one only when the player's own drive has reached the table. That last proof rests on Stet's experimental model of a page. The compiler checks that only arriving and muting write to the browser's storage.
@@ -104,10 +108,10 @@ A perfect potato earns the best medal whose time it meets or beats, and any othe
 
 **A muted game makes no sound.**
 - The compiler checks that only speakers.stet uses the browser's audio.
-- Only tested: with fake speakers, a muted drive has no sizzle, hum or bell, and an unmuted one has all three. Muting at any second of a drive or its lunch, from this tab or another, stops whatever is playing.
+- Only tested: with fake speakers, a muted drive has no sizzle, hum, hiss or bell, and an unmuted one has all four. Muting at any second of a drive or its lunch, from this tab or another, stops whatever is playing, and M stops a hiss partway.
 - Not tested: what the real speakers then play. That was measured by hand in Chromium.
 
-The rest is only tested: that every field can be cooked perfectly with the four controls, that either edge of the green band earns two stars, and three for a driver who tilts away when told to, that rushing or stopping spoils the potato, as does keeping the marked pace without tilting, and the page itself. The page tests press every key and button in the table above, hold keys down, press Esc under each tooltip, drag with a second finger on the screen, play whole drives, look at each screen and at five verdicts' medals and counts in five small windows, and read the colors of the plate, a cloud and a windmill's sails. The other scenery was checked by eye.
+The rest is only tested: that every field can be cooked perfectly with the four controls, that either edge of the green band earns two stars, and three for a driver who tilts away when told to, that rushing or stopping spoils the potato, as does keeping the marked pace without tilting, and the page itself. The page tests press every key and button in the table above, hold keys down, press Esc under each tooltip, drag and splash with a second finger on the screen, play whole drives, look at each screen and at five verdicts' medals and counts in five small windows, and read the colors of the plate, the spray, a cloud and a windmill's sails. The other scenery was checked by eye.
 
 Hiding the tab is tested to pause the game, but moving to another window isn't, since the test browser has no step for that. The proofs don't rule out a panic, and most say nothing about a call that ends in one.
 
@@ -128,4 +132,4 @@ Hiding the tab is tested to pause the game, but moving to another window isn't, 
 
 In site/src, rules/ has the game and its claims, with no vars or views. paint/ draws on the canvases, and views/ has the markup. game.stet, input.stet and sound.stet hold the state, ghosts.stet keeps the ghosts in the browser, keyboard.stet says what the driving keys, R, M and F do, and speakers.stet makes the sounds.
 
-The page uses Stet's look, icons, dialog, tooltips and shortcuts. The driving keys don't go through widgets/shortcuts, which reports presses and not how long a key is held. Nor does Esc, which app.stet has to hear before a tooltip takes it. The line of coaching isn't a toast, since it lasts for as long as it's true and not for a set time. The medals are drawn by hand and aren't icons, so that the three match and each has its own outline and numeral.
+The page uses Stet's look, icons, dialog, tooltips and shortcuts. The driving keys don't go through widgets/shortcuts, which reports presses and not how long a key is held. Nor does Esc, which app.stet has to hear before a tooltip takes it. The line of coaching isn't a toast, since it lasts for as long as it's true and not for a set time. The Splash button has no tooltip, which would lie over Go. The medals are drawn by hand and aren't icons, so that the three match and each has its own outline and numeral.
