@@ -215,7 +215,7 @@ test "dragging tilts the dish, and hovering doesn't" {
 test "a drag goes on tilting the dish after another finger taps the picture" {
   tab = open_garden()
   tab.finger_down(css(".stage"), 100.0, 300.0)
-  tab.finger_down(css(".stage"), 1200.0, 650.0, finger: 2)
+  tab.finger_down(css(".stage"), 1200.0, 450.0, finger: 2)
   tab.finger_up(finger: 2)
   tab.finger_move(css(".stage"), 150.0, 300.0)
   wait(200ms)
@@ -225,7 +225,7 @@ test "a drag goes on tilting the dish after another finger taps the picture" {
 test "a finger drags the dish, wherever and whenever another one touches" {
   set_time_limit(3m)
   tab = open_garden()
-  for (target, x, y) in [(css(".stage"), 1200.0, 650.0), (role(:button, "Brake"), 20.0, 20.0)] {
+  for (target, x, y) in [(css(".stage"), 1200.0, 450.0), (role(:button, "Brake"), 20.0, 20.0)] {
     for order in [
       "grab touch", "touch grab", "grab touch lift", "touch grab lift", "touch lift grab",
     ] {
