@@ -97,7 +97,8 @@ pub fn follow_twin(
 // Water turns the middle of the potato from brown to blue. The twin says where the potato is.
 pub fn shows_spray(tab: BrowserTab, twin: Drive) -> Bool {
   stage = tab.bounding_box(css(".stage"))
-  camera = Camera.following(twin.course, twin.cart.x, point(stage.width, stage.height), point(0.34, 0.28))
+  camera =
+    Camera.following(twin.course, twin.cart.x, point(stage.width, stage.height), point(0.34, 0.28))
   center = twin.dish().potato().center
   pixel = point(center.x - camera.left, camera.top - center.y) * camera.scale
   color = tab.color_at(css(".stage"), pixel.x, pixel.y)

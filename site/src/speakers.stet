@@ -16,7 +16,13 @@ pub port Speakers {
   stop_bells()
 }
 
-data Wiring { context: AudioContext, sizzle: GainNode, hum: GainNode, hiss: GainNode, motor: OscillatorNode }
+data Wiring {
+  context: AudioContext,
+  sizzle: GainNode,
+  hum: GainNode,
+  hiss: GainNode,
+  motor: OscillatorNode,
+}
 
 var wiring: Wiring? = none
 
