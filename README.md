@@ -68,42 +68,55 @@ A perfect potato earns the best medal whose time it meets or beats, and any othe
 
 ## The rules
 
+The proofs are about the game's rules, and they all stop at the same places:
+- **The page around the rules is only tested.** That includes what it shows and saves, the time and the controls that it gives a drive, that a pause stops the clock, and that you keep the same potato until you start over. Where a line below does prove something of the page, it rests on Stet's model of a page, which is experimental.
+- **They don't rule out a panic,** and most say nothing about a call that ends in one.
+- **What's proved of every change to a potato or a drive covers their methods,** which are all that changes them today. It wouldn't cover a plain function that was added to potato.stet or drive.stet.
+
 **Only rays that reach the dish unshaded and reflect onto the potato add heat.**
-- Proved of a ray: it lands exactly when it strikes the mirror's face, no shade and no part of the potato is met first, and its reflection meets the potato. The shades include every tree's leaves, every cloud and every sail, where the drive's clock has them.
-- Proved of a drive: its potato starts cold, and no method adds more heat than those rays bring while the clock runs. The clock never gains on the time that it's given. A potato that no ray has reached is cold and raw, and a patch only cooks or chars while it's hot. Each step bakes the patches that its beams land on, and keeps their heat, but for at most one part in 500 of the potato's that goes to the air. The compiler checks that nothing else on the page bakes a potato.
-- Only tested: where the dish, the rays and each shade are, and the geometry that says where they meet, which is compared with a slow model that inches a speck of light along. So is which patch a ray lands on, and how heat spreads from there.
-- Only tested: rays aren't traced against the ground, nor reflections against shade, so tests check that neither could be in the way. They sample each field every 12 cm, at 13 tilts, and at leans up to the worst that any driving could cause. It's proved that the dish never passes its stops, nor the cart its top speed.
+- Proved of a ray: it lands exactly when it strikes the mirror's face, meets no shade and no part of the potato first, and reflects onto the potato. Every tree's leaves, every cloud and every sail count as shade, wherever they are at that moment.
+- Proved of a drive: the potato starts cold, and stays cold and raw until a ray lands. Its total heat never gains more than the rays bring while the clock runs. Their heat does arrive, and each step of up to 20 ms loses at most one part in 500 of the total to the air. A patch only cooks or chars while it's hot. The clock never counts more time than the drive is given. The compiler checks that nothing else on the page bakes a potato.
+- Proved of the cart: the dish never passes its stops, nor the cart its top speed.
+- Only tested: where the dish, the rays and the shade are, and where they meet, which is compared with a slow model that inches a speck of light along. So is which patch a ray warms, and how heat spreads from there.
+- Only tested: that the ground never blocks a ray, and that no shade comes between the mirror and the potato, both of which the game takes for granted. The tests sample each field every 12 cm, at 13 tilts, and at leans up to the worst that any driving could cause.
 
 **A cooked patch never becomes raw again.**
-- Proved of every method that changes a potato or a drive. A burnt patch stays burnt, too. That wouldn't cover a plain function that was added to potato.stet or drive.stet and called from outside a method.
-- Only tested: how long a patch takes to cook or to burn, and when the page swaps the whole drive for a new one, as it does on starting over and not on pausing.
+- Proved of every change to a potato or a drive. A burnt patch stays burnt, too.
+- Only tested: how hot a patch has to be to cook or to burn, and for how long.
 
 **The raw, done and burnt patches add up to the whole potato, and the verdict comes from those counts.**
-- Proved: the three counts are those of the potato's 100 patches, and add up to 100. The verdict is given nothing else. It has three stars just when every patch is done, two from 85 and one from 60. With no stars, it's "burnt and raw" just when at least 10 patches are each. Any other verdict under two stars blames the greater fault, or the burning in a tie. None blames a fault that the potato hasn't got.
+- Proved: the three counts are those of the potato's 100 patches, and add up to 100. The verdict goes by them alone. It gives three stars for 100 done, two from 85 and one from 60.
+- Proved: a verdict with no stars is "burnt and raw" exactly when at least 10 patches are burnt and 10 raw. Any other verdict under two stars blames the greater fault, or the burning in a tie. None blames a fault that the potato hasn't got.
 - Checked at run time: saved counts that don't add up to 100 are refused.
-- Only tested: the verdict's words, the advice, and that the page shows the counts of the potato on the plate.
+- Only tested: the verdict's words and the advice.
 
 **A potato gets one splash at most, which only cools its skin.**
-- Proved: a new drive has its splash, nothing but splashing uses it up, and nothing brings it back. A drive takes it just when the clock has started, the table isn't reached and it's unused, and otherwise stays exactly as it was. It takes each patch of skin that's over 80°C to 80°C, and changes nothing else of the potato, nor the cart, the dish, the rays or the clock. The page only splashes while the player is driving, and so never while paused. That last proof rests on Stet's experimental model of a page. The compiler checks that nothing else on the page splashes a potato.
-- Only tested: that F and the button splash, when the button is disabled, the spray and the hiss, and that a splashed drive earns its medal, best and ghost. So is that a drive without a splash is as it was: two whole drives are compared, to the last unit of heat, with the game from before it had one.
+- Proved: a drive begins with one splash, only splashing uses it up, and nothing brings it back. It works exactly when it's unused, the clock has started and the table isn't reached. A splash that's refused changes nothing.
+- Proved: it cools each patch of skin that's over 80°C to 80°C. It changes nothing else of the potato, nor the cart, the dish, the rays or the clock.
+- Proved of the page: it never splashes while paused, or outside a drive. The compiler checks that it has no other way to splash a potato.
+- Only tested: that F and the button splash, when the button is disabled, the spray and the hiss, and that a splashed drive earns its medal, best and ghost.
+- Only tested: that a drive without a splash is as it was before the game had one. Two whole drives are compared, to the last unit of heat.
 
 **The best potato from each field is kept.**
-- Proved: entering a result keeps whichever has more patches done, or the quicker of two that are equal, and leaves every other field as it was. The page enters one only when the player's own drive has reached the table. That last proof rests on Stet's experimental model of a page. The compiler checks that only arriving and muting write to the browser's storage.
-- Only tested: that the page enters that drive's potato under that drive's field, saves it, and shows it on the menu. A test drives all five fields, and another has a second tab's best saved meanwhile. So is reading the bests back, with generated mixes of intact and damaged ones.
+- Proved: given a field's best and a new result, the game keeps whichever has more patches done, or the quicker of two that are equal. Every other field stays as it was.
+- Proved of the page: a result is only entered when your own drive has reached the table. The compiler checks that only arriving and muting write to the browser's storage.
+- Only tested: that every finished drive is entered under its own field, saved and read back. The tests drive all five fields, have a second tab save a best meanwhile, and read generated mixes of intact and damaged bests.
 
 **The dashboard tells the truth about the potato.**
-- Proved: the Middle figure is that of the least cooked of the four middle patches, and isn't 100 while one is raw. Its word is "done" just when all four are, and "burnt" just when one is. The coach says "cooked" just when no patch is raw, and until then says "scorching" just when a patch is over the heat that chars. Cooked or not, the hint is an urgent one whenever a patch is that hot. The Skin figure is the heat of the hottest patch of skin. A stretch of the route that's marked as scorched has a bar tall enough to see.
-- Proved of the coach's word on speed: it never says "Sizzling" at more than 0.4 m/s over the pace that it's given. It says "A bit fast" or "Too fast" only past that speed, with Sun at 70% or more. There, once under way, it always says the right one of the two, unless the potato is cooked or scorching.
-- Only tested: the hints' words, the other hints and figures, that the green band is drawn where the coach has it, which stretches are marked, and that the page shows each of them.
+- Proved of the gauges: Skin goes by the hottest patch of skin. Middle goes by the least cooked of the four middle patches, and isn't 100% while one is raw. It says "done" exactly when all four are done, and "burnt" exactly when any is burnt. A stretch of the route that's marked as scorched has a bar tall enough to see.
+- Proved of the coach: it says "Cooked!" exactly when no patch is raw, even if some are burnt. Until then, it says "scorching" exactly when a patch is hot enough to char. Cooked or not, its hint is urgent whenever a patch is that hot.
+- Proved of the coach's word on speed: it never says "Sizzling" at more than 0.4 m/s over the pace. It says "A bit fast" or "Too fast" only past that speed, with Sun at 70% or more. Once you're under way, it always says the right one of the two there, unless the potato is cooked or scorching.
+- Only tested: the Sun and Pace figures, turning heat into °C, the other hints and all their words, which stretches are marked, and that the green band is drawn where the coach has it.
 
 **A medal is given exactly when the potato is perfect and in time, and no later drive lowers it.**
-- Proved: a drive earns a given medal or a better one just when no patch is raw or burnt, and its time to the nearest tenth is within that medal's. A medal is open on the clock just when no patch is burnt and the time is within it. Entering a result lowers no field's medal.
-- Only tested: the table of times, the words, and that the menu, the clock and the verdict show the right medal. So is that gold can be won in every field.
+- Proved: a drive earns the best medal whose time it meets, to the nearest tenth, if no patch is raw or burnt, and otherwise earns none. The clock offers the best medal whose time hasn't passed, or none once a patch has burnt. Entering a result lowers no field's medal.
+- Only tested: the table of times, the words, and that gold can be won in every field.
 
 **The ghost is the best that the drive began with, changes nothing, and never costs a best.**
-- Proved: a ghost is made just for a lunch with at least 60 patches done in five minutes or less, and one that's loaded has the counts and the time of the best that it was loaded for. Entering a result says that it's a new best just when the field's best changed. The compiler checks that a ghost is only loaded as a drive begins.
+- Proved: a result counts as a new best exactly when it changes the field's best. It can have a ghost exactly when at least 60 patches are done in five minutes or less. If a ghost is loaded, it has the counts and the time of the best that it was loaded for. The compiler checks that a ghost is only loaded as a drive begins.
 - Checked at run time: a saved ghost whose checksum is wrong, or whose times are out of order, is refused.
-- Only tested: that the page loads the ghost of the newest best, and saves one just for a new best. So is where the ghost stands, leans and tilts, with generated driving and frames of 1 to 100 ms, and how it's drawn. A drive is never given the ghost, and a test finds the same potato and time with one as without. Tests fill Chromium's real storage, and check that the best is saved all the same.
+- Only tested: that a ghost is saved for a new best and no other drive, and that the next drive gets it. So is where it stands, leans and tilts, with generated driving and frames of 1 to 100 ms.
+- Only tested: that it changes nothing, and never costs a best. One test finds the same potato and time with a ghost as without. Others fill Chromium's real storage, and check that the best is saved all the same.
 - Only tested: the strip's shade, which is compared with the rays that cook, to within half a meter.
 
 **A muted game makes no sound.**
@@ -113,7 +126,7 @@ A perfect potato earns the best medal whose time it meets or beats, and any othe
 
 The rest is only tested: that every field can be cooked perfectly with the four controls, that either edge of the green band earns two stars, and three for a driver who tilts away when told to, that rushing or stopping spoils the potato, as does keeping the marked pace without tilting, and the page itself. The page tests press every key and button in the table above, hold keys down, press Esc under each tooltip, drag and splash with a second finger on the screen, play whole drives, look at each screen and at five verdicts' medals and counts in five small windows, and read the colors of the plate, the spray, a cloud and a windmill's sails. The other scenery was checked by eye.
 
-Hiding the tab is tested to pause the game, but moving to another window isn't, since the test browser has no step for that. The proofs don't rule out a panic, and most say nothing about a call that ends in one.
+Hiding the tab is tested to pause the game, but moving to another window isn't, since the test browser has no step for that.
 
 ## What the brief left open
 
