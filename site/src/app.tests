@@ -3,7 +3,7 @@ import ./paint/camera { Camera }
 import ./paint/skin { lumpy }
 import ./player {
   expect_clear_dashboard, expect_counts_in_sight, expect_counts_in_sight_in_small_windows,
-  follow_twin, gauges, held, hint, hold, line_up, open_field, open_garden, open_with_saved,
+  follow_twin, gauges, held, hint, hold, is_muted, is_paused, line_up, open_field, open_garden, open_with_saved,
   rush_to_table, shows_spray, small_windows,
 }
 import ./rules/drive { Drive }
@@ -113,8 +113,6 @@ test "the game stays paused while Escape is held down" {
   tab.key_repeat("escape")
   expect tab.is_visible("Carry on")
 }
-
-fn is_paused(tab: BrowserTab) -> Bool { tab.is_visible("Carry on") }
 
 test "one press of Escape pauses while the Pause button's tooltip shows, and a second carries on" {
   set_time_limit(2m)
@@ -341,8 +339,6 @@ test "both buttons that start over bring a cold potato to the same field" {
     expect not tab.is_visible("Start over")
   }
 }
-
-fn is_muted(tab: BrowserTab) -> Bool { tab.count(css("[aria-label=Mute][aria-pressed=true]")) == 1 }
 
 test "while paused, M only mutes or unmutes, and R starts over" {
   set_time_limit(2m)

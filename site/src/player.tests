@@ -20,6 +20,21 @@ pub fn open_field(title: Str) -> BrowserTab {
 
 pub fn open_garden() -> BrowserTab { open_field("Kitchen Garden") }
 
+pub fn open_on_phone() -> BrowserTab {
+  tab = open_blank_tab()
+  tab.add_touch_screen()
+  tab.resize(390, 664)
+  tab.visit("/")
+  tab.set_frame_rate(10)
+  tab
+}
+
+// Unlike `tab.tap`, this leaves the first finger where it is.
+pub fn tap_with_second_finger(tab: BrowserTab, button: Str) {
+  tab.finger_down(button, 15.0, 15.0, finger: 2)
+  tab.finger_up(finger: 2)
+}
+
 pub fn hold(tab: BrowserTab, key: Str, time: Duration) {
   tab.key_down(key)
   wait(time)
@@ -32,8 +47,23 @@ pub fn held(tab: BrowserTab) -> List<Text> { tab.texts(css(".pedal[aria-pressed=
 
 pub fn hint(tab: BrowserTab) -> Text { tab.texts(css(".hint")).join("") }
 
+pub fn clock_and_skin(tab: BrowserTab) -> List<Text> { tab.texts(css(".elapsed, .gauge.skin")) }
+
+pub fn is_paused(tab: BrowserTab) -> Bool { tab.is_visible("Carry on") }
+
+pub fn is_muted(tab: BrowserTab) -> Bool {
+  tab.count(css("[aria-label=Mute][aria-pressed=true]")) == 1
+}
+
 // The garden's sun is 0.2 radians to the right, and a key tilts the dish by 0.8 in a second.
 pub fn line_up(tab: BrowserTab) { hold(tab, "right", 300ms) }
+
+pub fn set_off(tab: BrowserTab) {
+  tab.click("Kitchen Garden")
+  wait(200ms)
+  line_up(tab)
+  hold(tab, "up", 100ms)
+}
 
 // Holds Go until the verdict, and returns what the menu would say of that potato.
 pub fn rush_to_table(tab: BrowserTab) -> Text {
