@@ -4,7 +4,7 @@ import ./paint/skin { lumpy }
 import ./player {
   expect_clear_dashboard, expect_counts_in_sight, expect_counts_in_sight_in_small_windows,
   follow_twin, gauges, held, hint, hold, is_muted, is_paused, line_up, open_field, open_garden, open_with_saved,
-  rush_to_table, shows_spray, small_windows,
+  rush_to_table, screen_without_tooltip, shows_spray, small_windows,
 }
 import ./rules/drive { Drive }
 import ./rules/drivers { gardener_controls, tilted_in_garden }
@@ -160,12 +160,7 @@ test "each press of Escape pauses or carries on, whichever tooltip shows or is a
   }
 }
 
-// Any key hides a tooltip, even one that's only repeating.
-fn screen_without_tooltip(tab: BrowserTab) -> Text {
-  [tip] = tab.texts(role(:tooltip)) else return tab.screen()
-  tab.screen().strip_suffix("\n{tip}") else panic("the tooltip is drawn last")
-}
-
+// Any key hides a tooltip, even one that's only repeating, so those are left out.
 test "a key that's held down acts only once, whichever button has the focus" {
   set_time_limit(3m)
   tab = open_garden()

@@ -1,6 +1,6 @@
 // Steps that the page's tests share.
 import json
-import test_tabs { BrowserTab, css, open_blank_tab, open_tab, wait }
+import test_tabs { BrowserTab, css, open_blank_tab, open_tab, role, wait }
 import ./paint/camera { Camera }
 import ./rules/cart { Control }
 import ./rules/drive { Drive }
@@ -29,6 +29,18 @@ pub fn open_on_phone() -> BrowserTab {
   tab
 }
 
+// Gives a point of the window as a step's target. What's around an open dialog counts as part of it.
+pub fn spot_at(tab: BrowserTab, x: F64, y: F64) -> (Text, F64, F64) {
+  target = if is_paused(tab) { css("dialog") } else { css("main") }
+  box = tab.bounding_box(target)
+  (target, x - box.x, y - box.y)
+}
+
+pub fn touch_at(tab: BrowserTab, x: F64, y: F64) {
+  (target, across, down) = spot_at(tab, x, y)
+  tab.finger_down(target, across, down)
+}
+
 // Unlike `tab.tap`, this leaves the first finger where it is.
 pub fn tap_with_second_finger(tab: BrowserTab, button: Str) {
   tab.finger_down(button, 15.0, 15.0, finger: 2)
@@ -53,6 +65,11 @@ pub fn is_paused(tab: BrowserTab) -> Bool { tab.is_visible("Carry on") }
 
 pub fn is_muted(tab: BrowserTab) -> Bool {
   tab.count(css("[aria-label=Mute][aria-pressed=true]")) == 1
+}
+
+pub fn screen_without_tooltip(tab: BrowserTab) -> Text {
+  [tip] = tab.texts(role(:tooltip)) else return tab.screen()
+  tab.screen().strip_suffix("\n{tip}") else panic("the tooltip is drawn last")
 }
 
 // The garden's sun is 0.2 radians to the right, and a key tilts the dish by 0.8 in a second.

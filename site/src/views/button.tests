@@ -1,6 +1,7 @@
 import test_tabs { BrowserTab, css, wait }
 import ../player {
-  clock_and_skin, held, is_muted, is_paused, open_on_phone, set_off, tap_with_second_finger,
+  clock_and_skin, held, hold, is_muted, is_paused, open_on_phone, screen_without_tooltip, set_off,
+  spot_at, tap_with_second_finger, touch_at,
 }
 
 with test_tabs
@@ -74,4 +75,98 @@ test "a second finger tries again, while the first is still where Go was" {
   tap_with_second_finger(tab, "Try again")
   wait(500ms)
   expect clock_and_skin(tab) == ["0.0 s", "Skin 20°C"] and held(tab).is_empty()
+}
+
+// What another finger does around a tap. `slides` is enough for the browser to begin a scroll.
+type Company = nobody | rests | slides | joins | comes_and_goes | leaves
+
+fn tap_in_company(tab: BrowserTab, button: Str, company: Company) {
+  if company is :rests | :slides | :leaves { touch_at(tab, 4.0, 150.0) }
+  if company == :slides {
+    (target, x, y) = spot_at(tab, 4.0, 190.0)
+    tab.finger_move(target, x, y)
+  }
+
+  tab.finger_down(button, 15.0, 15.0, finger: 2)
+  if company is :joins | :comes_and_goes { touch_at(tab, 4.0, 150.0) }
+  if company is :comes_and_goes | :leaves { tab.finger_up() }
+  tab.finger_up(finger: 2)
+  if company is :rests | :slides | :joins { tab.finger_up() }
+}
+
+// Each of these touches the button, and isn't a tap.
+fn slide_off(tab: BrowserTab, button: Str) {
+  before = tab.screen()
+  for is_alone in [true, false] {
+    if not is_alone { touch_at(tab, 4.0, 150.0) }
+    for comes_back in [false, true] {
+      tab.finger_down(button, 15.0, 15.0, finger: 2)
+      tab.finger_move(button, 15.0, 70.0, finger: 2)
+      if comes_back { tab.finger_move(button, 15.0, 15.0, finger: 2) }
+      tab.finger_up(finger: 2)
+    }
+  }
+
+  tab.finger_down(button, 15.0, 15.0, finger: 2)
+  tab.cancel_touch()
+  expect tab.screen() == before
+}
+
+// The driving buttons and Splash act as they're touched, and controls.tests has those.
+fn expect_taps_to_act_as_clicks(area: Str, companies: [Company], reach_screen: fn(BrowserTab)) {
+  tab = open_on_phone()
+  reach_screen(tab)
+  buttons =
+    List.filled_by(tab.count(css("{area} button")), i => css("{area} button:nth-of-type({i + 1})"))
+  expect buttons.size >= 3
+  for button in buttons { slide_off(tab, button) }
+  for button in buttons {
+    before = tab.screen()
+    tab.click(button)
+    after_click = screen_without_tooltip(tab)
+    expect after_click != before
+    for company in companies {
+      reach_screen(tab)
+      tap_in_company(tab, button, company)
+      expect screen_without_tooltip(tab) == after_click
+    }
+
+    reach_screen(tab)
+  }
+}
+
+fn begin_drive(tab: BrowserTab) {
+  tab.store(:local, "muted", none)
+  if tab.count(css(".menu")) == 0 {
+    tab.press("r")
+    tab.click("Pause")
+    tab.click("All fields")
+  }
+
+  tab.click("Kitchen Garden")
+  hold(tab, "up", 100ms)
+}
+
+test "each button at the top acts once for a tap, whatever another finger does" {
+  set_time_limit(8m)
+  expect_taps_to_act_as_clicks(".top-bar", Company.all, begin_drive)
+}
+
+test "each button in the pause dialog acts once for a tap, whatever another finger does" {
+  set_time_limit(8m)
+  expect_taps_to_act_as_clicks(".pause", Company.all, tab => {
+    begin_drive(tab)
+    tab.press("escape")
+  })
+}
+
+// Each tap here takes a whole drive.
+test "each button on the verdict acts once for a tap, alone or beside a sliding finger" {
+  set_time_limit(12m)
+  expect_taps_to_act_as_clicks(".tasting", [:nobody, :slides], tab => {
+    begin_drive(tab)
+    tab.key_down("up")
+    wait_for_verdict(tab)
+    tab.key_up("up")
+  })
 }
