@@ -19,6 +19,10 @@ It's written in Stet, whose pages are experimental. It has been tried only in Ch
     stet prove          # proves the claims
     stet test           # runs the tests, and needs Chromium
 
+## The buttons and the keys
+
+- **The buttons at the top, in the pause dialog and on the verdict act once for a tap, wherever your other fingers are.** They act as the finger lifts, so a press that slides off does nothing. Muting releases nothing that you hold. The menu's buttons take a lone finger, since two there are a pinch.
+
 ## The splash
 
 Each potato comes with one splash of water, to get it out of trouble. An unused one isn't carried over.

@@ -3,8 +3,8 @@ import ./paint/camera { Camera }
 import ./paint/skin { lumpy }
 import ./player {
   expect_clear_dashboard, expect_counts_in_sight, expect_counts_in_sight_in_small_windows,
-  follow_twin, gauges, held, hint, hold, is_muted, is_paused, line_up, open_field, open_garden, open_with_saved,
-  rush_to_table, screen_without_tooltip, shows_spray, small_windows,
+  follow_twin, gauges, held, hint, hold, is_muted, is_paused, line_up, open_field, open_garden,
+  open_with_saved, rush_to_table, screen_without_tooltip, shows_spray, small_windows,
 }
 import ./rules/drive { Drive }
 import ./rules/drivers { gardener_controls, tilted_in_garden }

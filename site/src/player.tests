@@ -29,7 +29,8 @@ pub fn open_on_phone() -> BrowserTab {
   tab
 }
 
-// Gives a point of the window as a step's target. What's around an open dialog counts as part of it.
+// Gives a point of the window as a step's target. What's around an open dialog counts as part of
+// it.
 pub fn spot_at(tab: BrowserTab, x: F64, y: F64) -> (Text, F64, F64) {
   target = if is_paused(tab) { css("dialog") } else { css("main") }
   box = tab.bounding_box(target)

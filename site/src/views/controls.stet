@@ -4,6 +4,7 @@ import widgets/dialog
 import ../game
 import ../input
 import ../rules/cart { Control }
+import ./button { Button }
 
 // These light up under the keys too, which teaches them. The keys are how a keyboard works them, so
 // Tab passes them by.
@@ -58,8 +59,8 @@ pub view PauseDialog(on.key: KeyEvent) {
   >
     <h2>"Paused"</h2>
     <p>"The potato will wait."</p>
-    <button class="primary" autofocus on.click={game.resume()}>"Carry on"</button>
-    <button on.click={game.start_over()}>"Start over"</button>
-    <button on.click={game.leave()}>"All fields"</button>
+    <Button class="primary" autofocus on.press={game.resume()}>"Carry on"</Button>
+    <Button on.press={game.start_over()}>"Start over"</Button>
+    <Button on.press={game.leave()}>"All fields"</Button>
   </dialog.Dialog>
 }

@@ -3,6 +3,7 @@ import icons { Icon }
 import ../game
 import ../rules/coach { hint_for }
 import ../sound
+import ./button { Button }
 import ./clock { RaceClock }
 import ./controls { Pedals, SplashButton }
 import ./gauges { Gauges }
@@ -12,34 +13,34 @@ pub view Dashboard() {
 
   <header class="top-bar">
     <h1>{game.field.title}</h1>
-    <button
+    <Button
       class="icon"
       aria-label="Mute"
       aria-pressed={sound.is_muted}
       data-tip="Mute"
       data-tip-keys="M"
-      on.click={sound.toggle()}
+      on.press={sound.toggle()}
     >
       <Icon name={if sound.is_muted { icons.volume_x } else { icons.volume_2 }}/>
-    </button>
-    <button
+    </Button>
+    <Button
       class="icon"
       aria-label="New potato"
       data-tip="New potato"
       data-tip-keys="R"
-      on.click={game.start_over()}
+      on.press={game.start_over()}
     >
       <Icon name={icons.rotate_ccw}/>
-    </button>
-    <button
+    </Button>
+    <Button
       class="icon"
       aria-label="Pause"
       data-tip="Pause"
       data-tip-keys="Esc"
-      on.click={game.pause()}
+      on.press={game.pause()}
     >
       <Icon name={icons.pause}/>
-    </button>
+    </Button>
     <RaceClock/>
   </header>
   <footer class="dashboard">

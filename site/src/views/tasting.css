@@ -24,7 +24,7 @@ h1 { font-size: 2rem; font-weight: 800; line-height: 1.1; color: var(--red) }
 .done { background: hsl(43 94% 66%) }
 .burnt { background: hsl(14 32% 16%); color: var(--paper) }
 figcaption { margin-top: 0.3rem; font-size: 0.75rem; color: var(--faint) }
-.where-next button { flex: 1; padding-inline: 0.3rem; white-space: normal }
+.where-next :global(button) { flex: 1; padding-inline: 0.3rem; white-space: normal }
 
 /* These stay in sight, or focusing one would scroll the verdict out of it. */
 .where-next { position: sticky; bottom: 0; background: var(--paper); box-shadow: 0 0.6rem 0 1rem var(--paper) }

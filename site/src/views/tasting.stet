@@ -1,6 +1,7 @@
 // The verdict, which is given once the potato lies open.
 import ../game
 import ../rules/medal { medal_words, time_shown }
+import ./button { Button }
 import ./rosette { Rosette }
 import ./route { Route }
 import ./stars { Stars }
@@ -41,14 +42,14 @@ view WhereNext(has_passed: Bool) {
   live moves_on = has_passed and game.field.next() is not none
 
   <div class="where-next">
-    <button class.primary={not @moves_on} autofocus={not @moves_on} on.click={game.start_over()}>
+    <Button class.primary={not @moves_on} autofocus={not @moves_on} on.press={game.start_over()}>
       "Try again"
-    </button>
+    </Button>
     if game.field.next() is some(next) {
-      <button class.primary={@moves_on} autofocus={@moves_on} on.click={game.start(next)}>
+      <Button class.primary={@moves_on} autofocus={@moves_on} on.press={game.start(next)}>
         "Next field"
-      </button>
+      </Button>
     }
-    <button on.click={game.leave()}>"All fields"</button>
+    <Button on.press={game.leave()}>"All fields"</Button>
   </div>
 }
