@@ -1,0 +1,59 @@
+import test_tabs { BrowserTab, css, wait }
+import ../player { gauges, held, open_on_phone }
+
+with test_tabs
+
+// A test's zoom ends as its last finger lifts, so this leaves both down. For the same reason, no
+// test can go on to pinch the picture.
+fn zoom_in(tab: BrowserTab) {
+  tab.finger_down(css(".paper"), 60.0, 10.0)
+  tab.finger_down(css(".paper"), 160.0, 10.0, finger: 2)
+  tab.finger_move(css(".paper"), 230.0, 10.0, finger: 2)
+  wait(200ms)
+}
+
+fn lift_both(tab: BrowserTab) {
+  tab.finger_up(finger: 2)
+  tab.finger_up()
+  wait(200ms)
+}
+
+fn can_pinch_picture(tab: BrowserTab) -> Bool {
+  tab.attribute(css(".stage"), "style")?.contains("touch-action: pinch-zoom") else false
+}
+
+test "a drive that opens zoomed in lets the picture be pinched" {
+  set_time_limit(2m)
+  tab = open_on_phone()
+  for (width, height) in [(390, 664), (740, 340)] {
+    tab.resize(width, height)
+    tab.reload()
+    zoom_in(tab)
+    tab.press_in("Kitchen Garden", "enter")
+    expect tab.is_visible("Pause") and can_pinch_picture(tab)
+    lift_both(tab)
+    expect not can_pinch_picture(tab)
+  }
+}
+
+test "with a finger on Go, a second one drags the dish as a mouse does, and nothing zooms" {
+  set_time_limit(2m)
+  tab = open_on_phone()
+  tab.tap("Kitchen Garden")
+  tab.point_at(css(".stage"), 100.0, 200.0)
+  tab.pointer_down()
+  tab.point_at(css(".stage"), 130.0, 200.0)
+  tab.pointer_up()
+  tab.key_down("up")
+  wait(200ms)
+  tab.key_up("up")
+  by_mouse = gauges(tab)
+
+  tab.press("r")
+  tab.finger_down("Go", 20.0, 20.0)
+  tab.finger_down(css(".stage"), 100.0, 200.0, finger: 2)
+  tab.finger_move(css(".stage"), 130.0, 200.0, finger: 2)
+  wait(200ms)
+  expect gauges(tab) == by_mouse and by_mouse[0] == "Sun 100%"
+  expect held(tab) == ["Go"] and not can_pinch_picture(tab)
+}
