@@ -1,5 +1,5 @@
 import test_tabs { BrowserTab, css, wait }
-import ../player { gauges, held, open_on_phone }
+import ../player { gauges, held, is_paused, open_on_phone, rush_to_table }
 
 with test_tabs
 
@@ -34,6 +34,47 @@ test "a drive that opens zoomed in lets the picture be pinched" {
     lift_both(tab)
     expect not can_pinch_picture(tab)
   }
+}
+
+test "the picture can be pinched exactly while the page is zoomed, wherever that was done" {
+  set_time_limit(4m)
+  tab = open_on_phone()
+  tab.tap("Kitchen Garden")
+  for sheet in [".pause", ".tasting", ".menu"] {
+    match sheet {
+      ".pause" => tab.press("escape")
+      ".tasting" => {
+        _ = rush_to_table(tab)
+        tab.resize(390, 664)
+      }
+      else => {
+        tab.press("escape")
+        tab.click("All fields")
+      }
+    }
+
+    expect tab.is_visible(css(sheet)) and not can_pinch_picture(tab)
+    zoom_in(tab)
+    expect can_pinch_picture(tab)
+
+    // Each sheet opens with the focus on a button that leads to a drive.
+    tab.press("enter")
+    expect tab.is_visible("Go") and not is_paused(tab) and can_pinch_picture(tab)
+    lift_both(tab)
+    expect not can_pinch_picture(tab)
+  }
+}
+
+test "a finger that keeps still on a button during a pinch doesn't press it" {
+  set_time_limit(2m)
+  tab = open_on_phone()
+  tab.tap("Kitchen Garden")
+  tab.tap("Pause")
+  tab.finger_down(css(".pause"), 60.0, 40.0)
+  tab.finger_down("Carry on", 15.0, 15.0, finger: 2)
+  tab.finger_move(css(".pause"), 60.0, -60.0)
+  lift_both(tab)
+  expect is_paused(tab)
 }
 
 test "with a finger on Go, a second one drags the dish as a mouse does, and nothing zooms" {
