@@ -26,7 +26,6 @@ main {
   inset: 0;
   width: 100%;
   height: 100%;
-  touch-action: none;
 }
 
 .stage.draggable { cursor: ew-resize }

@@ -8,7 +8,7 @@
 }
 
 .top-bar { inset: 0 0 auto; display: grid; grid-template-columns: 1fr repeat(3, auto); align-items: start }
-.top-bar :global(button) { border: 0; background: var(--paper); box-shadow: var(--shadow); pointer-events: auto }
+.top-bar :global(button) { border: 0; background: var(--paper); box-shadow: var(--shadow); pointer-events: auto; touch-action: none }
 h1 { margin: 0 auto 0 0; font-size: 1.3rem; color: white; text-shadow: 0 2px 3px #14224d99 }
 
 .dashboard {

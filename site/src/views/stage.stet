@@ -11,6 +11,9 @@ import ../rules/geometry { Point, point }
 const longest_frame_ms = 100
 const radians_per_pixel = 0.004
 
+// A pinch may end a hair short of zooming right out, and that much hides no button.
+const least_zoom = 1.01
+
 live is_at_table = game.phase is :slicing | :tasting
 
 live description = if @is_at_table {
@@ -50,9 +53,21 @@ pub view Stage() {
   // Every pointer that's down drags, so that a stray finger can't take the dish from another.
   var dragging = Set<Int>()
 
+  // Two fingers on the picture only drag, unless there's a zoom to undo.
+  var is_zoomed = false
+
+  task follow_zoom {
+    viewport = window.visual_viewport else return
+    loop {
+      @is_zoomed = viewport.scale >= least_zoom
+      _ = await viewport.next_resize()
+    }
+  }
+
   <canvas
     class="stage"
     class.draggable={game.phase == :driving}
+    style.touch-action={if @is_zoomed { "pinch-zoom" } else { "none" }}
     role="img"
     aria-label={@description}
     on.mount={await run(element)}
