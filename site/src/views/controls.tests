@@ -1,6 +1,7 @@
-import test_tabs { BrowserTab, css, open_tab, wait }
+import test_tabs { BoundingBox, BrowserTab, css, open_tab, wait }
 import ../player {
-  follow_twin, gauges, held, hint, hold, line_up, open_garden, saved_bests, stand_until,
+  clock_and_skin, follow_twin, gauges, held, hint, hold, is_muted, is_paused, line_up, open_garden,
+  open_on_phone, saved_bests, set_off, spot_at, stand_until, touch_at,
 }
 import ../rules/drive { Drive }
 import ../rules/drivers { gardener_controls, lunch_from, tilted_in_garden }
@@ -170,4 +171,52 @@ test "an unused splash isn't carried over to the next potato" {
 test "the menu's line of keys mentions the splash" {
   tab = open_tab("/")
   expect tab.has_text(css(".keys"), "F to splash")
+}
+
+fn press(tab: BrowserTab, button: Str, by_finger: Bool) {
+  if by_finger { tab.tap(button) } else { tab.click(button) }
+}
+
+// Presses this point of the window, whatever is there.
+fn press_at(tab: BrowserTab, x: F64, y: F64, by_finger: Bool) {
+  if by_finger {
+    touch_at(tab, x, y)
+    tab.finger_up()
+  } else {
+    (target, across, down) = spot_at(tab, x, y)
+    tab.point_at(target, across, down)
+    tab.pointer_down()
+    tab.pointer_up()
+  }
+}
+
+fn press_middle(tab: BrowserTab, box: BoundingBox, by_finger: Bool) {
+  press_at(tab, box.x + box.width / 2.0, box.y + box.height / 2.0, by_finger)
+}
+
+fn open_paused(by_finger: Bool) -> BrowserTab {
+  tab = if by_finger { open_on_phone() } else { open_tab("/") }
+  if not by_finger { tab.resize(1000, 640) }
+  tab.set_frame_rate(10)
+  set_off(tab)
+  press(tab, "Pause", by_finger)
+  tab
+}
+
+test "while paused, Mute only mutes, the sky and Go do nothing, and Start over starts over" {
+  set_time_limit(3m)
+  by_finger = each(false, true)
+  tab = open_paused(by_finger)
+  before = clock_and_skin(tab)
+  press_middle(tab, tab.bounding_box(css("[aria-label=Mute]")), by_finger)
+  wait(5s)
+  expect is_muted(tab) and is_paused(tab) and clock_and_skin(tab) == before
+
+  press_at(tab, 20.0, 150.0, by_finger)
+  press_middle(tab, tab.bounding_box(css(".pedal", text: "Go")), by_finger)
+  wait(500ms)
+  expect is_paused(tab) and clock_and_skin(tab) == before
+
+  press(tab, "Start over", by_finger)
+  expect clock_and_skin(tab) == ["0.0 s", "Skin 20°C"] and not is_paused(tab)
 }
