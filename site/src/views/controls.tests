@@ -1,7 +1,7 @@
 import test_tabs { BoundingBox, BrowserTab, css, open_tab, wait }
 import ../player {
   clock_and_skin, follow_twin, gauges, held, hint, hold, is_muted, is_paused, line_up, open_garden,
-  open_on_phone, saved_bests, set_off, spot_at, stand_until, touch_at,
+  open_on_phone, saved_bests, set_off, small_windows, spot_at, stand_until, touch_at,
 }
 import ../rules/drive { Drive }
 import ../rules/drivers { gardener_controls, lunch_from, tilted_in_garden }
@@ -219,4 +219,40 @@ test "while paused, Mute only mutes, the sky and Go do nothing, and Start over s
 
   press(tab, "Start over", by_finger)
   expect clock_and_skin(tab) == ["0.0 s", "Skin 20°C"] and not is_paused(tab)
+}
+
+test "no press outside the dialog ends a pause, and the keys are still heard afterward" {
+  set_time_limit(4m)
+  by_finger = each(false, true)
+  tab = open_paused(by_finger)
+  before = clock_and_skin(tab)
+  dialog = tab.bounding_box(css("dialog"))
+  for box in tab.bounding_boxes(css(".top-bar > *, .dashboard > *, .pedal")) {
+    if not box.overlaps(dialog) { press_middle(tab, box, by_finger) }
+    expect is_paused(tab)
+  }
+
+  // These are just past each corner of the dialog.
+  for x in [dialog.x - 5.0, dialog.x + dialog.width + 5.0] {
+    for y in [dialog.y - 5.0, dialog.y + dialog.height + 5.0] { press_at(tab, x, y, by_finger) }
+  }
+
+  wait(500ms)
+  expect is_paused(tab) and clock_and_skin(tab) == before and held(tab).is_empty()
+  tab.press("m")
+  expect is_muted(tab) and is_paused(tab)
+  tab.press("escape")
+  expect not is_paused(tab) and tab.is_focused("Pause")
+}
+
+test "while paused, every button in sight works, apart from those that drive and splash" {
+  set_time_limit(2m)
+  tab = open_paused(false)
+  for (width, height) in small_windows {
+    tab.resize(width, height)
+    dialog = tab.bounding_box(css("dialog"))
+    buttons = tab.bounding_boxes(css("button:not(.pedal, .splash)"))
+    expect buttons == tab.bounding_boxes(css("dialog button"))
+    expect buttons.all(box => box.y + box.height <= dialog.y + dialog.height)
+  }
 }
