@@ -23,6 +23,7 @@ It's written in Stet, whose pages are experimental. It has been tried only in Ch
 
 - **The buttons at the top, in the pause dialog and on the verdict act once for a tap, wherever your other fingers are.** They act as the finger lifts, so a press that slides off does nothing. Muting releases nothing that you hold. The menu's buttons take a lone finger, since two there are a pinch.
 - **While the page is zoomed in, pinching the picture zooms it back out.** The menu, the pause dialog and the verdict can all be zoomed, and the zoom carries into the drive. Otherwise the picture only drags, and nothing zooms while a finger holds a driving button.
+- **A paused potato waits until you choose to carry on,** with Esc or "Carry on". A press outside the dialog does nothing. The buttons at the top are hidden meanwhile, and the dialog has its own Mute and Start over.
 
 ## The splash
 

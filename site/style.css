@@ -43,3 +43,9 @@ main {
 
 .paper > * { margin: 0 }
 .paper.pause { width: 18rem; text-align: center }
+
+/* Here the buttons go two to a row, so that all four are in sight. */
+@media (max-height: 420px) {
+  .paper.pause { grid-template-columns: 1fr 1fr; gap: 0.5rem; padding: 1rem }
+  .paper.pause > :not(button) { grid-column: 1 / -1 }
+}

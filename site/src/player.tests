@@ -65,7 +65,7 @@ pub fn clock_and_skin(tab: BrowserTab) -> List<Text> { tab.texts(css(".elapsed, 
 pub fn is_paused(tab: BrowserTab) -> Bool { tab.is_visible("Carry on") }
 
 pub fn is_muted(tab: BrowserTab) -> Bool {
-  tab.count(css("[aria-label=Mute][aria-pressed=true]")) == 1
+  tab.is_visible(css("[aria-label=Mute][aria-pressed=true]"))
 }
 
 pub fn screen_without_tooltip(tab: BrowserTab) -> Text {

@@ -4,6 +4,7 @@ import widgets/dialog
 import ../game
 import ../input
 import ../rules/cart { Control }
+import ../sound
 import ./button { Button }
 
 // These light up under the keys too, which teaches them. The keys are how a keyboard works them, so
@@ -49,10 +50,19 @@ pub view SplashButton() {
   </button>
 }
 
+pub view MuteButton(children: view(), ...button) {
+  <Button aria-label="Mute" aria-pressed={sound.is_muted} on.press={sound.toggle()} ...>
+    <Icon name={if sound.is_muted { icons.volume_x } else { icons.volume_2 }}/>
+    children()
+  </Button>
+}
+
+// Unlike a plain Dialog, this one isn't closed by a press outside it.
 // A key that's pressed in a dialog doesn't reach the page, so this passes each one on.
 pub view PauseDialog(on.key: KeyEvent) {
-  <dialog.Dialog
+  <dialog.AlertDialog
     class="paper pause"
+    role="dialog"
     aria-label="Paused"
     on.close={game.resume()}
     on.keydown={on.key(event)}
@@ -62,5 +72,6 @@ pub view PauseDialog(on.key: KeyEvent) {
     <Button class="primary" autofocus on.press={game.resume()}>"Carry on"</Button>
     <Button on.press={game.start_over()}>"Start over"</Button>
     <Button on.press={game.leave()}>"All fields"</Button>
-  </dialog.Dialog>
+    <MuteButton>"Mute"</MuteButton>
+  </dialog.AlertDialog>
 }

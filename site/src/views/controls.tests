@@ -242,7 +242,10 @@ test "no press outside the dialog ends a pause, and the keys are still heard aft
   tab.press("m")
   expect is_muted(tab) and is_paused(tab)
   tab.press("escape")
-  expect not is_paused(tab) and tab.is_focused("Pause")
+  expect not is_paused(tab)
+
+  // A tap, unlike a click, gave Pause no focus to get back.
+  expect by_finger or tab.is_focused("Pause")
 }
 
 test "while paused, every button in sight works, apart from those that drive and splash" {

@@ -11,6 +11,9 @@
 .top-bar :global(button) { border: 0; background: var(--paper); box-shadow: var(--shadow); pointer-events: auto; touch-action: none }
 h1 { margin: 0 auto 0 0; font-size: 1.3rem; color: white; text-shadow: 0 2px 3px #14224d99 }
 
+/* Nothing behind the pause dialog can be pressed, so the dialog has buttons of its own. */
+.top-bar.paused :global(button) { visibility: hidden }
+
 .dashboard {
   inset: auto 0 0;
   display: grid;

@@ -2,27 +2,17 @@
 import icons { Icon }
 import ../game
 import ../rules/coach { hint_for }
-import ../sound
 import ./button { Button }
 import ./clock { RaceClock }
-import ./controls { Pedals, SplashButton }
+import ./controls { MuteButton, Pedals, SplashButton }
 import ./gauges { Gauges }
 
 pub view Dashboard() {
   live hint = hint_for(game.drive, game.field.pace)
 
-  <header class="top-bar">
+  <header class="top-bar" class.paused={game.phase == :paused}>
     <h1>{game.field.title}</h1>
-    <Button
-      class="icon"
-      aria-label="Mute"
-      aria-pressed={sound.is_muted}
-      data-tip="Mute"
-      data-tip-keys="M"
-      on.press={sound.toggle()}
-    >
-      <Icon name={if sound.is_muted { icons.volume_x } else { icons.volume_2 }}/>
-    </Button>
+    <MuteButton class="icon" data-tip="Mute" data-tip-keys="M"/>
     <Button
       class="icon"
       aria-label="New potato"
