@@ -1,5 +1,8 @@
 import test_tabs { BrowserTab, css, role, wait }
-import ../player { held, open_on_phone, rush_to_table }
+import ../player {
+  expect_counts_in_sight, held, hold, open_on_phone, rush_to_table, small_windows, store_ghosts,
+}
+import ../rules/drivers { gold_ghost }
 
 with test_tabs
 
@@ -45,4 +48,63 @@ test "the driving keys are heard while the notice has the focus" {
   expect held(tab).is_empty()
   tab.key_down("left")
   expect held(tab) == ["Tilt left"] and tab.is_focused("Dismiss")
+}
+
+const all_windows =
+  small_windows[..] + [(390, 664), (360, 640), (480, 320), (740, 340), (900, 561), (1280, 800)]
+
+test "the notice covers nothing on any screen, in any window" {
+  set_time_limit(6m)
+  tab = open_on_phone()
+  store_ghosts(tab, [(:meadow, gold_ghost(:meadow))])
+  tab.set_storage_full(true)
+
+  // This field has the longest title, and the ghost gives the clock its greatest width.
+  tab.tap("Molehill Meadow")
+  tab.press("m")
+  tab.resize(160, 90)
+  tab.key_down("down")
+  hold(tab, "up", 11s)
+  tab.key_up("down")
+  expect tab.has_text(css(".gap"), "m behind")
+  expect_notice_in_the_clear(tab, all_windows)
+
+  _ = rush_to_table(tab)
+  expect_notice_in_the_clear(tab, all_windows)
+  for (width, height) in small_windows {
+    tab.resize(width, height)
+    expect_counts_in_sight(tab)
+  }
+
+  tab.click("All fields")
+  expect_notice_in_the_clear(tab, all_windows)
+}
+
+test "a control is held exactly while its key is, whichever button has the focus" {
+  set_time_limit(4m)
+  tab = open_on_phone()
+  tab.set_storage_full(true)
+  tab.tap("Kitchen Garden")
+  tab.press("m")
+  hold(tab, "up", 100ms)
+  buttons = [
+    "Dismiss", "Mute", "New potato", "Pause", "Splash", "Go", "Brake", "Tilt left", "Tilt right",
+  ]
+  expect tab.count(css("button")) == buttons.size
+  for button in buttons {
+    tab.key_down("up")
+    tab.focus(button)
+    tab.key_up("up")
+    expect held(tab).is_empty()
+    tab.key_down("left")
+    expect held(tab) == ["Tilt left"]
+    tab.key_up("left")
+  }
+
+  // The focused button goes from the page while the key is down.
+  tab.key_down("up")
+  tab.press_in("Dismiss", "enter")
+  expect held(tab) == ["Go"] and tab.count(role(:alert)) == 0
+  tab.key_up("up")
+  expect held(tab).is_empty()
 }
