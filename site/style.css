@@ -30,6 +30,13 @@ main {
 
 .stage.draggable { cursor: ew-resize }
 
+/* The verdict is on the right of a wide window, and at the bottom of a tall one. */
+.over-table { position: absolute; inset: 0.5rem auto auto 0.5rem; max-width: calc(60% - 1rem) }
+
+@media (orientation: portrait) {
+  .over-table { max-width: calc(100% - 1rem) }
+}
+
 .paper {
   display: grid;
   gap: 0.9rem;

@@ -13,6 +13,7 @@ import ./speakers { BrowserSpeakers, Speakers }
 import ./views/controls { PauseDialog }
 import ./views/dashboard { Dashboard }
 import ./views/menu { Menu }
+import ./views/notice { SaveNotice }
 import ./views/stage { Stage }
 import ./views/tasting { Tasting }
 
@@ -77,6 +78,7 @@ view Page() {
       :slicing => <p class="sr-only" role="status">"Slicing the potato open"</p>
       :tasting => <Tasting/>
     }
+    if game.phase is :slicing | :tasting { <div class="over-table"><SaveNotice/></div> }
     if game.phase == :paused { <PauseDialog on.key={press_key(value)}/> }
     <tooltips.Tooltips/>
   </main>

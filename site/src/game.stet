@@ -9,6 +9,7 @@ import ./rules/ghost { Ghost }
 import ./rules/records { Lunch, Records }
 import ./rules/trail { Trail, longest_trail_ms }
 import ./rules/verdict { Tally }
+import ./unsaved
 
 pub type Phase = choosing | driving | paused | slicing | tasting
 
@@ -26,7 +27,7 @@ var trail = Trail()
 var ghost: Ghost? = none
 pub live ghost_cart = @ghost?.cart_at(@drive.ms)
 
-live saved = storage.slot("records", Records(), from_text: Records.from_saved)
+live saved = storage.slot("records", Records(), from_text: Records.from_saved, shows_notice: false)
 pub live bests = @saved.value
 
 tested claim @drive.course == @field.course()
@@ -100,6 +101,7 @@ fn arrive() {
     if Ghost.of(served, @trail) is some(earned) { ghosts.save(crossed, earned) }
   }
 
+  unsaved.note(:best, @saved.has_failed)
   @ms_at_table = 0
   @phase = :slicing
 }

@@ -4,10 +4,11 @@ import storage
 import ./game
 import ./rules/sunlight { light_percent }
 import ./speakers { Speakers }
+import ./unsaved
 
 const bell_notes = [392.0, 523.25, 659.25, 783.99]
 
-live muted = storage.slot("muted", false)
+live muted = storage.slot("muted", false, shows_notice: false)
 pub live is_muted = @muted.value
 
 live is_audible = game.phase == :driving and game.drive.has_started() and not @is_muted
@@ -17,7 +18,10 @@ live steam = if @is_audible and game.drive.spray_age() is some(age) { 1.0 - age 
 
 tested claim if @is_muted { @light == 0 and @speed == 0.0 and @steam == 0.0 }
 
-pub fn toggle() { @muted.set(not @is_muted) }
+pub fn toggle() {
+  @muted.set(not @is_muted)
+  unsaved.note(:mute_setting, @muted.has_failed)
+}
 
 // A browser allows sound only after a click or a key press, so call this from one.
 pub fn switch_on() { Speakers.switch_on() }

@@ -1,6 +1,4 @@
 .clock {
-  grid-column: 1 / -1;
-  justify-self: start;
   display: grid;
   grid-template-columns: auto auto;
   justify-content: space-between;

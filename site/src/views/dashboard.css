@@ -8,7 +8,8 @@
 }
 
 .top-bar { inset: 0 0 auto; display: grid; grid-template-columns: 1fr repeat(3, auto); align-items: start }
-.top-bar :global(button) { border: 0; background: var(--paper); box-shadow: var(--shadow); pointer-events: auto; touch-action: none }
+.top-bar > :global(button) { border: 0; background: var(--paper); box-shadow: var(--shadow); pointer-events: auto; touch-action: none }
+.readouts { grid-column: 1 / -1; display: flex; justify-content: space-between; align-items: start; gap: 0.5rem }
 h1 { margin: 0 auto 0 0; font-size: 1.3rem; color: white; text-shadow: 0 2px 3px #14224d99 }
 
 /* Nothing behind the pause dialog can be pressed, so the dialog has buttons of its own. */
@@ -22,6 +23,7 @@ h1 { margin: 0 auto 0 0; font-size: 1.3rem; color: white; text-shadow: 0 2px 3px
 }
 
 @media (orientation: portrait) {
+  .readouts { flex-direction: column }
   .dashboard { grid-template: ". splash" "hint hint" "gauges gauges" "tilting rolling" / 1fr 1fr }
 }
 

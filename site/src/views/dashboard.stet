@@ -6,6 +6,7 @@ import ./button { Button }
 import ./clock { RaceClock }
 import ./controls { MuteButton, Pedals, SplashButton }
 import ./gauges { Gauges }
+import ./notice { SaveNotice }
 
 pub view Dashboard() {
   live hint = hint_for(game.drive, game.field.pace)
@@ -31,7 +32,10 @@ pub view Dashboard() {
     >
       <Icon name={icons.pause}/>
     </Button>
-    <RaceClock/>
+    <div class="readouts">
+      <RaceClock/>
+      <SaveNotice/>
+    </div>
   </header>
   <footer class="dashboard">
     <p class="hint" class.urgent={@hint.is_urgent}>{@hint.words}</p>

@@ -3,6 +3,7 @@ import ../game
 import ../rules/farm { Field }
 import ../rules/medal { time_shown }
 import ../sound
+import ./notice { SaveNotice }
 import ./rosette { Rosette }
 import ./stars { Stars }
 
@@ -33,6 +34,7 @@ pub view Menu() {
       "Keep it facing the sun as you drive. The wheels turn the spit, so "
       <b>"stopping scorches the potato"</b> " and " <b>"rushing leaves it raw."</b>
     </p>
+    <SaveNotice/>
     <ol aria-label="Fields">
       for field in Field.all {
         // The label hides what's in the button from a screen reader, so the medal describes it.

@@ -1,6 +1,7 @@
 import test_tabs { BrowserTab, css, role, wait }
 import ../player {
-  expect_counts_in_sight, held, hold, open_on_phone, rush_to_table, small_windows, store_ghosts,
+  expect_counts_in_sight, held, hold, open_on_phone, open_with_ghosts, rush_to_table, small_windows,
+  store_ghosts,
 }
 import ../rules/drivers { gold_ghost }
 
@@ -18,11 +19,11 @@ fn expect_notice_in_the_clear(tab: BrowserTab, windows: [(Int, Int)]) {
   for (width, height) in windows {
     tab.resize(width, height)
     expect tab.has_text(role(:alert), "couldn't be saved")
-    notice = tab.bounding_box(role(:alert))
-    expect 0.0 <= notice.x and notice.x + notice.width <= F64(width)
-    expect 0.0 <= notice.y and notice.y + notice.height <= F64(height)
+    box = tab.bounding_box(role(:alert))
+    expect 0.0 <= box.x and box.x + box.width <= F64(width)
+    expect 0.0 <= box.y and box.y + box.height <= F64(height)
     parts = css("button:not([role=alert] *), .instruments, .counts, .clock, .hint, h1")
-    expect tab.bounding_boxes(parts).filter(part => part.overlaps(notice)) == []
+    expect tab.bounding_boxes(parts).filter(part => part.overlaps(box)) == []
   }
 }
 
@@ -107,4 +108,37 @@ test "a control is held exactly while its key is, whichever button has the focus
   expect held(tab) == ["Go"] and tab.count(role(:alert)) == 0
   tab.key_up("up")
   expect held(tab).is_empty()
+}
+
+fn notice(tab: BrowserTab) -> Text { tab.texts(role(:alert)).join("") }
+
+test "the notice says what wasn't saved, comes back after each failure, and goes once it's saved" {
+  set_time_limit(3m)
+  tab = fail_to_save_best()
+  expect notice(tab) == "Your best couldn't be saved on this device."
+  tab.press("m")
+  expect notice(tab) == "Your best and mute setting couldn't be saved on this device."
+  tab.click("Dismiss")
+  tab.click("Try again")
+  expect notice(tab) == ""
+  tab.click("Mute")
+  expect notice(tab) == "Your mute setting couldn't be saved on this device."
+  _ = rush_to_table(tab)
+  expect notice(tab) == "Your best and mute setting couldn't be saved on this device."
+
+  tab.set_storage_full(false)
+  tab.press("m")
+  expect notice(tab) == "Your best couldn't be saved on this device."
+  tab.press("r")
+  _ = rush_to_table(tab)
+  expect notice(tab) == "" and tab.stored(:local, "records") is not none
+}
+
+test "a drive that isn't a best has nothing to save, and gets no notice" {
+  set_time_limit(3m)
+  tab = open_with_ghosts([(:garden, gold_ghost(:garden))])
+  tab.set_storage_full(true)
+  tab.click("Kitchen Garden")
+  _ = rush_to_table(tab)
+  expect notice(tab) == ""
 }
