@@ -24,6 +24,7 @@ It's written in Stet, whose pages are experimental. It has been tried only in Ch
 - **The buttons at the top, in the pause dialog and on the verdict act once for a tap, wherever your other fingers are.** They act as the finger lifts, so a press that slides off does nothing. Muting releases nothing that you hold. The menu's buttons take a lone finger, since two there are a pinch.
 - **While the page is zoomed in, pinching the picture zooms it back out.** The menu, the pause dialog and the verdict can all be zoomed, and the zoom carries into the drive. Otherwise the picture only drags, and nothing zooms while a finger holds a driving button.
 - **A paused potato waits until you choose to carry on,** with Esc or "Carry on". A press outside the dialog does nothing. The buttons at the top are hidden meanwhile, and the dialog has its own Mute and Start over.
+- **The driving keys work wherever in the page the focus is,** and a control is held only while a key or a finger holds it.
 - **If a best or the mute setting can't be saved, a notice says so, and covers no button, gauge, count, clock or hint.** It stays on every screen until you dismiss it or a later save works, and comes back if another fails.
 
 ## The splash
@@ -152,4 +153,4 @@ Hiding the tab is tested to pause the game, but moving to another window isn't, 
 
 In site/src, rules/ has the game and its claims, with no vars or views. paint/ draws on the canvases, and views/ has the markup. game.stet, input.stet and sound.stet hold the state, ghosts.stet keeps the ghosts in the browser, keyboard.stet says what the driving keys, R, M and F do, and speakers.stet makes the sounds.
 
-The page uses Stet's look, icons, dialog, tooltips and shortcuts. The driving keys don't go through widgets/shortcuts, which reports presses and not how long a key is held. Nor does Esc, which app.stet has to hear before a tooltip takes it. The line of coaching isn't a toast, since it lasts for as long as it's true and not for a set time. Nor is the notice of a failed save, since a toast floats over whatever is in its corner. The Splash button has no tooltip, which would lie over Go. The medals are drawn by hand and aren't icons, so that the three match and each has its own outline and numeral.
+The page uses Stet's look, icons, dialog, tooltips and shortcuts. The driving keys don't go through widgets/shortcuts, which reports presses and not how long a key is held. Nor does Esc. app.stet hears both at the window, so that the focus doesn't matter and no tooltip takes them. The line of coaching isn't a toast, since it lasts for as long as it's true and not for a set time. Nor is the notice of a failed save, since a toast floats over whatever is in its corner. The Splash button has no tooltip, which would lie over Go. The medals are drawn by hand and aren't icons, so that the three match and each has its own outline and numeral.

@@ -37,19 +37,31 @@ claim never uses ghosts.load except [game.start]
 // Nothing else can replace or erase what's saved.
 claim never uses Storage except [Storage.get, game.arrive, sound.toggle]
 
-fn press_key(event: KeyEvent) {
+fn run_shortcut(event: KeyEvent) {
   ignore_repeat(event)
-  shortcut = match game.phase {
-    :choosing => none
-    :paused => input.shortcut_for(event)
-    else => input.press_key(event)
-  }
-
-  match shortcut else return {
+  if game.phase == :choosing { return }
+  match input.shortcut_for(event) else return {
     :start_over => game.start_over()
     :mute => sound.toggle()
     :splash => game.splash()
   }
+}
+
+// Stet's own notices can take the focus out of the page's element, so this listens at the window.
+fn hear_driving_keys() {
+  window.on_keydown(event => {
+    if game.phase is :choosing | :paused { return }
+    key = KeyEvent {
+      code: event.code,
+      ctrl: event.ctrl_key,
+      alt: event.alt_key,
+      meta: event.meta_key,
+    }
+
+    if input.hold_key(key) { event.prevent_default() }
+  }, capture: true)
+
+  window.on_keyup(event => input.release_key(event.code), capture: true)
 }
 
 // A tooltip keeps Escape from every element's handler, so this hears it at the window first.
@@ -67,9 +79,11 @@ fn pause_on_escape() {
 view Page() {
   <main
     class="light"
-    on.mount={pause_on_escape()}
-    on.keydown={press_key(event)}
-    on.keyup={input.release_key(event)}
+    on.mount={
+      hear_driving_keys()
+      pause_on_escape()
+    }
+    on.keydown={run_shortcut(event)}
   >
     <Stage/>
     match game.phase {
@@ -79,7 +93,7 @@ view Page() {
       :tasting => <Tasting/>
     }
     if game.phase is :slicing | :tasting { <div class="over-table"><SaveNotice/></div> }
-    if game.phase == :paused { <PauseDialog on.key={press_key(value)}/> }
+    if game.phase == :paused { <PauseDialog on.key={run_shortcut(value)}/> }
     <tooltips.Tooltips/>
   </main>
 }

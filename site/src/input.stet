@@ -10,8 +10,8 @@ pub live held =
   Control.all.filter(control => @keys.is_holding(control) or @pointers.values().has(control))
 
 pub fn shortcut_for(event: KeyEvent) -> Shortcut? { @keys.shortcut_for(event) }
-pub fn press_key(event: KeyEvent) -> Shortcut? { @keys.press(event) }
-pub fn release_key(event: KeyEvent) { @keys.release(event) }
+pub fn hold_key(event: KeyEvent) -> Bool { @keys.hold(event) }
+pub fn release_key(code: Str) { @keys.release(code) }
 pub fn press_pointer(id: Int, control: Control) { @pointers[id] = control }
 pub fn release_pointer(id: Int) { _ = @pointers.swap_remove(id) }
 

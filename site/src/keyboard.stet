@@ -33,16 +33,14 @@ pub fn Keyboard.shortcut_for(edit self, event: KeyEvent) -> Shortcut? {
   @listener.press(event, commands)
 }
 
-// Holds the key's control, or else returns its shortcut, if it has either.
-pub fn Keyboard.press(edit self, event: KeyEvent) -> Shortcut? {
-  if control_for(event.code) is none { return @shortcut_for(event) }
-  if event.ctrl or event.alt or event.meta { return none }
-  event.prevent_default()
+// Holds the key's control, and returns whether it has one.
+pub fn Keyboard.hold(edit self, event: KeyEvent) -> Bool {
+  if control_for(event.code) is none or event.ctrl or event.alt or event.meta { return false }
   @down.add(event.code)
-  none
+  true
 }
 
-pub fn Keyboard.release(edit self, event: KeyEvent) { _ = @down.swap_remove(event.code) }
+pub fn Keyboard.release(edit self, code: Str) { _ = @down.swap_remove(code) }
 
 // Otherwise the browser presses the focused button, or closes the dialog, each time that a held key
 // repeats.

@@ -1,5 +1,11 @@
 fn Keyboard.held(self) -> List<Control> { Control.all.filter(control => @is_holding(control)) }
 
+// The page gives each key to both of these.
+fn Keyboard.press(edit self, event: KeyEvent) -> Shortcut? {
+  _ = @hold(event)
+  @shortcut_for(event)
+}
+
 test "a key either holds a control or is a shortcut" {
   var keys = Keyboard()
   expect keys.press(KeyEvent { key: "r", code: "KeyR" }) == :start_over and keys.held().is_empty()
@@ -24,7 +30,7 @@ test "a driving key drives and does nothing else, whatever the layout has it typ
       event = KeyEvent { key: "{Char(typed)}", code }
       expect keys.shortcut_for(event) is none and keys.held().is_empty()
       expect keys.press(event) is none and keys.held() == [control]
-      keys.release(event)
+      keys.release(code)
       expect keys.held().is_empty()
     }
   }
