@@ -1,13 +1,14 @@
+import json
 import test_tabs { BrowserTab, css, open_blank_tab, open_tab, role, wait }
 import ./paint/camera { Camera }
 import ./paint/skin { lumpy }
 import ./player {
   expect_clear_dashboard, expect_counts_in_sight, expect_counts_in_sight_in_small_windows,
-  follow_twin, gauges, held, hint, hold, is_muted, is_paused, line_up, open_field, open_garden,
-  open_with_saved, rush_to_table, screen_without_tooltip, shows_spray, small_windows,
+  follow_twin, gauges, held, hint, hold, is_muted, is_paused, line_up, medals_on_menu, open_field,
+  open_garden, open_with_saved, rush_to_table, screen_without_tooltip, shows_spray, small_windows,
 }
 import ./rules/drive { Drive }
-import ./rules/drivers { gardener_controls, tilted_in_garden }
+import ./rules/drivers { gardener_controls, lunch, tilted_in_garden }
 import ./rules/farm { Field }
 import ./rules/geometry { point, turned }
 import ./rules/patches { Place, places }
@@ -617,6 +618,37 @@ test "even a poor potato takes the place of a damaged best" {
   orchard = rush_to_table(tab)
   tab.reload()
   expect_garden_and_mill_kept(tab, orchard: orchard)
+}
+
+test "a best that's quicker than any cart counts as none, and a real drive takes its place" {
+  set_time_limit(3m)
+  times = [("garden", -5000), ("orchard", 14_999), ("meadow", 15_000), ("mill", 50_000)]
+  bests = times.map(((name, ms)) => "\"{name}\":{json.encode(lunch(100, ms))}")
+  tab = open_with_saved("\{\"bests\":\{{bests.join(",")}}}")
+  tab.resize(1000, 640)
+  var menu: List<Text> = [
+    "Long slopes at noon",
+    "In and out of the shade",
+    "Best: 100 done, in 15.0 s",
+    "Best: 100 done, in 50.0 s",
+    "Low sun, steep ground",
+  ]
+  expect_meadow_and_mill_kept(tab, menu)
+
+  tab.click("Kitchen Garden")
+  _ = rush_to_table(tab)
+  tab.click("All fields")
+  menu[0] = "Best: 0 done, in 18.3 s"
+  expect_meadow_and_mill_kept(tab, menu)
+  tab.reload()
+  expect_meadow_and_mill_kept(tab, menu)
+  expect tab.stored(:local, "records")?.contains("orchard") == false
+}
+
+fn expect_meadow_and_mill_kept(tab: BrowserTab, menu: [Text]) {
+  expect tab.texts(css("li small")) == menu
+  expect medals_on_menu(tab) == ["", "", "Gold medal", "Silver medal", ""]
+  expect List.filled_by(5, i => tab.count(css("li:nth-child({i + 1}) .earned"))) == [0, 0, 3, 3, 0]
 }
 
 test "text that's too damaged to be a list of bests is set aside, and a new list begins" {
