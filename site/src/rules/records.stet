@@ -4,11 +4,16 @@ import ./farm { Field }
 import ./medal { Medal, is_at_least, medal_for }
 import ./verdict { Tally }
 
+// No cart can cross a field in less.
+pub const shortest_drive_ms = 15_000
+
 pub data Lunch { tally: Tally, ms: Int }
 pub Lunch is Json
 
 // The map's keys are the fields' names. It's private, so a new best can only get in by `enter`.
 pub type Records { bests: Map<Text, Lunch> = Map() }
+  claim every _, best in @bests { best.ms >= shortest_drive_ms }
+
 pub Records is Json
 
 pub fn Lunch.medal_in(self, field: Field) -> Medal? { medal_for(field, @tally, @ms) }
@@ -44,6 +49,7 @@ pub fn Records.best_in(self, field: Field) -> Lunch? { @bests.get(field.name) }
 
 // Returns whether the lunch is a new best.
 pub fn Records.enter(edit self, field: Field, lunch: Lunch) -> ignorable Bool {
+  require lunch.ms >= shortest_drive_ms
   claim result == (@best_in(field) != old @best_in(field))
   claim @best_in(field) is some(best) and best.tally.done >= lunch.tally.done
 

@@ -1,4 +1,6 @@
-import ./drivers { lunch }
+import ./cart { Control, top_speed }
+import ./drive { Drive }
+import ./drivers { lunch, lunch_from }
 
 test "a record falls to a better potato, or to an equal one that came sooner" {
   var records = Records {}
@@ -16,9 +18,13 @@ test "saved counts that don't make a whole potato are refused" {
   expect json.try_decode<Tally>(`{"raw":5,"done":100,"burnt":0}`) is none
 }
 
+type RealTime = Int where it >= 15_000
+type ImpossibleTime = Int where it < 15_000
+
 // What might be saved under a field's name.
 type Entry =
-  | intact(Lunch)
+  | intact(Tally, ms: RealTime)
+  | too_quick(Tally, ms: ImpossibleTime)
   | missing
   | miscounted(raw: u8, done: u8, burnt: u8)
   | untimed(Tally)
@@ -30,7 +36,8 @@ type Oddity = repeated_name | half_a_character | huge_number | deep_nest
 
 fn Entry.saved_text(self) -> Text? {
   match self {
-    :intact(best) => json.encode(best)
+    :intact(tally, ms) => json.encode(Lunch { tally, ms })
+    :too_quick(tally, ms) => json.encode(Lunch { tally, ms })
     :missing => none
     :miscounted(raw, done, burnt) => {
       spare = if Int(raw) + done + burnt == 100 { 1 } else { 0 }
@@ -56,8 +63,33 @@ test "just the intact bests are read and saved again, whatever is beside them" (
   records = Records.from_saved("\{\"bests\":\{{members.join(",")}}}")
   saved_again = Records.from_saved(json.encode(records))
   for field in Field.all {
-    expected: Lunch? = if entries[Int(field)] is :intact(best) { best } else { none }
+    expected: Lunch? = if entries[Int(field)] is :intact(tally, ms) {
+      Lunch { tally, ms }
+    } else {
+      none
+    }
+
     expect records?.best_in(field) == expected and saved_again?.best_in(field) == expected
+  }
+}
+
+test "even at its top speed all the way, no cart crosses a field in under the shortest time" {
+  for field in Field.all {
+    expect field.course().length() / top_speed * 1000.0 > F64(shortest_drive_ms)
+  }
+}
+
+// The cart isn't on the clock until Go is pressed, so this tries to gain ground before that.
+test "the best from a flat-out drive is read back, whatever was done at the gate" {
+  set_time_limit(4m)
+  for field in Field.all {
+    for frame_ms in [7, 100] {
+      var drive = Drive(field.course()), records = Records()
+      for control in [Control.tilt_left, :brake, :tilt_right] { drive.advance([control], 3000) }
+      while not drive.has_arrived() { drive.advance([:go], frame_ms) }
+      records.enter(field, lunch_from(drive))
+      expect Records.from_saved(json.encode(records))?.best_in(field) == lunch_from(drive)
+    }
   }
 }
 
