@@ -60,7 +60,7 @@ A perfect potato earns the best medal whose time it meets or beats, and any othe
 ## What the owner has settled
 
 - **A perfect potato needn't take tilting.** Creeping is a fair way for a beginner to win, and the stars come from the three counts alone.
-- **A best that can be read is never hidden or lost because another one is damaged.** One that can't be read counts as none for its own field, and the next save drops it. If the saved text can't be read as a list of bests at all, as when it isn't JSON, the menu shows none and the next lunch starts a new list. The old text is then kept under `records.unread`.
+- **A best that can be read is never hidden or lost because another one is damaged.** One that can't be read counts as none for its own field, and the next save drops it. So does one with a time under 15 s, since no cart can cross a field that fast. If the saved text can't be read as a list of bests at all, as when it isn't JSON, the menu shows none and the next lunch starts a new list. The old text is then kept under `records.unread`.
 - **The coach agrees with the green band.** It never says "Sizzling" above the band, and never tells you to slow down within the band or in the shade. The hints for a cooked potato, scorching, tilting and the gate come first. After those, it shows the first of these that applies:
 
   | When | Hint | Tone |
@@ -107,6 +107,8 @@ The proofs are about the game's rules, and they all stop at the same places:
 
 **The best potato from each field is kept.**
 - Proved: given a field's best and a new result, the game keeps whichever has more patches done, or the quicker of two that are equal. Every other field stays as it was.
+- Proved: no best, whether it's read or entered, has a time under 15 s. A saved list is checked for that as it's read, and a new result is checked on every call.
+- Only tested: that no real drive is that quick, and that every best of 15 s or more is read back. Even at top speed all the way, the shortest field takes 16.7 s.
 - Proved of the page: a result is only entered when your own drive has reached the table. The compiler checks that only arriving and muting write to the browser's storage.
 - Only tested: that every finished drive is entered under its own field, saved and read back. The tests drive all five fields, have a second tab save a best meanwhile, and read generated mixes of intact and damaged bests.
 

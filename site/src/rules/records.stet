@@ -5,7 +5,7 @@ import ./medal { Medal, is_at_least, medal_for }
 import ./verdict { Tally }
 
 // No cart can cross a field in less.
-pub const shortest_drive_ms = 15_000
+const shortest_drive_ms = 15_000
 
 pub data Lunch { tally: Tally, ms: Int }
 pub Lunch is Json
@@ -39,7 +39,8 @@ fn salvage(text: Str) -> Records {
   saved = json.parse_with(text, list_only)
   var records = Records()
   for entry in saved.at("bests").entries() {
-    records.bests[entry.name] = json.try_decode<Lunch>(entry.value.json()) else continue
+    best = json.try_decode<Lunch>(entry.value.json()) else continue
+    if best.ms >= shortest_drive_ms { records.bests[entry.name] = best }
   }
 
   records
