@@ -57,8 +57,8 @@ pub view MuteButton(children: view(), ...button) {
   </Button>
 }
 
-// Unlike a plain Dialog, this one isn't closed by a press outside it.
-// A key that's pressed in a dialog doesn't reach the page, so this passes each one on.
+// An AlertDialog is one that a press outside doesn't close, though a pause is no alert. A key
+// that's pressed in a dialog doesn't reach the page, so this passes each one on.
 pub view PauseDialog(on.key: KeyEvent) {
   <dialog.AlertDialog
     class="paper pause"
