@@ -108,7 +108,7 @@ The proofs are about the game's rules, and they all stop at the same places:
 **The best potato from each field is kept.**
 - Proved: given a field's best and a new result, the game keeps whichever has more patches done, or the quicker of two that are equal. Every other field stays as it was.
 - Proved: no best, whether it's read or entered, has a time under 15 s. A saved list is checked for that as it's read, and a new result is checked on every call.
-- Only tested: that no real drive is that quick, and that every best of 15 s or more is read back. Even at top speed all the way, the shortest field takes 16.7 s.
+- Only tested: that no real drive is that quick, and that an intact best of 15 s or more is read back. Even at top speed all the way, the shortest field takes 16.7 s.
 - Proved of the page: a result is only entered when your own drive has reached the table. The compiler checks that only arriving and muting write to the browser's storage.
 - Only tested: that every finished drive is entered under its own field, saved and read back. The tests drive all five fields, have a second tab save a best meanwhile, and read generated mixes of intact and damaged bests.
 
@@ -134,6 +134,12 @@ The proofs are about the game's rules, and they all stop at the same places:
 - Only tested: with fake speakers, a muted drive has no sizzle, hum, hiss or bell, and an unmuted one has all four. Muting at any second of a drive or its lunch, from this tab or another, stops whatever is playing, and M stops a hiss partway.
 - Not tested: what the real speakers then play. That was measured by hand in Chromium.
 
+**The buttons and the keys work as described above.** None of this is proved.
+- Tested: every button at the top, in the pause dialog and on the verdict, by mouse, by a lone finger and beside another finger. So are presses outside the pause dialog, the driving keys with the focus on each button of a drive, and the notice's place on the menu, the drive and the verdict in eleven windows.
+- **The fix for zooming could only be checked by hand,** since a test's zoom ends as its fingers lift. The tests check that the picture allows a pinch exactly while the page is zoomed. That a pinch then zooms back out, and that a held driving button stops it, were tried in Chromium.
+- The second finger, the pause, the notice and the 15 s limit all have tests, apart from one detail. No test can put the focus outside the game's own elements, so the driving keys were tried there by hand.
+- All touch was emulated, in the tests and by hand. Nothing was tried on a real phone.
+
 The rest is only tested: that every field can be cooked perfectly with the four controls, that either edge of the green band earns two stars, and three for a driver who tilts away when told to, that rushing or stopping spoils the potato, as does keeping the marked pace without tilting, and the page itself. The page tests press every key and button in the table above, hold keys down, press Esc under each tooltip, drag and splash with a second finger on the screen, play whole drives, look at each screen and at five verdicts' medals and counts in five small windows, and read the colors of the plate, the spray, a cloud and a windmill's sails. The other scenery was checked by eye.
 
 Hiding the tab is tested to pause the game, but moving to another window isn't, since the test browser has no step for that.
@@ -151,8 +157,15 @@ Hiding the tab is tested to pause the game, but moving to another window isn't, 
 - The strip counts as shade wherever a well-aimed dish gets under 70% Sun, as the coach does. The verdict's strip has only the sun bars.
 - In a short window, the verdict's medal and counts come before its advice, so that they open in sight.
 
+## Limits
+
+- A small window's menu leaves out a best's count and time.
+- The hint may overlap Mute in a narrow sideways window.
+- Forced colors hide the gauges' bars.
+- The number pad doesn't drive.
+
 ## The code
 
-In site/src, rules/ has the game and its claims, with no vars or views. paint/ draws on the canvases, and views/ has the markup. game.stet, input.stet and sound.stet hold the state, ghosts.stet keeps the ghosts in the browser, keyboard.stet says what the driving keys, R, M and F do, and speakers.stet makes the sounds.
+In site/src, rules/ has the game and its claims, with no vars or views. paint/ draws on the canvases, and views/ has the markup. game.stet, input.stet and sound.stet hold the state, ghosts.stet keeps the ghosts in the browser, unsaved.stet notes what the browser wouldn't keep, keyboard.stet says what the driving keys, R, M and F do, and speakers.stet makes the sounds.
 
 The page uses Stet's look, icons, dialog, tooltips and shortcuts. The driving keys don't go through widgets/shortcuts, which reports presses and not how long a key is held. Nor does Esc. app.stet hears both at the window, so that the focus doesn't matter and no tooltip takes them. The line of coaching isn't a toast, since it lasts for as long as it's true and not for a set time. Nor is the notice of a failed save, since a toast floats over whatever is in its corner. The Splash button has no tooltip, which would lie over Go. The medals are drawn by hand and aren't icons, so that the three match and each has its own outline and numeral.
