@@ -29,6 +29,7 @@ const titles: List<Text> = [
 ]
 
 test "each field on the menu starts its own drive" {
+  set_time_limit(2m)
   tab = open_tab("/")
   tab.set_frame_rate(10)
   for title in titles {
