@@ -161,6 +161,7 @@ Hiding the tab is tested to pause the game, but moving to another window isn't, 
 
 - A small window's menu leaves out a best's count and time.
 - The hint may overlap Mute in a narrow sideways window.
+- At 320 by 480, the notice of a failed save can cover part of the potato.
 - Forced colors hide the gauges' bars.
 - The number pad doesn't drive.
 
