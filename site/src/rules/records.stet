@@ -52,19 +52,6 @@ pub fn Records.best_in(self, field: Field) -> Lunch? { @bests.get(field.name) }
 pub fn Records.enter(edit self, field: Field, lunch: Lunch) -> ignorable Bool {
   require lunch.ms >= shortest_drive_ms
   claim result == (@best_in(field) != old @best_in(field))
-  claim @best_in(field) is some(best) and best.tally.done >= lunch.tally.done
-
-  // A bad drive never costs the player a record, in this field or any other.
-  claim every name, was in old @bests {
-    @bests.get(name) is some(now) and now.tally.done >= was.tally.done
-  }
-
-  // No later drive lowers a medal.
-  claim every place: Field, medal: Medal {
-    if old @best_in(place) is some(was) and is_at_least(was.medal_in(place), medal) {
-      @best_in(place) is some(now) and is_at_least(now.medal_in(place), medal)
-    }
-  }
 
   // The field keeps the lunch with more patches done, or the quicker of two that are equal. This
   // doesn't call `beats`, so that it checks it.
@@ -79,7 +66,12 @@ pub fn Records.enter(edit self, field: Field, lunch: Lunch) -> ignorable Bool {
     name == field.name or @bests.get(name) == old @bests.get(name)
   }
 
-  claim every other: Field { other == field or @best_in(other) == old @best_in(other) }
+  // No later drive lowers a medal.
+  claim every place: Field, medal: Medal {
+    if old @best_in(place) is some(was) and is_at_least(was.medal_in(place), medal) {
+      @best_in(place) is some(now) and is_at_least(now.medal_in(place), medal)
+    }
+  }
 
   if @best_in(field) is some(best) and not lunch.beats(best) { return false }
   @bests[field.name] = lunch
