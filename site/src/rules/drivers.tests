@@ -9,8 +9,10 @@ import ./records { Lunch }
 import ./trail { Trail }
 import ./verdict { Tally }
 
-pub fn lunch(done: Int, ms: Int) -> Lunch {
-  Lunch { tally: json.decode<Tally>("\{\"raw\":{100 - done},\"done\":{done},\"burnt\":0}"), ms }
+// The patches that aren't done or burnt are raw.
+pub fn lunch(done: Int, ms: Int, burnt: Int = 0) -> Lunch {
+  counts = json.fill(`{"raw":?,"done":?,"burnt":?}`, 100 - done - burnt, done, burnt)
+  Lunch { tally: json.decode<Tally>(counts), ms }
 }
 
 pub fn lunch_from(drive: Drive) -> Lunch {

@@ -1,6 +1,7 @@
 import ./cart { Control, top_speed }
 import ./drive { Drive }
 import ./drivers { lunch, lunch_from }
+import ./verdict { Count }
 
 test "a record falls to a better potato, or to an equal one that came sooner" {
   var records = Records {}
@@ -18,16 +19,21 @@ test "saved counts that don't make a whole potato are refused" {
   expect json.try_decode<Tally>(`{"raw":5,"done":100,"burnt":0}`) is none
 }
 
+// A generated Tally only adds up to 100 where claims are tested, and `stet test --js` tests none.
+data RealPotato { done: Count, burnt: Count } where done + burnt <= 100
+
+fn RealPotato.served_at(self, ms: Int) -> Lunch { lunch(@done, ms, burnt: @burnt) }
+
 type RealTime = Int where it >= 15_000
 type ImpossibleTime = Int where it < 15_000
 
 // What might be saved under a field's name.
 type Entry =
-  | intact(Tally, ms: RealTime)
-  | too_quick(Tally, ms: ImpossibleTime)
+  | intact(RealPotato, ms: RealTime)
+  | too_quick(RealPotato, ms: ImpossibleTime)
   | missing
   | miscounted(raw: u8, done: u8, burnt: u8)
-  | untimed(Tally)
+  | untimed(RealPotato)
   | other_json(json.Sample)
   | odd_json(Oddity)
 
@@ -36,14 +42,14 @@ type Oddity = repeated_name | half_a_character | huge_number | deep_nest
 
 fn Entry.saved_text(self) -> Text? {
   match self {
-    :intact(tally, ms) => json.encode(Lunch { tally, ms })
-    :too_quick(tally, ms) => json.encode(Lunch { tally, ms })
+    :intact(potato, ms) => json.encode(potato.served_at(ms))
+    :too_quick(potato, ms) => json.encode(potato.served_at(ms))
     :missing => none
     :miscounted(raw, done, burnt) => {
       spare = if Int(raw) + done + burnt == 100 { 1 } else { 0 }
       json.fill(`{"tally":{"raw":?,"done":?,"burnt":?},"ms":50000}`, raw + spare, done, burnt)
     }
-    :untimed(tally) => json.fill(`{"tally":?}`, tally)
+    :untimed(potato) => json.fill(`{"tally":?}`, potato.served_at(0).tally)
     :other_json(sample) => sample.tree().json()
     :odd_json(:repeated_name) => `{"ms":1,"ms":2}`
     :odd_json(:half_a_character) => `"\ud800"`
@@ -63,8 +69,8 @@ test "just the intact bests are read and saved again, whatever is beside them" (
   records = Records.from_saved("\{\"bests\":\{{members.join(",")}}}")
   saved_again = Records.from_saved(json.encode(records))
   for field in Field.all {
-    expected: Lunch? = if entries[Int(field)] is :intact(tally, ms) {
-      Lunch { tally, ms }
+    expected: Lunch? = if entries[Int(field)] is :intact(potato, ms) {
+      potato.served_at(ms)
     } else {
       none
     }
