@@ -60,6 +60,12 @@ pub fn Cart.middle(self, course: Course) -> Point {
   rear.mix(front, 0.5)
 }
 
+// The angle of the ground between the wheels, which is the lean that the cart settles to.
+pub fn Cart.slope(self, course: Course) -> F64 {
+  (rear, front) = @axles(course)
+  (front.y - rear.y).atan2(front.x - rear.x)
+}
+
 pub fn Cart.wheel_angle(self) -> F64 { -@rolled / wheel_radius }
 
 pub fn Cart.dish(self, course: Course) -> Dish {
@@ -76,8 +82,7 @@ pub fn Cart.advance(edit self, course: Course, held: [Control], seconds: F64) {
   if held.has(:tilt_left) { @tilt_by(tilt_speed * seconds) }
   if held.has(:tilt_right) { @tilt_by(-tilt_speed * seconds) }
 
-  (rear, front) = @axles(course)
-  slope = (front.y - rear.y).atan2(front.x - rear.x)
+  slope = @slope(course)
   @roll(slope, held, seconds)
   @lean_speed += (stiffness * (slope - @lean) - damping * @lean_speed) * seconds
   @lean += @lean_speed * seconds

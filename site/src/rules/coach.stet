@@ -3,11 +3,20 @@ import ./drive { Drive }
 import ./potato { scorching_heat }
 import ./sunlight { light_percent }
 
+// With Sun under this, the dish is either badly aimed or in the shade.
+pub const dim_percent = 70
+
 // Within this many radians of the sun, any light that's missing has been shaded.
 const well_aimed = 0.1
 
 // The Pace gauge's green band reaches this many meters a second to either side of the marked pace.
 pub const pace_margin = 0.4
+
+// More than this many meters a second over the marked pace is too fast to cook.
+const rushing_margin = 1.0
+
+// Under this many meters a second, the spit has as good as stopped.
+const least_rolling_speed = 0.2
 
 pub table Hint | is_urgent: Bool | words: Str {
   scorching    | true            | "It's scorching! Speed up, or tilt away."
@@ -34,6 +43,7 @@ pub fn hint_for(drive: Drive, pace: F64) -> Hint {
   claim if is_charring { result.is_urgent }
 
   // It never praises a speed past the green band, or objects to one within it or in the shade.
+  // These claims give their own figures, so that they check the constants too.
   spec is_past_the_band = drive.cart.speed > pace + 0.4
   spec is_in_the_sun = light_percent(drive.beams) >= 70
   claim if result == :sizzling { not is_past_the_band }
@@ -48,7 +58,7 @@ pub fn hint_for(drive: Drive, pace: F64) -> Hint {
     result == if drive.cart.speed > pace + 1.0 { Hint.rushing } else { Hint.a_bit_fast }
   }
 
-  is_dim = light_percent(drive.beams) < 70
+  is_dim = light_percent(drive.beams) < dim_percent
   if drive.potato.patches.all(patch => patch.doneness() != :raw) {
     // The light counts too, or the hint would flash while the heat hovers about the mark.
     is_at_risk = drive.potato.is_scorching() or light_percent(drive.beams) > 0
@@ -60,7 +70,7 @@ pub fn hint_for(drive: Drive, pace: F64) -> Hint {
   if is_dim and drive.aim_error() < -well_aimed { return :tilt_right }
   if not drive.has_started() { return :pull_away }
   if is_dim { return :shaded }
-  if drive.cart.speed > pace + 1.0 { return :rushing }
+  if drive.cart.speed > pace + rushing_margin { return :rushing }
   if drive.cart.speed > pace + pace_margin { return :a_bit_fast }
-  if drive.cart.speed < 0.2 { :stopped } else { :sizzling }
+  if drive.cart.speed < least_rolling_speed { :stopped } else { :sizzling }
 }

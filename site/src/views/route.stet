@@ -3,7 +3,7 @@
 import icons { Icon }
 import ../game
 import ../rules/drive { Leg, leg_length }
-import ../rules/road { Stretch, moving_shade, tree_shade }
+import ../rules/shade_map { Stretch, moving_shade, tree_shade }
 
 // A bar is at its tallest after about a second and a half of full sun.
 const most_light = 40_000

@@ -1,14 +1,12 @@
 // Where a field's shade falls on a well-aimed dish. Tracing rays all the way along would take too
 // long, so this looks down from the sun, and sees how much of the dish is hidden.
 import ./cart { Cart }
+import ./coach { dim_percent }
 import ./course { Course }
 import ./dish { half_width }
 import ./geometry { Oval, point, turned }
 
 const spacing = 0.25
-
-// With more of the dish hidden than this, Sun is under 70% and the coach calls it shade.
-const hidden_share = 0.28
 const dish_samples = 50
 
 // These are meters, either from the gate or across the sunlight.
@@ -41,16 +39,16 @@ fn shadow_of(ovals: [Oval], sun: F64) -> Stretch {
 }
 
 fn is_shaded_at(x: F64, course: Course, shadows: [Stretch]) -> Bool {
-  (rear, front) = Cart { x }.axles(course)
-  lean = (front.y - rear.y).atan2(front.x - rear.x)
+  lean = Cart { x }.slope(course)
   middle = turned(Cart { x, lean }.dish(course).pivot, -course.sun).x
-  var hidden = 0
+  var sunny = 0
   for i in 0..dish_samples {
     spot = middle + half_width * (F64(2 * i + 1) / F64(dish_samples) - 1.0)
-    if shadows.any(shadow => shadow.from < spot < shadow.to) { hidden += 1 }
+    if not shadows.any(shadow => shadow.from < spot < shadow.to) { sunny += 1 }
   }
 
-  F64(hidden) > hidden_share * F64(dish_samples)
+  // A tie counts as shade, since the potato hides the middle of what's left, and Sun reads lower.
+  sunny * 100 <= dim_percent * dish_samples
 }
 
 fn shaded_by(course: Course, shadows: [Stretch]) -> List<Stretch> {
