@@ -8,7 +8,7 @@ import ./player {
   open_garden, open_with_saved, rush_to_table, screen_without_tooltip, shows_spray, small_windows,
 }
 import ./rules/drive { Drive }
-import ./rules/drivers { gardener_controls, lunch, tilted_in_garden }
+import ./rules/drivers { lunch, tilted_in_garden }
 import ./rules/farm { Field }
 import ./rules/geometry { point, turned }
 import ./rules/patches { Place, places }
@@ -858,13 +858,13 @@ test "a muted splash has its spray and saves the potato, with no sound" with Spe
   tab.resize(160, 90)
   line_up(tab)
   var twin = tilted_in_garden()
-  follow_twin(tab, edit twin, 100, 26_000, drive => gardener_controls(drive, true))
+  follow_twin(tab, edit twin, :staller, until_ms: 26_000)
   expect not shows_spray(tab, twin)
   tab.press("f")
   twin.splash()
-  follow_twin(tab, edit twin, 100, 26_100, drive => gardener_controls(drive, true))
+  follow_twin(tab, edit twin, :staller, until_ms: 26_100)
   expect shows_spray(tab, twin)
-  follow_twin(tab, edit twin, 100, none, drive => gardener_controls(drive, true))
+  follow_twin(tab, edit twin, :staller)
   wait(2s)
   expect tab.texts(css(".time, .counts .done")) == ["Kitchen Garden, in 39.0 s", "100 done"]
   expect Speakers.heard.is_empty()

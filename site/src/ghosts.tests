@@ -4,21 +4,19 @@ import ./player {
   rush_to_table, saved_bests, stand_until, store_ghosts,
 }
 import ./rules/drive { Drive }
-import ./rules/drivers { cruiser_controls, ghost_of, gold_ghost, lunch, lunch_from }
+import ./rules/drivers { cruiser, ghost_of, gold_ghost, lunch, lunch_from }
 import ./rules/trail { Trail }
 
 with test_tabs
 
-fn race(tab: BrowserTab) -> List<Text> { tab.texts(css(".elapsed, .gap")) }
+fn clock_and_gap(tab: BrowserTab) -> List<Text> { tab.texts(css(".elapsed, .gap")) }
 
-fn cruiser_ghost(field: Field, pace: F64, look_ms: Int = 400) -> Ghost {
-  ghost_of(field, look_ms, drive => cruiser_controls(drive, pace, look_ms))
-}
+fn silver_ghost() -> Ghost { ghost_of(:garden, cruiser(1.64)) }
 
 fn has_ghost(tab: BrowserTab, field: Field) -> Bool {
   tab.reload()
   tab.click(field.title)
-  shown = race(tab)
+  shown = clock_and_gap(tab)
   expect shown == ["0.0 s"] or shown == ["0.0 s", "Level"]
   shown.size == 2
 }
@@ -35,20 +33,20 @@ test "the ghost keeps to my clock, and an abandoned or worse drive leaves it as 
   before = all_saved(tab)
   tab.click("Kitchen Garden")
   wait(2s)
-  expect race(tab) == ["0.0 s", "Level"]
+  expect clock_and_gap(tab) == ["0.0 s", "Level"]
   stand_until(tab, 10s)
-  expect race(tab) == ["10.0 s", "24 m behind"]
+  expect clock_and_gap(tab) == ["10.0 s", "24 m behind"]
   tab.press("escape")
   wait(5s)
   tab.press("escape")
-  expect race(tab) == ["10.0 s", "24 m behind"]
+  expect clock_and_gap(tab) == ["10.0 s", "24 m behind"]
   hold(tab, "down", 30s)
-  expect race(tab) == ["40.0 s", "100 m behind"]
+  expect clock_and_gap(tab) == ["40.0 s", "100 m behind"]
 
   tab.press("r")
-  expect race(tab) == ["0.0 s", "Level"]
+  expect clock_and_gap(tab) == ["0.0 s", "Level"]
   hold(tab, "up", 10s)
-  expect race(tab) == ["10.0 s", "27 m ahead"]
+  expect clock_and_gap(tab) == ["10.0 s", "27 m ahead"]
   expect rush_to_table(tab) == "Best: 0 done, in 18.3 s"
   tab.click("All fields")
   expect all_saved(tab) == before and medals_on_menu(tab)[0] == "Gold medal"
@@ -68,19 +66,19 @@ test "a best with no star has no ghost" {
   expect tab.texts(css(".time, h1, .award"))
     == ["Kitchen Garden, in 18.3 s", "You could still plant it", "Medals are for perfect potatoes."]
   tab.click("Try again")
-  expect race(tab) == ["0.0 s"] and tab.stored_keys(:local) == ["records"]
+  expect clock_and_gap(tab) == ["0.0 s"] and tab.stored_keys(:local) == ["records"]
   tab.reload()
   expect tab.texts(css("li small"))[0] == best
 }
 
 test "a drive keeps its ghost when another tab saves a better one, and the next drive has that" {
   set_time_limit(5m)
-  (silver, gold) = (cruiser_ghost(:garden, 1.64), gold_ghost(:garden))
+  (silver, gold) = (silver_ghost(), gold_ghost(:garden))
   tab = open_with_ghosts([(:garden, silver)])
   expect tab.attribute(css("#medal-garden"), "aria-label") == "Silver medal"
   tab.click("Kitchen Garden")
   store_ghosts(tab, [(:garden, gold)])
-  _ = cruise_to_table(tab, :garden, 1.88)
+  _ = cruise_to_table(tab, :garden, cruiser(1.88))
   expect tab.texts(css(".time, .badge, .award"))
     == ["Kitchen Garden, in 40.0 s", "Silver medal. Gold needs 38 s."]
   tab.click("All fields")
@@ -88,7 +86,7 @@ test "a drive keeps its ghost when another tab saves a better one, and the next 
   tab.resize(320, 180)
   tab.click("Kitchen Garden")
   stand_until(tab, 37s)
-  expect race(tab) == ["37.0 s", "100 m behind"]
+  expect clock_and_gap(tab) == ["37.0 s", "100 m behind"]
 
   // The silver drive was still some way from the table then.
   store_ghosts(tab, [(:garden, silver)])
@@ -96,17 +94,17 @@ test "a drive keeps its ghost when another tab saves a better one, and the next 
   stand_until(tab, 1s)
   store_ghosts(tab, [(:garden, gold)])
   hold(tab, "down", 36s)
-  expect race(tab) == ["37.0 s", "{silver.cart_at(37_000).x.to_fixed(0)} m behind"]
+  expect clock_and_gap(tab) == ["37.0 s", "{silver.cart_at(37_000).x.to_fixed(0)} m behind"]
   expect silver.cart_at(37_000).x < 95.0
 }
 
 test "a tab that missed another's best still races that best's ghost" {
   set_time_limit(2m)
-  tab = open_with_ghosts([(:garden, cruiser_ghost(:garden, 1.64))])
+  tab = open_with_ghosts([(:garden, silver_ghost())])
   store_ghosts(tab, [(:garden, gold_ghost(:garden))], is_heard: false)
   tab.click("Kitchen Garden")
   stand_until(tab, 10s)
-  expect race(tab) == ["10.0 s", "24 m behind"]
+  expect clock_and_gap(tab) == ["10.0 s", "24 m behind"]
 }
 
 test "a ghost that's damaged, or is an earlier best's, costs nothing but itself" {
@@ -117,7 +115,7 @@ test "a ghost that's damaged, or is an earlier best's, costs nothing but itself"
   for damaged in [
     "oops",
     garden.saved_text().replace("[40,", "[41,"),
-    cruiser_ghost(:garden, 1.64).saved_text(),
+    silver_ghost().saved_text(),
   ] {
     tab.store(:local, "ghost.garden", damaged)
     tab.reload()
@@ -130,24 +128,25 @@ test "a ghost that's damaged, or is an earlier best's, costs nothing but itself"
 
 test "a ghost changes nothing of my drive, which is then saved as the next ghost" {
   set_time_limit(5m)
-  tab = open_with_ghosts([(:garden, cruiser_ghost(:garden, 1.64))])
+  tab = open_with_ghosts([(:garden, silver_ghost())])
   tab.click("Kitchen Garden")
 
   // The twin has no ghost.
-  twin = cruise_to_table(tab, :garden, 2.34)
+  driver = cruiser(2.34)
+  twin = cruise_to_table(tab, :garden, driver)
   expect tab.stored(:local, "records") == saved_bests([(:garden, lunch_from(twin))])
   saved = Ghost.from_saved(tab.stored(:local, "ghost.garden") else "", lunch_from(twin))
     else panic("no ghost was saved")
   var again = Drive(Field.garden.course())
   while not again.has_arrived() {
-    again.advance(cruiser_controls(again, 2.34, 400), 400)
+    again.advance(driver.controls(again), driver.look_ms())
     (seen, was) = (saved.cart_at(again.ms), again.cart)
     expect seen.x.is_near(was.x, 0.01) and seen.lean.is_near(was.lean, 0.001)
     expect seen.tilt.is_near(was.tilt, 0.001)
   }
 
   tab.click("Try again")
-  expect race(tab) == ["0.0 s", "Level"]
+  expect clock_and_gap(tab) == ["0.0 s", "Level"]
 }
 
 test "a better potato that took over five minutes is the best, and the old ghost goes" {
@@ -155,7 +154,7 @@ test "a better potato that took over five minutes is the best, and the old ghost
   good = Ghost.of(lunch(90, 41_500), Trail()) else panic("it has two stars")
   tab = open_with_ghosts([(:garden, good)])
   tab.click("Kitchen Garden")
-  expect race(tab) == ["0.0 s", "Level"]
+  expect clock_and_gap(tab) == ["0.0 s", "Level"]
   tab.resize(160, 90)
 
   // With the dish facing away, the potato is as cold at the end of this as at the start.
@@ -168,7 +167,7 @@ test "a better potato that took over five minutes is the best, and the old ghost
   hold(tab, "right", 1000ms)
   twin.advance([:tilt_right, :brake], 1000)
   tab.key_up("down")
-  _ = cruise_on(tab, twin, 1.88)
+  _ = cruise_on(tab, twin, cruiser(1.88))
   expect tab.texts(css(".time, .badge, .award, .counts .done"))
     == ["Kitchen Garden, in 301.0 s", "Your best", "Bronze needs 55 s.", "100 done"]
   expect tab.stored_keys(:local) == ["records"] and not has_ghost(tab, :garden)
@@ -184,11 +183,11 @@ test "with room for a best but not its ghost, the best is saved, and has no ghos
   set_time_limit(5m)
 
   // The old ghost has a third as many frames as the new one will.
-  slower = cruiser_ghost(:orchard, 1.94, 300)
+  slower = ghost_of(:orchard, cruiser(1.94, look_ms: 300))
   tab = open_with_ghosts([(:garden, gold_ghost(:garden)), (:orchard, slower)])
   leave_room(tab, 100)
   tab.click("The Orchard")
-  _ = cruise_to_table(tab, :orchard, 1.82, look_ms: 300)
+  _ = cruise_to_table(tab, :orchard, cruiser(1.82, look_ms: 300))
   expect tab.texts(css(".badge, .award, [role=alert]")) == ["Your best", "Gold medal!"]
   tab.reload()
   expect tab.texts(css("li small"))[1] == "Best: 100 done, in 45.2 s"

@@ -4,7 +4,7 @@ import test_tabs { BrowserTab, css, open_blank_tab, open_tab, role, wait }
 import ./paint/camera { Camera }
 import ./rules/cart { Control }
 import ./rules/drive { Drive }
-import ./rules/drivers { cruiser_controls }
+import ./rules/drivers { Driver, is_over }
 import ./rules/farm { Field }
 import ./rules/geometry { point }
 import ./rules/ghost { Ghost }
@@ -101,39 +101,35 @@ table key_for(control: Control) -> Str {
   :tilt_right => "right"
 }
 
-// Drives a twin of the page's new drive, presses the same keys, and returns the twin once the
-// verdict shows. A step of a test takes far longer than a frame does, so this takes few of them.
-pub fn cruise_to_table(tab: BrowserTab, field: Field, pace: F64, look_ms: Int = 400) -> Drive {
-  cruise_on(tab, Drive(field.course()), pace, look_ms: look_ms)
+// Drives a twin of the page's new drive, and returns the twin once the verdict shows.
+pub fn cruise_to_table(tab: BrowserTab, field: Field, driver: Driver) -> Drive {
+  cruise_on(tab, Drive(field.course()), driver)
 }
 
-pub fn cruise_on(tab: BrowserTab, so_far: Drive, pace: F64, look_ms: Int = 400) -> Drive {
+pub fn cruise_on(tab: BrowserTab, so_far: Drive, driver: Driver) -> Drive {
   tab.resize(160, 90)
   var twin = copy so_far
-  follow_twin(tab, edit twin, look_ms, none, drive => cruiser_controls(drive, pace, look_ms))
+  follow_twin(tab, edit twin, driver)
   wait(2s)
   tab.resize(1280, 800)
   twin
 }
 
-// Drives the twin and the page alike, to the table or until the clock says `until_ms`.
-pub fn follow_twin(
-  tab: BrowserTab,
-  edit twin: Drive,
-  look_ms: Int,
-  until_ms: Int?,
-  driver: fn(Drive) -> List<Control>,
-) {
+// A driver can't see inside the page, so it drives a twin of the page's drive, and this presses the
+// same keys. It goes to the table, or until the clock says `until_ms`.
+pub fn follow_twin(tab: BrowserTab, edit twin: Drive, driver: Driver, until_ms: Int? = none) {
   var down = List<Control>()
-  while not twin.has_arrived() and twin.ms != until_ms {
-    wanted = driver(twin)
+  while not is_over(twin, until_ms) {
+    wanted = driver.controls(twin)
     for control in down.filter(other => not wanted.has(other)) { tab.key_up(key_for(control)) }
     for control in wanted.filter(other => not down.has(other)) { tab.key_down(key_for(control)) }
     down = wanted
+
+    // A step of a test takes far longer than a frame does, so one wait lasts until the keys change.
     var ms = 0
-    while not twin.has_arrived() and twin.ms != until_ms and driver(twin) == down {
-      twin.advance(down, look_ms)
-      ms += look_ms
+    while not is_over(twin, until_ms) and driver.controls(twin) == down {
+      twin.advance(down, driver.look_ms())
+      ms += driver.look_ms()
     }
 
     wait(Duration.from_ms(ms))

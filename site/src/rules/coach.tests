@@ -1,5 +1,6 @@
 import ./cart { Control }
 import ./chauffeur { controls_for }
+import ./drivers { drive_on }
 import ./farm { Field }
 import ./verdict { Tally }
 
@@ -65,19 +66,9 @@ test "aiming well, and braking only when the coach objects, gives a perfect pota
   set_time_limit(2m)
   for field in Field.all {
     var drive = Drive(field.course())
-    while drive.aim_error().abs() > 0.03 { drive.advance(tilts_for(drive), 40) }
-    while not drive.has_arrived() {
-      is_too_fast = hint_for(drive, field.pace) is :a_bit_fast | :rushing
-      drive.advance(tilts_for(drive) + [if is_too_fast { Control.brake } else { Control.go }], 40)
-    }
-
+    drive_on(edit drive, :racer(field))
     expect Tally.of_potato(drive.potato).verdict().stars == 3
   }
-}
-
-fn tilts_for(drive: Drive) -> List<Control> {
-  if drive.aim_error().abs() <= 0.03 { return [] }
-  [if drive.aim_error() > 0.0 { :tilt_left } else { :tilt_right }]
 }
 
 // The hint in the garden, well aimed, when the cart is `excess` meters a second over the pace.

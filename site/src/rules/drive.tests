@@ -1,7 +1,7 @@
 import fnv
 import ./coach { hint_for }
 import ./course { Tree }
-import ./drivers { gardener_controls, lunch_from, tilted_in_garden }
+import ./drivers { Driver, drive_on, lunch_from, tilted_in_garden }
 import ./farm { Field }
 import ./medal { open_medal, time_shown }
 import ./potato { celsius }
@@ -129,10 +129,6 @@ test "the spray lasts 0.8 s by the drive's clock, and casts no shade" {
   }
 }
 
-fn Drive.race(edit self, stalls: Bool, until_ms: Int = 60_000) {
-  while @ms < until_ms and not @has_arrived() { @advance(gardener_controls(self, stalls), 100) }
-}
-
 fn Drive.skin(self) -> Int { celsius(@potato.hottest_skin()) }
 
 fn Drive.counts(self) -> (Int, Int, Int) {
@@ -140,39 +136,39 @@ fn Drive.counts(self) -> (Int, Int, Int) {
   (tally.raw, tally.done, tally.burnt)
 }
 
-fn garden_result(stalls: Bool, splash_times: [Int]) -> Text {
+fn garden_result(driver: Driver, splash_times: [Int]) -> Text {
   var drive = tilted_in_garden()
   for ms in splash_times {
-    drive.race(stalls, until_ms: ms)
+    drive_on(edit drive, driver, until_ms: ms)
     drive.splash()
   }
 
-  drive.race(stalls)
+  drive_on(edit drive, driver)
   (_, done, burnt) = drive.counts()
   medal = lunch_from(drive).medal_in(:garden)?.name else "none"
   "{done} done, {burnt} burnt, {time_shown(drive.ms)}, {medal}"
 }
 
 test garden_result {
-  false, []              => "100 done, 0 burnt, 37.4 s, gold"
-  true, []               => "97 done, 3 burnt, 38.1 s, none"
-  true, [26_000]         => "100 done, 0 burnt, 39.0 s, silver"
-  true, [26_000, 27_000] => "100 done, 0 burnt, 39.0 s, silver"
-  true, [27_000]         => "99 done, 1 burnt, 39.0 s, none"
-  false, [25_000]        => "100 done, 0 burnt, 37.8 s, gold"
-  true, [0, 26_000]      => "100 done, 0 burnt, 39.0 s, silver"
+  :gardener, []              => "100 done, 0 burnt, 37.4 s, gold"
+  :staller, []               => "97 done, 3 burnt, 38.1 s, none"
+  :staller, [26_000]         => "100 done, 0 burnt, 39.0 s, silver"
+  :staller, [26_000, 27_000] => "100 done, 0 burnt, 39.0 s, silver"
+  :staller, [27_000]         => "99 done, 1 burnt, 39.0 s, none"
+  :gardener, [25_000]        => "100 done, 0 burnt, 37.8 s, gold"
+  :staller, [0, 26_000]      => "100 done, 0 burnt, 39.0 s, silver"
 }
 
 test "a splash in time stops the scorching at once, and a second does nothing" {
   var drive = tilted_in_garden()
-  drive.race(true, until_ms: 26_000)
+  drive_on(edit drive, :staller, until_ms: 26_000)
   expect drive.skin() == 161 and drive.counts() == (68, 32, 0)
   expect hint_for(drive, Field.garden.pace) == :scorching
   drive.splash()
   expect drive.skin() == 80 and drive.counts() == (68, 32, 0)
   expect hint_for(drive, Field.garden.pace) == :stopped
 
-  drive.race(true, until_ms: 27_000)
+  drive_on(edit drive, :staller, until_ms: 27_000)
   before = copy drive.potato
   drive.splash()
   expect drive.skin() == 141 and drive.potato == before
@@ -180,7 +176,7 @@ test "a splash in time stops the scorching at once, and a second does nothing" {
 
 test "a splash that comes too late leaves a burnt patch burnt" {
   var drive = tilted_in_garden()
-  drive.race(true, until_ms: 27_000)
+  drive_on(edit drive, :staller, until_ms: 27_000)
   expect drive.skin() == 189 and drive.counts().2 == 1
   drive.splash()
   expect drive.skin() == 80 and drive.counts().2 == 1
@@ -188,15 +184,15 @@ test "a splash that comes too late leaves a burnt patch burnt" {
 }
 
 // Gives the time, and a checksum of every patch's heat, cooking and charring.
-fn unsplashed(stalls: Bool) -> (Int, u32) {
+fn unsplashed(driver: Driver) -> (Int, u32) {
   var drive = tilted_in_garden()
-  drive.race(stalls)
+  drive_on(edit drive, driver)
   numbers = drive.potato.patches.map(patch => "{patch.heat} {patch.cooking} {patch.charring}")
   (drive.ms, fnv.hash_32(numbers.join(" ").bytes))
 }
 
 // These are from the game as it was before it had a splash.
 test unsplashed {
-  false => (37_420, 3_400_912_523)
-  true  => (38_140, 1_919_043_755)
+  :gardener => (37_420, 3_400_912_523)
+  :staller  => (38_140, 1_919_043_755)
 }

@@ -1,4 +1,4 @@
-// Drivers and results that the tests of racing share.
+// The drivers and results that tests share. Nothing here needs a page.
 import json
 import ./cart { Control }
 import ./coach { hint_for }
@@ -19,15 +19,18 @@ pub fn lunch_from(drive: Drive) -> Lunch {
   Lunch { tally: Tally.of_potato(drive.potato), ms: drive.ms }
 }
 
-// This driver lines up, and then holds Go unless the coach objects.
-pub fn racer_controls(drive: Drive, field: Field) -> List<Control> {
-  var held = List<Control>()
-  if drive.aim_error() > 0.03 { held.push(:tilt_left) }
-  if drive.aim_error() < -0.03 { held.push(:tilt_right) }
-  if not drive.has_started() and not held.is_empty() { return held }
-  held.push(if hint_for(drive, field.pace) is :a_bit_fast | :rushing { :brake } else { :go })
-  held
-}
+pub type Driver =
+  // Lines up at the gate, and then holds Go unless the coach objects.
+  | racer(Field)
+  // Races on from `tilted_in_garden`, without waiting to line up any better.
+  | gardener
+  // Drives as the gardener does, but brakes from 25 s to 27 s, which scorches the potato.
+  | staller
+  // Lines up, keeps to a pace and hurries through the shade. It seldom looks, and so needs few key
+  // presses, which are what make a page test slow.
+  | cruiser(pace: F64, look_ms: Int)
+
+pub fn cruiser(pace: F64, look_ms: Int = 400) -> Driver { :cruiser(pace, look_ms) }
 
 pub fn tilted_in_garden() -> Drive {
   var drive = Drive(Field.garden.course())
@@ -35,44 +38,63 @@ pub fn tilted_in_garden() -> Drive {
   drive
 }
 
-// This one races on from there without lining up any more. To stall is to brake from 25 s to 27 s.
-pub fn gardener_controls(drive: Drive, stalls: Bool) -> List<Control> {
-  var held = List<Control>()
-  if drive.aim_error() > 0.03 { held.push(:tilt_left) }
-  if drive.aim_error() < -0.03 { held.push(:tilt_right) }
-  is_too_fast = hint_for(drive, Field.garden.pace) is :a_bit_fast | :rushing
-  held.push(if is_too_fast or (stalls and 25_000 <= drive.ms < 27_000) { :brake } else { :go })
-  held
+// How long the driver holds its controls before it looks again.
+pub fn Driver.look_ms(self) -> Int {
+  match self {
+    :racer(_) => 40
+    :gardener | :staller => 100
+    :cruiser(_, look_ms) => look_ms
+  }
 }
 
-// This one keeps to a pace but hurries through the shade, and looks only every `look_ms`. That
-// takes few key presses, which are what make a page test slow.
-pub fn cruiser_controls(drive: Drive, pace: F64, look_ms: Int) -> List<Control> {
-  var held = List<Control>()
-  half_a_turn = F64(look_ms) * 0.00041
-  if drive.aim_error() > half_a_turn { held.push(:tilt_left) }
-  if drive.aim_error() < -half_a_turn { held.push(:tilt_right) }
-  if not drive.has_started() and not held.is_empty() { return held }
-  if drive.cart.speed < pace or hint_for(drive, pace) is :shaded | :cooked | :overcooking {
-    held.push(:go)
-  } else if drive.cart.speed > pace + 1.0 {
-    held.push(:brake)
+// A cruiser allows just over half of what one look's tilting turns, or it would swing to and fro.
+fn Driver.aim(self, drive: Drive) -> List<Control> {
+  close_enough = if self is :cruiser(_, look_ms) { F64(look_ms) * 0.00041 } else { 0.03 }
+  if drive.aim_error().abs() <= close_enough { return [] }
+  [if drive.aim_error() > 0.0 { :tilt_left } else { :tilt_right }]
+}
+
+fn go_unless_told_off(drive: Drive, field: Field) -> List<Control> {
+  [if hint_for(drive, field.pace) is :a_bit_fast | :rushing { :brake } else { :go }]
+}
+
+fn keep_to_pace(drive: Drive, pace: F64) -> List<Control> {
+  should_hurry = hint_for(drive, pace) is :shaded | :cooked | :overcooking
+  if drive.cart.speed < pace or should_hurry { return [:go] }
+  if drive.cart.speed > pace + 1.0 { [:brake] } else { [] }
+}
+
+pub fn Driver.controls(self, drive: Drive) -> List<Control> {
+  tilts = @aim(drive)
+  lines_up_first = self is :racer(_) | :cruiser(_, _)
+  if lines_up_first and not drive.has_started() and not tilts.is_empty() { return tilts }
+  pedals: List<Control> = match self {
+    :racer(field) => go_unless_told_off(drive, field)
+    :staller if 25_000 <= drive.ms < 27_000 => [:brake]
+    :gardener | :staller => go_unless_told_off(drive, :garden)
+    :cruiser(pace, _) => keep_to_pace(drive, pace)
   }
 
-  held
+  tilts + pedals
 }
 
-// Drives a whole field without a page.
-pub fn ghost_of(field: Field, look_ms: Int, driver: fn(Drive) -> List<Control>) -> Ghost {
+pub fn is_over(drive: Drive, until_ms: Int?) -> Bool {
+  drive.has_arrived() or (until_ms is some(ms) and drive.ms >= ms)
+}
+
+// Drives to the table, or until the clock says `until_ms`.
+pub fn drive_on(edit drive: Drive, driver: Driver, until_ms: Int? = none) {
+  while not is_over(drive, until_ms) { drive.advance(driver.controls(drive), driver.look_ms()) }
+}
+
+pub fn ghost_of(field: Field, driver: Driver) -> Ghost {
   var drive = Drive(field.course()), trail = Trail()
   while not drive.has_arrived() {
-    drive.advance(driver(drive), look_ms)
+    drive.advance(driver.controls(drive), driver.look_ms())
     trail.note(drive.ms, drive.cart)
   }
 
   Ghost.of(lunch_from(drive), trail) else panic("this driver earns no ghost")
 }
 
-pub fn gold_ghost(field: Field) -> Ghost {
-  ghost_of(field, 40, drive => racer_controls(drive, field))
-}
+pub fn gold_ghost(field: Field) -> Ghost { ghost_of(field, :racer(field)) }

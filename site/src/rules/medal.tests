@@ -1,5 +1,5 @@
 import ./drive { Drive }
-import ./drivers { lunch, lunch_from, racer_controls }
+import ./drivers { drive_on, lunch, lunch_from }
 
 test time_shown {
   0       => "0.0 s"
@@ -56,7 +56,7 @@ test "a driver who holds Go unless the coach objects gets gold in every field" {
   for i, about in [36_600, 43_300, 37_800, 41_900, 42_200] {
     field = Field.all[i]
     var drive = Drive(field.course())
-    while not drive.has_arrived() { drive.advance(racer_controls(drive, field), 40) }
+    drive_on(edit drive, :racer(field))
 
     // Lining up a few hundredths of a radian differently moves these by about this much.
     expect (drive.ms - about).abs() <= 400

@@ -3,8 +3,7 @@ import ../player {
   clock_and_skin, follow_twin, gauges, held, hint, hold, is_muted, is_paused, line_up, open_garden,
   open_on_phone, saved_bests, set_off, small_windows, spot_at, stand_until, touch_at,
 }
-import ../rules/drive { Drive }
-import ../rules/drivers { gardener_controls, lunch_from, tilted_in_garden }
+import ../rules/drivers { lunch_from, tilted_in_garden }
 
 with test_tabs
 
@@ -16,10 +15,6 @@ fn open_lined_up() -> BrowserTab {
   tab.resize(160, 90)
   line_up(tab)
   tab
-}
-
-fn race(tab: BrowserTab, edit twin: Drive, stalls: Bool, until_ms: Int? = none) {
-  follow_twin(tab, edit twin, 100, until_ms, drive => gardener_controls(drive, stalls))
 }
 
 fn verdict(tab: BrowserTab) -> List<Text> {
@@ -34,7 +29,7 @@ test "one press of F saves a stalled potato, and those that are refused change n
   var twin = tilted_in_garden()
   expect tab.is_disabled("Splash")
   tab.press("f")
-  race(tab, edit twin, true, until_ms: 25_500)
+  follow_twin(tab, edit twin, :staller, until_ms: 25_500)
   tab.press("escape")
   before = skin(tab)
   expect tab.count(css(".splash:disabled")) == 1
@@ -42,7 +37,7 @@ test "one press of F saves a stalled potato, and those that are refused change n
   tab.press("escape")
   expect skin(tab) == before and tab.is_enabled("Splash")
 
-  race(tab, edit twin, true, until_ms: 26_000)
+  follow_twin(tab, edit twin, :staller, until_ms: 26_000)
   expect skin(tab) == "Skin 161°C" and hint(tab) == "It's scorching! Speed up, or tilt away."
   others = tab.texts(css(".gauge:not(.skin), .to-go, .elapsed, .goal"))
   tab.press("f")
@@ -50,7 +45,7 @@ test "one press of F saves a stalled potato, and those that are refused change n
   expect skin(tab) == "Skin 80°C" and hint(tab) == "The spit has stopped. Keep rolling!"
   expect tab.texts(css(".gauge:not(.skin), .to-go, .elapsed, .goal")) == others
 
-  race(tab, edit twin, true, until_ms: 27_000)
+  follow_twin(tab, edit twin, :staller, until_ms: 27_000)
   for _ in 0..2 {
     expect skin(tab) == "Skin 141°C" and tab.is_disabled("Splash")
     tab.press("f")
@@ -58,7 +53,7 @@ test "one press of F saves a stalled potato, and those that are refused change n
     tab.press("escape")
   }
 
-  race(tab, edit twin, true)
+  follow_twin(tab, edit twin, :staller)
   expect verdict(tab)
     == ["Kitchen Garden, in 39.0 s", "Silver medal. Gold needs 38 s.", "100 done", "0 burnt"]
   expect tab.stored(:local, "records") == saved_bests([(:garden, lunch_from(twin))])
@@ -72,12 +67,12 @@ test "a splash after a patch has burnt doesn't bring the medal back" {
   set_time_limit(8m)
   tab = open_lined_up()
   var twin = tilted_in_garden()
-  race(tab, edit twin, true, until_ms: 27_000)
+  follow_twin(tab, edit twin, :staller, until_ms: 27_000)
   expect tab.texts(css(".goal, .gauge.skin")) == ["No medal", "Skin 189°C"]
   tab.press("f")
   twin.splash()
   expect tab.texts(css(".goal, .gauge.skin")) == ["No medal", "Skin 80°C"]
-  race(tab, edit twin, true)
+  follow_twin(tab, edit twin, :staller)
   expect verdict(tab)
     == ["Kitchen Garden, in 39.0 s", "Medals are for perfect potatoes.", "99 done", "1 burnt"]
 }
@@ -86,7 +81,7 @@ test "a drive that a second finger splashes can win gold" {
   set_time_limit(8m)
   tab = open_lined_up()
   var twin = tilted_in_garden()
-  race(tab, edit twin, false, until_ms: 25_000)
+  follow_twin(tab, edit twin, :gardener, until_ms: 25_000)
   tab.resize(568, 260)
   tab.finger_down("Go", 20.0, 20.0)
   expect skin(tab) == "Skin 124°C"
@@ -96,7 +91,7 @@ test "a drive that a second finger splashes can win gold" {
   expect skin(tab) == "Skin 80°C" and held(tab) == ["Go"]
   tab.finger_up()
   tab.resize(160, 90)
-  race(tab, edit twin, false)
+  follow_twin(tab, edit twin, :gardener)
   expect verdict(tab) == ["Kitchen Garden, in 37.8 s", "Gold medal!", "100 done", "0 burnt"]
 }
 
