@@ -1,18 +1,17 @@
 import json
 import test_tabs { BrowserTab, css, open_blank_tab, open_tab, role, wait }
-import ./paint/camera { Camera }
 import ./paint/skin { lumpy }
-import ./player {
-  expect_clear_dashboard, expect_counts_in_sight, expect_counts_in_sight_in_small_windows,
-  follow_twin, gauges, held, hint, hold, is_muted, is_paused, line_up, medals_on_menu, open_field,
-  open_garden, open_with_saved, rush_to_table, screen_without_tooltip, shows_spray, small_windows,
-}
-import ./rules/drive { Drive }
 import ./rules/drivers { lunch, tilted_in_garden }
 import ./rules/farm { Field }
 import ./rules/geometry { point, turned }
 import ./rules/patches { Place, places }
 import ./rules/potato { Doneness, celsius }
+import ./testing/player {
+  Readings, color_in_field, expect_clear_dashboard, expect_counts_in_sight,
+  expect_counts_in_sight_in_small_windows, follow_twin, gauges, held, hint, hold, is_muted,
+  is_paused, line_up, lined_up_at_gate, medals_on_menu, open_field, open_garden, open_with_saved,
+  rush_to_table, screen_without_tooltip, shows_spray, small_windows,
+}
 
 with test_tabs
 
@@ -185,13 +184,13 @@ test "lining the dish up lights the potato, but doesn't start it cooking" {
   tab = open_garden()
   expect hint(tab) == "Tilt right to face the sun →"
   hold(tab, "right", 800ms)
-  expect hint(tab) == "← Tilt left to face the sun" and gauges(tab)[0] == "Sun 0%"
+  expect hint(tab) == "← Tilt left to face the sun" and gauges(tab).sun == "Sun 0%"
   expect tab.color_at(css(".close-up"), 45.0, 6.0).a == 0
 
   hold(tab, "a", 500ms)
   wait(2s)
   expect hint(tab) == "Lined up. Press Go to start cooking."
-  expect gauges(tab) == ["Sun 100%", "Pace 0 km/h", "Skin 20°C", "Middle raw", "100 m"]
+  expect gauges(tab) == lined_up_at_gate("100 m")
   expect tab.color_at(css(".close-up"), 45.0, 6.0).a > 80
 }
 
@@ -204,7 +203,7 @@ test "dragging tilts the dish, and hovering doesn't" {
   tab.pointer_up()
   tab.point_at(css(".stage"), 900.0, 300.0)
   wait(200ms)
-  expect gauges(tab)[0] == "Sun 100%"
+  expect gauges(tab).sun == "Sun 100%"
 }
 
 test "a drag goes on tilting the dish after another finger taps the picture" {
@@ -214,7 +213,7 @@ test "a drag goes on tilting the dish after another finger taps the picture" {
   tab.finger_up(finger: 2)
   tab.finger_move(css(".stage"), 150.0, 300.0)
   wait(200ms)
-  expect gauges(tab)[0] == "Sun 100%"
+  expect gauges(tab).sun == "Sun 100%"
 }
 
 test "a finger drags the dish, wherever and whenever another one touches" {
@@ -225,7 +224,7 @@ test "a finger drags the dish, wherever and whenever another one touches" {
       "grab touch", "touch grab", "grab touch lift", "touch grab lift", "touch lift grab",
     ] {
       tab.press("r")
-      expect gauges(tab)[0] != "Sun 100%"
+      expect gauges(tab).sun != "Sun 100%"
       for move in order.words() {
         match move {
           "grab" => tab.finger_down(css(".stage"), 100.0, 300.0)
@@ -236,7 +235,7 @@ test "a finger drags the dish, wherever and whenever another one touches" {
 
       tab.finger_move(css(".stage"), 150.0, 300.0)
       wait(100ms)
-      expect gauges(tab)[0] == "Sun 100%"
+      expect gauges(tab).sun == "Sun 100%"
       tab.cancel_touch()
     }
   }
@@ -257,7 +256,7 @@ test "standing in the sun blackens the side that faces the mirror, until R bring
   expect across.all(x => tab.color_at(css(".close-up"), x, 27.0).r >= 110)
 
   tab.press("r")
-  expect gauges(tab)[2] == "Skin 20°C" and tab.count(css(".leg.scorched")) == 0
+  expect gauges(tab).skin == "Skin 20°C" and tab.count(css(".leg.scorched")) == 0
 }
 
 test "the route has a dark bar wherever the potato smoked, even with no sun on it" {
@@ -270,7 +269,7 @@ test "the route has a dark bar wherever the potato smoked, even with no sun on i
   tab.key_down("left")
   hold(tab, "down", 1s)
   wait(2s)
-  expect hint(tab) == "It's scorching! Speed up, or tilt away." and gauges(tab)[4] == "96 m"
+  expect hint(tab) == "It's scorching! Speed up, or tilt away." and gauges(tab).to_go == "96 m"
   tab.resize(1280, 800)
   bars = tab.bounding_boxes(css(".leg.scorched"))
   expect bars.count(bar => bar.height >= 2.0) == 3
@@ -283,9 +282,9 @@ test "the Middle gauge says so once the middle has burnt" {
   line_up(tab)
   tab.key_down("down")
   hold(tab, "up", 48s)
-  expect gauges(tab)[3] == "Middle done"
+  expect gauges(tab).middle == "Middle done"
   wait(12s)
-  expect gauges(tab)[3] == "Middle burnt"
+  expect gauges(tab).middle == "Middle burnt"
 }
 
 test "the Skin gauge follows the skin as it cools, though the flesh stays hotter" {
@@ -301,7 +300,7 @@ test "the Skin gauge follows the skin as it cools, though the flesh stays hotter
   degrees = drive.potato.patches.map(patch => celsius(patch.heat))
   skin = degrees[64..].max() else panic("it has a skin")
   expect degrees.any(flesh => flesh > skin + 5)
-  expect gauges(tab)[2] == "Skin {skin}°C"
+  expect gauges(tab).skin == "Skin {skin}°C"
 }
 
 test "flat out is 22 km/h, and a pause holds everything still" {
@@ -312,7 +311,7 @@ test "flat out is 22 km/h, and a pause holds everything still" {
   before = gauges(tab)
 
   // It takes just under three seconds to reach 6 m/s, and covers just over ten meters.
-  expect before[1] == "Pace 22 km/h" and before[4] == "90 m"
+  expect before.pace == "Pace 22 km/h" and before.to_go == "90 m"
   expect hint(tab) == "Too fast to cook. Ease off."
   tab.press("escape")
   wait(2s)
@@ -320,16 +319,16 @@ test "flat out is 22 km/h, and a pause holds everything still" {
   tab.press("escape")
   expect not tab.is_visible("Carry on") and gauges(tab) == before
   hold(tab, "down", 1s)
-  expect gauges(tab)[1] == "Pace 0 km/h"
+  expect gauges(tab).pace == "Pace 0 km/h"
 }
 
 test "both buttons that start over bring a cold potato to the same field" {
   set_time_limit(2m)
   tab = open_field("Windmill Hill")
-  fresh: List<Text> = ["Sun 100%", "Pace 0 km/h", "Skin 20°C", "Middle raw", "120 m"]
+  fresh = lined_up_at_gate("120 m")
   for button in ["New potato", "Start over"] {
     hold(tab, "w", 500ms)
-    expect gauges(tab)[1] != fresh[1] and gauges(tab)[2] != fresh[2]
+    expect gauges(tab).pace != fresh.pace and gauges(tab).skin != fresh.skin
     if button == "Start over" { tab.click("Pause") }
     tab.click(button)
     expect gauges(tab) == fresh and tab.texts(css("h1")) == ["Windmill Hill"]
@@ -342,7 +341,7 @@ test "while paused, M only mutes or unmutes, and R starts over" {
   tab = open_garden()
   hold(tab, "up", 2s)
   before = gauges(tab)
-  expect before[2] != "Skin 20°C" and before[4] != "100 m"
+  expect before.skin != "Skin 20°C" and before.to_go != "100 m"
   tab.press("escape")
   for should_mute in [true, false, true] {
     tab.key_down("m")
@@ -353,12 +352,12 @@ test "while paused, M only mutes or unmutes, and R starts over" {
   }
 
   tab.key_down("r")
-  expect not is_paused(tab) and gauges(tab)[2] == "Skin 20°C" and gauges(tab)[4] == "100 m"
+  expect not is_paused(tab) and gauges(tab).skin == "Skin 20°C" and gauges(tab).to_go == "100 m"
 
   // R is still down, and mustn't throw the new drive away too.
   hold(tab, "up", 500ms)
   tab.key_repeat("r")
-  expect gauges(tab)[2] != "Skin 20°C"
+  expect gauges(tab).skin != "Skin 20°C"
 }
 
 test "while paused, a driving key does nothing" {
@@ -404,19 +403,19 @@ test "the coach objects gently past the green band, then urgently, but not in th
     (500ms, "Pace 15 km/h", "Too fast to cook. Ease off.", 1),
   ] {
     hold(tab, "up", time)
-    expect gauges(tab)[1] == pace and hint(tab) == words
+    expect gauges(tab).pace == pace and hint(tab) == words
     expect tab.count(css(".hint.urgent")) == urgent_hints
   }
 
   // The tree's shade is 52 m from the gate.
-  while number_in(gauges(tab)[4]) > 48 {
-    keys = keys_for(hint(tab), gauges(tab)[1], 15)
+  while number_in(gauges(tab).to_go) > 48 {
+    keys = keys_for(hint(tab), gauges(tab).pace, 15)
     for key in keys { tab.key_down(key) }
     wait(100ms)
     for key in keys { tab.key_up(key) }
   }
 
-  expect number_in(gauges(tab)[1]) >= 14 and hint(tab) == "In the shade. Hurry through!"
+  expect number_in(gauges(tab).pace) >= 14 and hint(tab) == "In the shade. Hurry through!"
   expect tab.count(css(".hint.urgent")) == 0
 }
 
@@ -491,7 +490,7 @@ test "following the hints at the marked pace cooks a perfect potato" {
 
   tab.press("enter")
   expect tab.texts(css("h1")) == ["The Orchard"] and held(tab).is_empty()
-  expect gauges(tab)[1..] == ["Pace 0 km/h", "Skin 20°C", "Middle raw", "110 m"]
+  expect Readings { ..gauges(tab), sun: "Sun 100%" } == lined_up_at_gate("110 m")
 
   tab.reload()
   expect tab.count(css("li:first-child .earned")) == 3 and tab.count(css(".earned")) == 3
@@ -920,12 +919,10 @@ test "a windmill's sails are drawn where the rays meet them" {
   for ms in [9000, 700] {
     hold(tab, "up", Duration.from_ms(ms))
     drive.advance([:go], ms)
-    camera = Camera.following(drive.course, drive.cart.x, point(640.0, 400.0), point(0.34, 0.28))
     for sail in drive.course.sails_of(50.0, drive.seconds()) {
       // This spot is on the cloth, between the spars.
       spot = sail.center + turned(point(-0.48, 0.2), sail.angle)
-      pixel = point(spot.x - camera.left, camera.top - spot.y) * camera.scale
-      expect tab.color_at(css(".stage"), pixel.x, pixel.y).g > 230
+      expect color_in_field(tab, drive, spot).g > 230
     }
   }
 }
@@ -937,7 +934,7 @@ test "a slow frame slows the game, and doesn't make it leap" {
 
   // A wait ends with a frame, so there are six. They count as 0.6 s, which gives 1.44 m/s.
   hold(tab, "up", 5s)
-  expect gauges(tab)[1] == "Pace 5 km/h"
+  expect gauges(tab).pace == "Pace 5 km/h"
 }
 
 // game.stet's tested claims check that it starts again, and doesn't stay at the table.

@@ -1,11 +1,11 @@
 import test_tabs { BrowserTab, css, wait }
-import ./player {
-  cruise_on, cruise_to_table, hold, medals_on_menu, open_garden, open_with_ghosts, open_with_saved,
-  rush_to_table, saved_bests, stand_until, store_ghosts,
-}
 import ./rules/drive { Drive }
 import ./rules/drivers { cruiser, ghost_of, gold_ghost, lunch, lunch_from }
 import ./rules/trail { Trail }
+import ./testing/player {
+  cruise_on, cruise_to_table, hold, medals_on_menu, open_garden, open_with_ghosts, open_with_saved,
+  rush_to_table, saved_bests, stand_until, store_ghosts,
+}
 
 with test_tabs
 

@@ -1,11 +1,10 @@
-import test_tabs { BrowserTab, TestColor, css, wait }
-import ../player { open_with_ghosts, stand_until }
+import test_tabs { BrowserTab, TestColor, wait }
 import ../rules/drivers { lunch }
 import ../rules/farm { Field }
 import ../rules/geometry { Point }
 import ../rules/ghost { Ghost }
 import ../rules/trail { Trail }
-import ./camera { Camera }
+import ../testing/player { color_in_field, open_with_ghosts, stand_until }
 
 with test_tabs
 
@@ -22,11 +21,7 @@ fn spots_on(cart: Cart) -> List<Point> {
 
 // The player's cart is at the gate.
 fn colors_at(tab: BrowserTab, spots: [Point]) -> List<TestColor> {
-  camera = Camera.following(garden, 0.0, point(1280.0, 800.0), point(0.34, 0.28))
-  spots.map(spot => {
-    pixel = point(spot.x - camera.left, camera.top - spot.y) * camera.scale
-    tab.color_at(css(".stage"), pixel.x, pixel.y)
-  })
+  spots.map(spot => color_in_field(tab, Drive(garden), spot))
 }
 
 fn distance(a: TestColor, b: TestColor) -> Int {

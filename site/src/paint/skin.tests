@@ -1,6 +1,6 @@
 import test_tabs { css, wait }
-import ../player { hold, line_up, open_garden, shows_spray, stand_until }
 import ../rules/drivers { tilted_in_garden }
+import ../testing/player { hold, line_up, open_garden, shows_spray, stand_until }
 
 with test_tabs
 

@@ -1,5 +1,5 @@
 import test_tabs { BrowserTab, css, wait }
-import ../player {
+import ../testing/player {
   clock_and_skin, held, hold, is_muted, is_paused, open_on_phone, screen_without_tooltip, set_off,
   spot_at, tap_with_second_finger, touch_at,
 }

@@ -1,8 +1,8 @@
 import test_tabs { BrowserTab, css, wait }
-import ../player {
+import ../rules/drivers { gold_ghost }
+import ../testing/player {
   expect_clear_dashboard, hint, hold, open_garden, open_with_ghosts, small_windows, stand_until,
 }
-import ../rules/drivers { gold_ghost }
 
 with test_tabs
 

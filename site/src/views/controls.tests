@@ -1,13 +1,11 @@
 import test_tabs { BoundingBox, BrowserTab, css, open_tab, wait }
-import ../player {
+import ../rules/drivers { lunch_from, tilted_in_garden }
+import ../testing/player {
   clock_and_skin, follow_twin, gauges, held, hint, hold, is_muted, is_paused, line_up, open_garden,
   open_on_phone, saved_bests, set_off, small_windows, spot_at, stand_until, touch_at,
 }
-import ../rules/drivers { lunch_from, tilted_in_garden }
 
 with test_tabs
-
-fn skin(tab: BrowserTab) -> Text { tab.texts(css(".gauge.skin")).join("") }
 
 // The window is small, which makes the frames quick.
 fn open_lined_up() -> BrowserTab {
@@ -31,23 +29,23 @@ test "one press of F saves a stalled potato, and those that are refused change n
   tab.press("f")
   follow_twin(tab, edit twin, :staller, until_ms: 25_500)
   tab.press("escape")
-  before = skin(tab)
+  before = gauges(tab).skin
   expect tab.count(css(".splash:disabled")) == 1
   tab.press("f")
   tab.press("escape")
-  expect skin(tab) == before and tab.is_enabled("Splash")
+  expect gauges(tab).skin == before and tab.is_enabled("Splash")
 
   follow_twin(tab, edit twin, :staller, until_ms: 26_000)
-  expect skin(tab) == "Skin 161°C" and hint(tab) == "It's scorching! Speed up, or tilt away."
+  expect gauges(tab).skin == "Skin 161°C" and hint(tab) == "It's scorching! Speed up, or tilt away."
   others = tab.texts(css(".gauge:not(.skin), .to-go, .elapsed, .goal"))
   tab.press("f")
   twin.splash()
-  expect skin(tab) == "Skin 80°C" and hint(tab) == "The spit has stopped. Keep rolling!"
+  expect gauges(tab).skin == "Skin 80°C" and hint(tab) == "The spit has stopped. Keep rolling!"
   expect tab.texts(css(".gauge:not(.skin), .to-go, .elapsed, .goal")) == others
 
   follow_twin(tab, edit twin, :staller, until_ms: 27_000)
   for _ in 0..2 {
-    expect skin(tab) == "Skin 141°C" and tab.is_disabled("Splash")
+    expect gauges(tab).skin == "Skin 141°C" and tab.is_disabled("Splash")
     tab.press("f")
     tab.press("escape")
     tab.press("escape")
@@ -84,11 +82,11 @@ test "a drive that a second finger splashes can win gold" {
   follow_twin(tab, edit twin, :gardener, until_ms: 25_000)
   tab.resize(568, 260)
   tab.finger_down("Go", 20.0, 20.0)
-  expect skin(tab) == "Skin 124°C"
+  expect gauges(tab).skin == "Skin 124°C"
   tab.finger_down("Splash", 20.0, 20.0, finger: 2)
   tab.finger_up(finger: 2)
   twin.splash()
-  expect skin(tab) == "Skin 80°C" and held(tab) == ["Go"]
+  expect gauges(tab).skin == "Skin 80°C" and held(tab) == ["Go"]
   tab.finger_up()
   tab.resize(160, 90)
   follow_twin(tab, edit twin, :gardener)
@@ -99,7 +97,7 @@ fn heat_new_potato(tab: BrowserTab) {
   tab.press("r")
   line_up(tab)
   stand_until(tab, 1500ms)
-  expect skin(tab) == "Skin 100°C" and tab.is_enabled("Splash")
+  expect gauges(tab).skin == "Skin 100°C" and tab.is_enabled("Splash")
 }
 
 test "the button works while a finger holds any pedal, even if the second finger slides" {
@@ -112,7 +110,7 @@ test "the button works while a finger holds any pedal, even if the second finger
     tab.finger_down("Splash", 20.0, 20.0, finger: 2)
     tab.finger_move(css(".stage"), 400.0, 100.0, finger: 2)
     tab.finger_up(finger: 2)
-    expect skin(tab) == "Skin 80°C" and tab.is_disabled("Splash") and held(tab) == [pedal]
+    expect gauges(tab).skin == "Skin 80°C" and tab.is_disabled("Splash") and held(tab) == [pedal]
     tab.finger_up()
     expect held(tab).is_empty()
   }
@@ -131,7 +129,7 @@ test "a click, a tap, Enter or Space works the button, and the driving keys are 
       else => tab.press_in("Splash", way)
     }
 
-    expect skin(tab) == "Skin 80°C" and tab.is_disabled("Splash") and held(tab) == ["Go"]
+    expect gauges(tab).skin == "Skin 80°C" and tab.is_disabled("Splash") and held(tab) == ["Go"]
     tab.key_up("up")
     tab.key_down("down")
     expect held(tab) == ["Brake"]
@@ -160,7 +158,7 @@ test "an unused splash isn't carried over to the next potato" {
   heat_new_potato(tab)
   heat_new_potato(tab)
   tab.press("f")
-  expect skin(tab) == "Skin 80°C" and tab.is_disabled("Splash")
+  expect gauges(tab).skin == "Skin 80°C" and tab.is_disabled("Splash")
 }
 
 test "the menu's line of keys mentions the splash" {

@@ -1,9 +1,9 @@
-import test_tabs { BrowserTab, css, role, wait }
-import ../player {
+import test_tabs { BrowserTab, css, role }
+import ../rules/drivers { gold_ghost }
+import ../testing/player {
   expect_counts_in_sight, held, hold, open_on_phone, open_with_ghosts, rush_to_table, small_windows,
   store_ghosts,
 }
-import ../rules/drivers { gold_ghost }
 
 with test_tabs
 

@@ -1,10 +1,10 @@
 import test_tabs { css }
-import ../player {
+import ../rules/drivers { cruiser, lunch }
+import ../rules/farm { Field }
+import ../testing/player {
   cruise_to_table, expect_counts_in_sight_in_small_windows, medals_on_menu, open_garden,
   open_with_saved, rush_to_table, saved_bests,
 }
-import ../rules/drivers { cruiser, lunch }
-import ../rules/farm { Field }
 
 with test_tabs
 

@@ -1,10 +1,7 @@
-import test_tabs { BrowserTab, css, wait }
-import ../player {
-  expect_clear_dashboard, hint, hold, open_field, open_with_ghosts, rush_to_table, small_windows,
-  stand_until,
-}
+import test_tabs { BrowserTab, css }
 import ../rules/drivers { gold_ghost }
 import ../rules/farm { Field }
+import ../testing/player { hold, open_field, open_with_ghosts, rush_to_table, stand_until }
 
 with test_tabs
 

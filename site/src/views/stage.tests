@@ -1,5 +1,5 @@
 import test_tabs { BrowserTab, css, wait }
-import ../player { gauges, held, is_paused, open_on_phone, rush_to_table }
+import ../testing/player { gauges, held, is_paused, open_on_phone, rush_to_table }
 
 with test_tabs
 
@@ -95,6 +95,6 @@ test "with a finger on Go, a second one drags the dish as a mouse does, and noth
   tab.finger_down(css(".stage"), 100.0, 200.0, finger: 2)
   tab.finger_move(css(".stage"), 130.0, 200.0, finger: 2)
   wait(200ms)
-  expect gauges(tab) == by_mouse and by_mouse[0] == "Sun 100%"
+  expect gauges(tab) == by_mouse and by_mouse.sun == "Sun 100%"
   expect held(tab) == ["Go"] and not can_pinch_picture(tab)
 }

@@ -1,14 +1,14 @@
-// Steps that the page's tests share.
+// What a player does and sees, for the page's tests to share.
 import json
-import test_tabs { BrowserTab, css, open_blank_tab, open_tab, role, wait }
-import ./paint/camera { Camera }
-import ./rules/cart { Control }
-import ./rules/drive { Drive }
-import ./rules/drivers { Driver, is_over }
-import ./rules/farm { Field }
-import ./rules/geometry { point }
-import ./rules/ghost { Ghost }
-import ./rules/records { Lunch, Records }
+import test_tabs { BrowserTab, TestColor, css, open_blank_tab, open_tab, role, wait }
+import ../paint/camera { Camera }
+import ../rules/cart { Control }
+import ../rules/drive { Drive }
+import ../rules/drivers { Driver, is_over }
+import ../rules/farm { Field }
+import ../rules/geometry { Point, point }
+import ../rules/ghost { Ghost }
+import ../rules/records { Lunch, Records }
 
 pub fn open_field(title: Str) -> BrowserTab {
   tab = open_tab("/")
@@ -54,7 +54,16 @@ pub fn hold(tab: BrowserTab, key: Str, time: Duration) {
   tab.key_up(key)
 }
 
-pub fn gauges(tab: BrowserTab) -> List<Text> { tab.texts(css(".gauge, .to-go")) }
+pub data Readings { sun: Text, pace: Text, skin: Text, middle: Text, to_go: Text }
+
+pub fn gauges(tab: BrowserTab) -> Readings {
+  [sun, pace, skin, middle, to_go] = tab.texts(css(".gauge, .to-go")) else panic("no gauges show")
+  Readings { sun, pace, skin, middle, to_go }
+}
+
+pub fn lined_up_at_gate(to_go: Str) -> Readings {
+  Readings { sun: "Sun 100%", pace: "Pace 0 km/h", skin: "Skin 20°C", middle: "Middle raw", to_go }
+}
 
 pub fn held(tab: BrowserTab) -> List<Text> { tab.texts(css(".pedal[aria-pressed=true]")) }
 
@@ -138,14 +147,21 @@ pub fn follow_twin(tab: BrowserTab, edit twin: Drive, driver: Driver, until_ms: 
   for control in down { tab.key_up(key_for(control)) }
 }
 
-// Water turns the middle of the potato from brown to blue. The twin says where the potato is.
-pub fn shows_spray(tab: BrowserTab, twin: Drive) -> Bool {
+// In a wide window, the stage draws the cart this far across and this far up.
+const framing = point(0.34, 0.28)
+
+// The picture's color at a spot in the field, which is given in meters. The camera follows the
+// cart, so this needs a twin of the page's drive.
+pub fn color_in_field(tab: BrowserTab, twin: Drive, spot: Point) -> TestColor {
   stage = tab.bounding_box(css(".stage"))
-  camera =
-    Camera.following(twin.course, twin.cart.x, point(stage.width, stage.height), point(0.34, 0.28))
-  center = twin.dish().potato().center
-  pixel = point(center.x - camera.left, camera.top - center.y) * camera.scale
-  color = tab.color_at(css(".stage"), pixel.x, pixel.y)
+  camera = Camera.following(twin.course, twin.cart.x, point(stage.width, stage.height), framing)
+  pixel = point(spot.x - camera.left, camera.top - spot.y) * camera.scale
+  tab.color_at(css(".stage"), pixel.x, pixel.y)
+}
+
+// Water turns the middle of the potato from brown to blue.
+pub fn shows_spray(tab: BrowserTab, twin: Drive) -> Bool {
+  color = color_in_field(tab, twin, twin.dish().potato().center)
   color.b > color.r
 }
 
