@@ -1,16 +1,20 @@
 import json
 import test_tabs { BrowserTab, css, open_blank_tab, open_tab, role, wait }
 import ./paint/skin { lumpy }
-import ./rules/drivers { lunch, tilted_in_garden }
+import ./rules/drivers { at_gate, lunch, tilted_in_garden }
 import ./rules/farm { Field }
 import ./rules/geometry { point, turned }
 import ./rules/patches { Place, places }
 import ./rules/potato { Doneness, celsius }
+import ./testing/drives {
+  drive_to_verdict, follow_hints, follow_twin, keys_for, number_in, reach_verdict, rush_to_verdict,
+  wait_for_table,
+}
 import ./testing/player {
   Readings, color_in_field, expect_clear_dashboard, expect_counts_in_sight,
-  expect_counts_in_sight_in_small_windows, follow_twin, gauges, held, hint, hold, is_muted,
-  is_paused, line_up, lined_up_at_gate, medals_on_menu, open_field, open_garden, open_with_saved,
-  rush_to_table, screen_without_tooltip, shows_spray, small_windows,
+  expect_counts_in_sight_in_small_windows, gauges, held, hint, hold, is_muted, is_paused, line_up,
+  lined_up_at_gate, medals_on_menu, open_field, open_garden, open_menu, open_with_saved,
+  screen_without_tooltip, shows_spray, small_windows, use_window,
 }
 
 with test_tabs
@@ -29,8 +33,7 @@ const titles: List<Text> = [
 
 test "each field on the menu starts its own drive" {
   set_time_limit(2m)
-  tab = open_tab("/")
-  tab.set_frame_rate(10)
+  tab = open_menu()
   for title in titles {
     tab.click(title)
     expect tab.texts(css("h1")) == [title]
@@ -130,8 +133,7 @@ test "one press of Escape pauses while the Pause button's tooltip shows, and a s
 
 test "each press of Escape pauses or carries on, whichever tooltip shows or is about to" {
   set_time_limit(3m)
-  tab = open_garden()
-  tab.resize(480, 270)
+  tab = open_garden(size: :compact)
   buttons = ["Mute", "New potato", "Pause"]
   expect tab.count(css("[data-tip]")) == buttons.size
   for by_mouse in [true, false] {
@@ -261,8 +263,7 @@ test "standing in the sun blackens the side that faces the mirror, until R bring
 
 test "the route has a dark bar wherever the potato smoked, even with no sun on it" {
   set_time_limit(3m)
-  tab = open_garden()
-  tab.resize(320, 180)
+  tab = open_garden(size: :quick)
   line_up(tab)
   tab.key_down("up")
   hold(tab, "down", 15s)
@@ -270,15 +271,16 @@ test "the route has a dark bar wherever the potato smoked, even with no sun on i
   hold(tab, "down", 1s)
   wait(2s)
   expect hint(tab) == "It's scorching! Speed up, or tilt away." and gauges(tab).to_go == "96 m"
-  tab.resize(1280, 800)
+
+  // The bars are measured in a window where the strip has its full height.
+  use_window(tab, :desktop)
   bars = tab.bounding_boxes(css(".leg.scorched"))
   expect bars.count(bar => bar.height >= 2.0) == 3
 }
 
 test "the Middle gauge says so once the middle has burnt" {
   set_time_limit(5m)
-  tab = open_garden()
-  tab.resize(320, 180)
+  tab = open_garden(size: :quick)
   line_up(tab)
   tab.key_down("down")
   hold(tab, "up", 48s)
@@ -289,9 +291,8 @@ test "the Middle gauge says so once the middle has burnt" {
 
 test "the Skin gauge follows the skin as it cools, though the flesh stays hotter" {
   set_time_limit(3m)
-  tab = open_field("Windmill Hill")
-  tab.resize(320, 180)
-  var drive = Drive(Field.mill.course())
+  tab = open_field("Windmill Hill", size: :quick)
+  var drive = at_gate(:mill)
   tab.key_down("down")
   hold(tab, "up", 25s)
   drive.advance([:go, :brake], 25_000)
@@ -379,23 +380,9 @@ test "the green band on the Pace gauge is around the field's own pace" {
   expect (band.width / scale.width * 6.0).is_near(0.8, 0.02)
 }
 
-fn number_in(text: Str) -> Int {
-  text.words().list().filter_map(word => word.to_int()).first() else panic("no number in {text}")
-}
-
-// What a person would press, going by the hint and the speedometer.
-fn keys_for(hint_words: Str, speedometer: Str, km_per_hour: Int) -> List<Text> {
-  var keys = List<Text>()
-  if hint_words.contains("Tilt left") { keys.push("left") }
-  if hint_words.contains("Tilt right") { keys.push("right") }
-  if number_in(speedometer) < km_per_hour { keys.push("up") }
-  keys
-}
-
 test "the coach objects gently past the green band, then urgently, but not in the shade" {
   set_time_limit(3m)
-  tab = open_garden()
-  tab.resize(480, 270)
+  tab = open_garden(size: :quick)
   line_up(tab)
   for (time, pace, words, urgent_hints) in [
     (1s, "Pace 8 km/h", "Sizzling. Tap Go to hold a steady pace.", 0),
@@ -419,24 +406,14 @@ test "the coach objects gently past the green band, then urgently, but not in th
   expect tab.count(css(".hint.urgent")) == 0
 }
 
-// Returns each reading that the Middle gauge gave on the way. A small window makes the frames
-// quick.
-fn drive_to_table(tab: BrowserTab, km_per_hour: Int) -> List<Text> {
-  tab.resize(480, 270)
-  var down = List<Text>(), readings = List<Text>()
-  while tab.texts(css(".hint, .pace, .middle b")) is [hint_words, speedometer, middle] {
-    if readings.last() != middle { readings.push(middle) }
-    wanted = keys_for(hint_words, speedometer, km_per_hour)
-    for key in down.filter(key => not wanted.has(key)) { tab.key_up(key) }
-    for key in wanted.filter(key => not down.has(key)) { tab.key_down(key) }
-    down = wanted
-    wait(200ms)
+// Each thing that the Middle gauge said, in turn.
+fn middle_readings(looks: [Readings]) -> List<Text> {
+  var readings = List<Text>()
+  for look in looks {
+    reading = look.middle.strip_prefix("Middle ") else panic("it has no label")
+    if readings.last() != reading { readings.push(reading) }
   }
 
-  for key in down { tab.key_up(key) }
-  wait(2s)
-  tab.resize(1280, 800)
-  wait(100ms)
   readings
 }
 
@@ -448,6 +425,8 @@ fn seen_on_plate(tab: BrowserTab, place: Place) -> Doneness {
 }
 
 fn counts_on_plate(tab: BrowserTab) -> List<Text> {
+  // A window that has changed its size is painted on the next frame.
+  wait(100ms)
   plate = places.map(place => seen_on_plate(tab, place))
   Doneness.all.map(doneness => "{plate.count(seen => seen == doneness)} {doneness.name}")
 }
@@ -456,7 +435,8 @@ test "following the hints at the marked pace cooks a perfect potato" {
   set_time_limit(5m)
   tab = open_garden()
   line_up(tab)
-  readings = drive_to_table(tab, 8)
+  var readings = List<Text>()
+  reach_verdict(tab, () => { readings = middle_readings(follow_hints(tab, 8)) })
   expect tab.texts(css("h1")) == ["A perfect potato"] and tab.count(css(".earned")) == 3
   expect tab.texts(css(".counts li")) == ["0 raw", "100 done", "0 burnt"]
   expect counts_on_plate(tab) == ["0 raw", "100 done", "0 burnt"]
@@ -497,11 +477,10 @@ test "following the hints at the marked pace cooks a perfect potato" {
 }
 
 fn stop_and_then_rush(tab: BrowserTab) {
-  tab.resize(480, 270)
   line_up(tab)
   hold(tab, "up", 100ms)
   hold(tab, "down", 18s)
-  readings = drive_to_table(tab, 30)
+  readings = middle_readings(follow_hints(tab, 30))
 
   // The heat came from one side, so the far side of the middle starts to cook, but doesn't finish.
   expect readings.last() != "raw" and not readings.has("done")
@@ -515,7 +494,7 @@ test "a stop and then a rush is burnt and raw, and the plate agrees with the cou
     "records",
     `{"bests":{"garden":{"tally":{"raw":4,"done":90,"burnt":6},"ms":41500}}}`,
   )
-  stop_and_then_rush(tab)
+  reach_verdict(tab, () => stop_and_then_rush(tab))
   expect tab.texts(css(".time")) == ["Kitchen Garden, in 36.4 s"]
   counts = tab.texts(css(".counts li"))
   expect tab.texts(css("h1")) == ["Burnt and raw at once"] and tab.count(css(".earned")) == 0
@@ -541,13 +520,13 @@ test "a stop and then a rush is burnt and raw, and the plate agrees with the cou
 
 test "each field's potato is kept under that field, and no other" {
   set_time_limit(5m)
-  tab = open_tab("/")
-  tab.set_frame_rate(10)
+  tab = open_menu()
   var menu = tab.texts(css("li small"))
   for i, title in titles {
     tab.reload()
     tab.click(title)
-    menu[i] = rush_to_table(tab)
+    rush_to_verdict(tab)
+    menu[i] = "Best: 0 done, in {["18.3", "20.0", "20.2", "21.7", "21.9"][i]} s"
     expect tab.is_visible("Next field") == (i < 4) and not tab.is_visible("Your best")
     tab.click("All fields")
     expect tab.texts(css("li small")) == menu
@@ -563,10 +542,10 @@ test "a best that another tab saves during a drive is kept too" {
     `{"bests":{"mill":{"tally":{"raw":4,"done":90,"burnt":6},"ms":41500}}}`,
     is_heard: false,
   )
-  orchard = rush_to_table(tab)
+  rush_to_verdict(tab)
   tab.reload()
   expect tab.texts(css("li small"))[1..4]
-    == [orchard, "Hold on to your lunch", "Best: 90 done, in 41.5 s"]
+    == ["Best: 0 done, in 20.0 s", "Hold on to your lunch", "Best: 90 done, in 41.5 s"]
 }
 
 // The counts don't add up, or there's no time, or it's only a word.
@@ -604,9 +583,9 @@ test "a damaged best hides no other, and they outlast the next save" {
     tab = open_with_saved(bests_with(damaged))
     expect_garden_and_mill_kept(tab)
     tab.click("Molehill Meadow")
-    meadow = rush_to_table(tab)
+    rush_to_verdict(tab)
     tab.reload()
-    expect_garden_and_mill_kept(tab, meadow: meadow)
+    expect_garden_and_mill_kept(tab, meadow: "Best: 0 done, in 20.2 s")
     tab.close()
   }
 }
@@ -615,9 +594,9 @@ test "even a poor potato takes the place of a damaged best" {
   set_time_limit(3m)
   tab = open_with_saved(bests_with(damaged_bests[0]))
   tab.click("The Orchard")
-  orchard = rush_to_table(tab)
+  rush_to_verdict(tab)
   tab.reload()
-  expect_garden_and_mill_kept(tab, orchard: orchard)
+  expect_garden_and_mill_kept(tab, orchard: "Best: 0 done, in 20.0 s")
 }
 
 test "a best that's quicker than any cart counts as none, and a real drive takes its place" {
@@ -625,7 +604,7 @@ test "a best that's quicker than any cart counts as none, and a real drive takes
   times = [("garden", -5000), ("orchard", 14_999), ("meadow", 15_000), ("mill", 50_000)]
   bests = times.map(((name, ms)) => "\"{name}\":{json.encode(lunch(100, ms))}")
   tab = open_with_saved("\{\"bests\":\{{bests.join(",")}}}")
-  tab.resize(1000, 640)
+  use_window(tab, :laptop)
   var menu: List<Text> = [
     "Long slopes at noon",
     "In and out of the shade",
@@ -636,7 +615,7 @@ test "a best that's quicker than any cart counts as none, and a real drive takes
   expect_meadow_and_mill_kept(tab, menu)
 
   tab.click("Kitchen Garden")
-  _ = rush_to_table(tab)
+  rush_to_verdict(tab)
   tab.click("All fields")
   menu[0] = "Best: 0 done, in 18.3 s"
   expect_meadow_and_mill_kept(tab, menu)
@@ -657,7 +636,8 @@ test "text that's too damaged to be a list of bests is set aside, and a new list
   var menu: List<Text> = Field.all.map(field => "{field.about}")
   expect tab.texts(css("li small")) == menu
   tab.click("Kitchen Garden")
-  menu[0] = rush_to_table(tab)
+  rush_to_verdict(tab)
+  menu[0] = "Best: 0 done, in 18.3 s"
   tab.reload()
   expect tab.texts(css("li small")) == menu and tab.stored(:local, "records.unread") == "oops"
 }
@@ -682,12 +662,11 @@ fn expect_readable_sheet(tab: BrowserTab) {
 
 test "the longest verdict, with a badge above it, leaves each count in sight" {
   set_time_limit(5m)
-  tab = open_garden()
-  tab.resize(320, 180)
+  tab = open_garden(size: :quick)
   line_up(tab)
   hold(tab, "up", 100ms)
   hold(tab, "down", 20s)
-  _ = drive_to_table(tab, 17)
+  reach_verdict(tab, () => follow_hints(tab, 17))
   expect tab.texts(css(".counts b")).all(count => count.size == 2)
   expect tab.texts(css(".badge, h1")) == ["Your best", "Scrape off the black bits"]
   expect_counts_in_sight_in_small_windows(tab)
@@ -709,8 +688,11 @@ test "each screen opens with its heading in sight and nothing cut off, in any sm
     hold(tab, "up", 4s)
     expect_clear_dashboard(tab, width, height)
 
-    tab.resize(160, 90)
-    while tab.count(css(".hint")) > 0 { hold(tab, "up", 1s) }
+    // The verdict has to open in the small window, so this doesn't use `rush_to_verdict`.
+    use_window(tab, :quick)
+    tab.key_down("up")
+    wait_for_table(tab)
+    tab.key_up("up")
     tab.resize(width, height)
     wait(2s)
     expect_readable_sheet(tab)
@@ -766,13 +748,13 @@ test "a drive has a sizzle, a hum and a bell, unless it's muted" with Speakers =
   tab = open_garden()
   tab.click("Mute")
   line_up(tab)
-  _ = rush_to_table(tab)
+  rush_to_verdict(tab)
   expect Speakers.heard.is_empty()
 
   tab.click("Try again")
   tab.click("Mute")
   line_up(tab)
-  _ = rush_to_table(tab)
+  rush_to_verdict(tab)
   expect Speakers.heard == Set.of(["sizzle", "hum", "bell"])
 }
 
@@ -781,7 +763,7 @@ test "muting at the verdict stops the bells" with Speakers = Ears {} {
   tab = open_garden()
 
   // This sees the verdict within a second, and a bell rings for longer than that.
-  _ = rush_to_table(tab)
+  rush_to_verdict(tab)
   expect Speakers.playing == Set.of(["bell"])
   tab.press("m")
   expect Speakers.playing.is_empty()
@@ -789,8 +771,7 @@ test "muting at the verdict stops the bells" with Speakers = Ears {} {
 
 test "muting silences whatever is playing, at any time and from any tab" with Speakers = Ears {} {
   set_time_limit(5m)
-  tab = open_garden()
-  tab.resize(320, 180)
+  tab = open_garden(size: :quick)
   for is_from_here in [false, true] {
     tab.press("r")
     line_up(tab)
@@ -813,8 +794,7 @@ test "muting silences whatever is playing, at any time and from any tab" with Sp
 test "a splash hisses for as long as its spray lasts, and one that's refused doesn't"
     with Speakers = Ears {} {
   set_time_limit(3m)
-  tab = open_garden()
-  tab.resize(320, 180)
+  tab = open_garden(size: :quick)
   tab.press("f")
   hold(tab, "up", 500ms)
   for key in ["escape", "f", "escape"] { tab.press(key) }
@@ -831,15 +811,14 @@ test "a splash hisses for as long as its spray lasts, and one that's refused doe
   Speakers.heard = Set()
   tab.press("f")
   tab.press("r")
-  _ = rush_to_table(tab)
+  rush_to_verdict(tab)
   tab.press("f")
   expect not Speakers.heard.has("hiss")
 }
 
 test "muting, pausing or starting over stops a hiss" with Speakers = Ears {} {
   set_time_limit(2m)
-  tab = open_garden()
-  tab.resize(320, 180)
+  tab = open_garden(size: :quick)
   for key in ["r", "escape", "m"] {
     tab.press("r")
     hold(tab, "up", 200ms)
@@ -852,9 +831,8 @@ test "muting, pausing or starting over stops a hiss" with Speakers = Ears {} {
 
 test "a muted splash has its spray and saves the potato, with no sound" with Speakers = Ears {} {
   set_time_limit(8m)
-  tab = open_garden()
+  tab = open_garden(size: :quick)
   tab.press("m")
-  tab.resize(160, 90)
   line_up(tab)
   var twin = tilted_in_garden()
   follow_twin(tab, edit twin, :staller, until_ms: 26_000)
@@ -863,16 +841,14 @@ test "a muted splash has its spray and saves the potato, with no sound" with Spe
   twin.splash()
   follow_twin(tab, edit twin, :staller, until_ms: 26_100)
   expect shows_spray(tab, twin)
-  follow_twin(tab, edit twin, :staller)
-  wait(2s)
+  drive_to_verdict(tab, twin, :staller)
   expect tab.texts(css(".time, .counts .done")) == ["Kitchen Garden, in 39.0 s", "100 done"]
   expect Speakers.heard.is_empty()
 }
 
 test "pressing things at random breaks nothing" {
   set_time_limit(5m)
-  tab = open_garden()
-  tab.resize(640, 400)
+  tab = open_garden(size: :picture)
   tab.set_frame_rate(2)
   tab.run_random_steps(40)
 }
@@ -898,8 +874,7 @@ fn red_at(tab: BrowserTab, x: F64, y: F64) -> Int { tab.color_at(css(".stage"), 
 
 test "a cloud and its shadow are drawn where they have drifted to" {
   set_time_limit(2m)
-  tab = open_field("Windmill Hill")
-  tab.resize(640, 400)
+  tab = open_field("Windmill Hill", size: :picture)
   wait(100ms)
   expect red_at(tab, 576.0, 46.0) < 100
     and red_at(tab, 590.0, 140.0) > red_at(tab, 470.0, 140.0) - 5
@@ -913,9 +888,8 @@ test "a cloud and its shadow are drawn where they have drifted to" {
 
 test "a windmill's sails are drawn where the rays meet them" {
   set_time_limit(3m)
-  tab = open_field("Late Lunch")
-  tab.resize(640, 400)
-  var drive = Drive(Field.sunset.course())
+  tab = open_field("Late Lunch", size: :picture)
+  var drive = at_gate(:sunset)
   for ms in [9000, 700] {
     hold(tab, "up", Duration.from_ms(ms))
     drive.advance([:go], ms)
@@ -943,7 +917,7 @@ test "the drive behind the menu earns no best" {
   tab = open_garden()
   tab.click("Pause")
   tab.click("All fields")
-  tab.resize(320, 180)
+  use_window(tab, :quick)
 
   // It reaches the table in about 45 seconds.
   wait(50s)

@@ -1,10 +1,10 @@
 import test_tabs { BrowserTab, css, wait }
-import ./rules/drive { Drive }
-import ./rules/drivers { cruiser, ghost_of, gold_ghost, lunch, lunch_from }
+import ./rules/drivers { at_gate, cruiser, ghost_of, gold_ghost, lunch, lunch_from }
 import ./rules/trail { Trail }
+import ./testing/drives { drive_to_verdict, rush_to_verdict }
 import ./testing/player {
-  cruise_on, cruise_to_table, hold, medals_on_menu, open_garden, open_with_ghosts, open_with_saved,
-  rush_to_table, saved_bests, stand_until, store_ghosts,
+  hold, medals_on_menu, open_garden, open_with_ghosts, open_with_saved, saved_bests, stand_until,
+  store_ghosts, use_window,
 }
 
 with test_tabs
@@ -47,7 +47,8 @@ test "the ghost keeps to my clock, and an abandoned or worse drive leaves it as 
   expect clock_and_gap(tab) == ["0.0 s", "Level"]
   hold(tab, "up", 10s)
   expect clock_and_gap(tab) == ["10.0 s", "27 m ahead"]
-  expect rush_to_table(tab) == "Best: 0 done, in 18.3 s"
+  rush_to_verdict(tab)
+  expect tab.texts(css(".time, .counts .done")) == ["Kitchen Garden, in 18.3 s", "0 done"]
   tab.click("All fields")
   expect all_saved(tab) == before and medals_on_menu(tab)[0] == "Gold medal"
   expect has_ghost(tab, :garden) and not has_ghost(tab, :orchard)
@@ -62,13 +63,13 @@ test "a best from before there were ghosts has none" {
 test "a best with no star has no ghost" {
   set_time_limit(3m)
   tab = open_garden()
-  best = rush_to_table(tab)
+  rush_to_verdict(tab)
   expect tab.texts(css(".time, h1, .award"))
     == ["Kitchen Garden, in 18.3 s", "You could still plant it", "Medals are for perfect potatoes."]
   tab.click("Try again")
   expect clock_and_gap(tab) == ["0.0 s"] and tab.stored_keys(:local) == ["records"]
   tab.reload()
-  expect tab.texts(css("li small"))[0] == best
+  expect tab.texts(css("li small"))[0] == "Best: 0 done, in 18.3 s"
 }
 
 test "a drive keeps its ghost when another tab saves a better one, and the next drive has that" {
@@ -78,12 +79,12 @@ test "a drive keeps its ghost when another tab saves a better one, and the next 
   expect tab.attribute(css("#medal-garden"), "aria-label") == "Silver medal"
   tab.click("Kitchen Garden")
   store_ghosts(tab, [(:garden, gold)])
-  _ = cruise_to_table(tab, :garden, cruiser(1.88))
+  drive_to_verdict(tab, at_gate(:garden), cruiser(1.88))
   expect tab.texts(css(".time, .badge, .award"))
     == ["Kitchen Garden, in 40.0 s", "Silver medal. Gold needs 38 s."]
   tab.click("All fields")
   expect medals_on_menu(tab)[0] == "Gold medal"
-  tab.resize(320, 180)
+  use_window(tab, :quick)
   tab.click("Kitchen Garden")
   stand_until(tab, 37s)
   expect clock_and_gap(tab) == ["37.0 s", "100 m behind"]
@@ -110,8 +111,7 @@ test "a tab that missed another's best still races that best's ghost" {
 test "a ghost that's damaged, or is an earlier best's, costs nothing but itself" {
   set_time_limit(3m)
   garden = gold_ghost(:garden)
-  tab = open_with_ghosts([(:garden, garden), (:orchard, gold_ghost(:orchard))])
-  tab.resize(640, 600)
+  tab = open_with_ghosts([(:garden, garden), (:orchard, gold_ghost(:orchard))], size: :laptop)
   for damaged in [
     "oops",
     garden.saved_text().replace("[40,", "[41,"),
@@ -133,11 +133,11 @@ test "a ghost changes nothing of my drive, which is then saved as the next ghost
 
   // The twin has no ghost.
   driver = cruiser(2.34)
-  twin = cruise_to_table(tab, :garden, driver)
+  twin = drive_to_verdict(tab, at_gate(:garden), driver)
   expect tab.stored(:local, "records") == saved_bests([(:garden, lunch_from(twin))])
   saved = Ghost.from_saved(tab.stored(:local, "ghost.garden") else "", lunch_from(twin))
     else panic("no ghost was saved")
-  var again = Drive(Field.garden.course())
+  var again = at_gate(:garden)
   while not again.has_arrived() {
     again.advance(driver.controls(again), driver.look_ms())
     (seen, was) = (saved.cart_at(again.ms), again.cart)
@@ -155,10 +155,9 @@ test "a better potato that took over five minutes is the best, and the old ghost
   tab = open_with_ghosts([(:garden, good)])
   tab.click("Kitchen Garden")
   expect clock_and_gap(tab) == ["0.0 s", "Level"]
-  tab.resize(160, 90)
 
   // With the dish facing away, the potato is as cold at the end of this as at the start.
-  var twin = Drive(Field.garden.course())
+  var twin = at_gate(:garden)
   hold(tab, "left", 800ms)
   twin.advance([:tilt_left], 800)
   tab.key_down("down")
@@ -167,7 +166,7 @@ test "a better potato that took over five minutes is the best, and the old ghost
   hold(tab, "right", 1000ms)
   twin.advance([:tilt_right, :brake], 1000)
   tab.key_up("down")
-  _ = cruise_on(tab, twin, cruiser(1.88))
+  drive_to_verdict(tab, twin, cruiser(1.88))
   expect tab.texts(css(".time, .badge, .award, .counts .done"))
     == ["Kitchen Garden, in 301.0 s", "Your best", "Bronze needs 55 s.", "100 done"]
   expect tab.stored_keys(:local) == ["records"] and not has_ghost(tab, :garden)
@@ -187,7 +186,7 @@ test "with room for a best but not its ghost, the best is saved, and has no ghos
   tab = open_with_ghosts([(:garden, gold_ghost(:garden)), (:orchard, slower)])
   leave_room(tab, 100)
   tab.click("The Orchard")
-  _ = cruise_to_table(tab, :orchard, cruiser(1.82, look_ms: 300))
+  drive_to_verdict(tab, at_gate(:orchard), cruiser(1.82, look_ms: 300))
   expect tab.texts(css(".badge, .award, [role=alert]")) == ["Your best", "Gold medal!"]
   tab.reload()
   expect tab.texts(css("li small"))[1] == "Best: 100 done, in 45.2 s"
@@ -199,11 +198,11 @@ test "when ghosts have taken the last of the room, one makes way for a best" {
   tab = open_with_ghosts([(:garden, gold_ghost(:garden)), (:orchard, gold_ghost(:orchard))])
   leave_room(tab, 0)
   tab.click("Molehill Meadow")
-  best = rush_to_table(tab)
+  rush_to_verdict(tab)
   expect not tab.screen().contains("couldn't be saved")
   tab.reload()
   expect tab.texts(css("li small"))[..3]
-    == ["Best: 100 done, in 36.7 s", "Best: 100 done, in 43.5 s", best]
+    == ["Best: 100 done, in 36.7 s", "Best: 100 done, in 43.5 s", "Best: 0 done, in 20.2 s"]
   expect has_ghost(tab, :garden) != has_ghost(tab, :orchard)
 }
 
@@ -213,10 +212,10 @@ test "a best that can't be saved at all is reported, and lasts until the page is
   before = all_saved(tab)
   tab.set_storage_full(true)
   tab.click("The Orchard")
-  best = rush_to_table(tab)
+  rush_to_verdict(tab)
   expect tab.screen().contains("couldn't be saved")
   tab.click("Try again")
   tab.click("Pause")
   tab.click("All fields")
-  expect tab.texts(css("li small"))[1] == best and all_saved(tab) == before
+  expect tab.texts(css("li small"))[1] == "Best: 0 done, in 20.0 s" and all_saved(tab) == before
 }

@@ -1,5 +1,5 @@
 import test_tabs { BrowserTab, TestColor, wait }
-import ../rules/drivers { lunch }
+import ../rules/drivers { at_gate, lunch }
 import ../rules/farm { Field }
 import ../rules/geometry { Point }
 import ../rules/ghost { Ghost }
@@ -21,7 +21,7 @@ fn spots_on(cart: Cart) -> List<Point> {
 
 // The player's cart is at the gate.
 fn colors_at(tab: BrowserTab, spots: [Point]) -> List<TestColor> {
-  spots.map(spot => color_in_field(tab, Drive(garden), spot))
+  spots.map(spot => color_in_field(tab, at_gate(:garden), spot))
 }
 
 fn distance(a: TestColor, b: TestColor) -> Int {
@@ -33,9 +33,9 @@ test "the ghost is drawn see-through and behind me, as its drive stood, leaned a
   cart = Cart { x: 8.0, lean: 0.3, tilt: 0.6 }
   var trail = Trail()
   trail.note(1000, cart)
-  tab = open_with_ghosts([(:garden, Ghost.of(lunch(100, 40_000), trail) else panic("no ghost"))])
+  ghost = Ghost.of(lunch(100, 40_000), trail) else panic("it has three stars")
+  tab = open_with_ghosts([(:garden, ghost)], size: :desktop)
   tab.click("Kitchen Garden")
-  tab.resize(1280, 800)
   wait(100ms)
   red = TestColor { r: 0xc9, g: 0x43, b: 0x2e, a: 255 }
   expect colors_at(tab, spots_on(Cart {}))[0] == red

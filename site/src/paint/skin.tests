@@ -6,8 +6,7 @@ with test_tabs
 
 test "a splash shows a short spray on the potato, and one that's refused shows none" {
   set_time_limit(3m)
-  tab = open_garden()
-  tab.resize(640, 400)
+  tab = open_garden(size: :picture)
   line_up(tab)
 
   // The cart stays at the gate, so the twin needn't keep time.

@@ -32,8 +32,10 @@ pub type Driver =
 
 pub fn cruiser(pace: F64, look_ms: Int = 400) -> Driver { :cruiser(pace, look_ms) }
 
+pub fn at_gate(field: Field) -> Drive { Drive(field.course()) }
+
 pub fn tilted_in_garden() -> Drive {
-  var drive = Drive(Field.garden.course())
+  var drive = at_gate(:garden)
   drive.advance([:tilt_right], 300)
   drive
 }
@@ -88,7 +90,7 @@ pub fn drive_on(edit drive: Drive, driver: Driver, until_ms: Int? = none) {
 }
 
 pub fn ghost_of(field: Field, driver: Driver) -> Ghost {
-  var drive = Drive(field.course()), trail = Trail()
+  var drive = at_gate(field), trail = Trail()
   while not drive.has_arrived() {
     drive.advance(driver.controls(drive), driver.look_ms())
     trail.note(drive.ms, drive.cart)

@@ -2,28 +2,50 @@
 import json
 import test_tabs { BrowserTab, TestColor, css, open_blank_tab, open_tab, role, wait }
 import ../paint/camera { Camera }
-import ../rules/cart { Control }
 import ../rules/drive { Drive }
-import ../rules/drivers { Driver, is_over }
 import ../rules/farm { Field }
 import ../rules/geometry { Point, point }
 import ../rules/ghost { Ghost }
 import ../rules/records { Lunch, Records }
 
-pub fn open_field(title: Str) -> BrowserTab {
+// Painting takes most of a test's time, so each test uses the smallest window that will do.
+pub table WindowSize | width: Int | height: Int {
+  // Enough to press keys and read the dashboard's words.
+  quick              | 160        | 90
+  // Enough to touch each button of a drive.
+  compact            | 568        | 260
+  // Enough to read colors from the picture.
+  picture            | 640        | 400
+  phone              | 390        | 664
+  // The menu gives each best's count and time in these two. A tab opens as `desktop`.
+  laptop             | 1000       | 640
+  desktop            | 1280       | 800
+}
+
+pub fn use_window(tab: BrowserTab, size: WindowSize) { tab.resize(size.width, size.height) }
+
+pub fn open_menu() -> BrowserTab {
   tab = open_tab("/")
   tab.set_frame_rate(10)
+  tab
+}
+
+pub fn open_field(title: Str, size: WindowSize = :desktop) -> BrowserTab {
+  tab = open_menu()
   tab.click(title)
+  use_window(tab, size)
   wait(200ms)
   tab
 }
 
-pub fn open_garden() -> BrowserTab { open_field("Kitchen Garden") }
+pub fn open_garden(size: WindowSize = :desktop) -> BrowserTab {
+  open_field("Kitchen Garden", size: size)
+}
 
 pub fn open_on_phone() -> BrowserTab {
   tab = open_blank_tab()
   tab.add_touch_screen()
-  tab.resize(390, 664)
+  use_window(tab, :phone)
   tab.visit("/")
   tab.set_frame_rate(10)
   tab
@@ -92,61 +114,6 @@ pub fn set_off(tab: BrowserTab) {
   hold(tab, "up", 100ms)
 }
 
-// Holds Go until the verdict, and returns what the menu would say of that potato.
-pub fn rush_to_table(tab: BrowserTab) -> Text {
-  tab.resize(320, 180)
-  tab.key_down("up")
-  while tab.count(css(".tasting")) == 0 { wait(1s) }
-  tab.key_up("up")
-  tab.resize(1280, 800)
-  (_, time) = tab.texts(css(".time"))[0].cut(',')
-  "Best: {tab.texts(css(".counts .done"))[0]},{time else panic("no time is shown")}"
-}
-
-table key_for(control: Control) -> Str {
-  :go         => "up"
-  :brake      => "down"
-  :tilt_left  => "left"
-  :tilt_right => "right"
-}
-
-// Drives a twin of the page's new drive, and returns the twin once the verdict shows.
-pub fn cruise_to_table(tab: BrowserTab, field: Field, driver: Driver) -> Drive {
-  cruise_on(tab, Drive(field.course()), driver)
-}
-
-pub fn cruise_on(tab: BrowserTab, so_far: Drive, driver: Driver) -> Drive {
-  tab.resize(160, 90)
-  var twin = copy so_far
-  follow_twin(tab, edit twin, driver)
-  wait(2s)
-  tab.resize(1280, 800)
-  twin
-}
-
-// A driver can't see inside the page, so it drives a twin of the page's drive, and this presses the
-// same keys. It goes to the table, or until the clock says `until_ms`.
-pub fn follow_twin(tab: BrowserTab, edit twin: Drive, driver: Driver, until_ms: Int? = none) {
-  var down = List<Control>()
-  while not is_over(twin, until_ms) {
-    wanted = driver.controls(twin)
-    for control in down.filter(other => not wanted.has(other)) { tab.key_up(key_for(control)) }
-    for control in wanted.filter(other => not down.has(other)) { tab.key_down(key_for(control)) }
-    down = wanted
-
-    // A step of a test takes far longer than a frame does, so one wait lasts until the keys change.
-    var ms = 0
-    while not is_over(twin, until_ms) and driver.controls(twin) == down {
-      twin.advance(down, driver.look_ms())
-      ms += driver.look_ms()
-    }
-
-    wait(Duration.from_ms(ms))
-  }
-
-  for control in down { tab.key_up(key_for(control)) }
-}
-
 // In a wide window, the stage draws the cart this far across and this far up.
 const framing = point(0.34, 0.28)
 
@@ -197,11 +164,10 @@ pub fn store_ghosts(tab: BrowserTab, ghosts: [(Field, Ghost)], is_heard: Bool = 
   }
 }
 
-// The window is small, which makes the frames quick.
-pub fn open_with_ghosts(ghosts: [(Field, Ghost)]) -> BrowserTab {
+pub fn open_with_ghosts(ghosts: [(Field, Ghost)], size: WindowSize = :quick) -> BrowserTab {
   tab = open_blank_tab()
   store_ghosts(tab, ghosts)
-  tab.resize(320, 180)
+  use_window(tab, size)
   tab.visit("/")
   tab.set_frame_rate(10)
   tab
@@ -244,5 +210,5 @@ pub fn expect_counts_in_sight_in_small_windows(tab: BrowserTab) {
     expect_counts_in_sight(tab)
   }
 
-  tab.resize(1280, 800)
+  use_window(tab, :desktop)
 }

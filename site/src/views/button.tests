@@ -1,4 +1,5 @@
 import test_tabs { BrowserTab, css, wait }
+import ../testing/drives { reach_verdict, rush_to_verdict, wait_for_table }
 import ../testing/player {
   clock_and_skin, held, hold, is_muted, is_paused, open_on_phone, screen_without_tooltip, set_off,
   spot_at, tap_with_second_finger, touch_at,
@@ -58,19 +59,12 @@ test "a lone tap, a click, Enter and Space each work Mute once" {
   }
 }
 
-// The window is small on the way, which makes the frames quick.
-fn wait_for_verdict(tab: BrowserTab) {
-  tab.resize(160, 90)
-  wait(21s)
-  tab.resize(390, 664)
-}
-
 test "a second finger tries again, while the first is still where Go was" {
   set_time_limit(3m)
   tab = open_on_phone()
   tab.tap("Kitchen Garden")
   tab.finger_down("Go", 20.0, 20.0)
-  wait_for_verdict(tab)
+  reach_verdict(tab, () => wait_for_table(tab), size: :phone)
   expect tab.texts(css(".time")) == ["Kitchen Garden, in 18.3 s"]
   tap_with_second_finger(tab, "Try again")
   wait(500ms)
@@ -165,8 +159,6 @@ test "each button on the verdict acts once for a tap, alone or beside a sliding 
   set_time_limit(12m)
   expect_taps_to_act_as_clicks(".tasting", [:nobody, :slides], tab => {
     begin_drive(tab)
-    tab.key_down("up")
-    wait_for_verdict(tab)
-    tab.key_up("up")
+    rush_to_verdict(tab, size: :phone)
   })
 }

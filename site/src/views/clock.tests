@@ -10,8 +10,7 @@ fn clock(tab: BrowserTab) -> List<Text> { tab.texts(css(".elapsed, .goal")) }
 
 test "the clock starts with Go, and names the best medal that's still open" {
   set_time_limit(3m)
-  tab = open_garden()
-  tab.resize(320, 180)
+  tab = open_garden(size: :quick)
   expect clock(tab) == ["0.0 s", "Gold by 38 s"]
   hold(tab, "left", 1s)
   expect clock(tab) == ["0.0 s", "Gold by 38 s"]
@@ -32,8 +31,7 @@ test "the clock starts with Go, and names the best medal that's still open" {
 
 test "no medal is open once a patch has burnt" {
   set_time_limit(2m)
-  tab = open_garden()
-  tab.resize(320, 180)
+  tab = open_garden(size: :quick)
   hold(tab, "up", 1s)
   tab.press("r")
   hold(tab, "right", 300ms)

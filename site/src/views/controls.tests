@@ -1,23 +1,20 @@
 import test_tabs { BoundingBox, BrowserTab, css, open_tab, wait }
 import ../rules/drivers { lunch_from, tilted_in_garden }
+import ../testing/drives { drive_to_verdict, follow_twin }
 import ../testing/player {
-  clock_and_skin, follow_twin, gauges, held, hint, hold, is_muted, is_paused, line_up, open_garden,
-  open_on_phone, saved_bests, set_off, small_windows, spot_at, stand_until, touch_at,
+  clock_and_skin, gauges, held, hint, hold, is_muted, is_paused, line_up, open_garden, open_menu,
+  open_on_phone, saved_bests, set_off, small_windows, spot_at, stand_until, touch_at, use_window,
 }
 
 with test_tabs
 
-// The window is small, which makes the frames quick.
 fn open_lined_up() -> BrowserTab {
-  tab = open_garden()
-  tab.resize(160, 90)
+  tab = open_garden(size: :quick)
   line_up(tab)
   tab
 }
 
-fn verdict(tab: BrowserTab) -> List<Text> {
-  wait(2s)
-  tab.resize(568, 260)
+fn time_medal_and_counts(tab: BrowserTab) -> List<Text> {
   tab.texts(css(".time, .award, .counts .done, .counts .burnt"))
 }
 
@@ -51,8 +48,8 @@ test "one press of F saves a stalled potato, and those that are refused change n
     tab.press("escape")
   }
 
-  follow_twin(tab, edit twin, :staller)
-  expect verdict(tab)
+  twin = drive_to_verdict(tab, twin, :staller)
+  expect time_medal_and_counts(tab)
     == ["Kitchen Garden, in 39.0 s", "Silver medal. Gold needs 38 s.", "100 done", "0 burnt"]
   expect tab.stored(:local, "records") == saved_bests([(:garden, lunch_from(twin))])
   tab.click("Try again")
@@ -70,8 +67,8 @@ test "a splash after a patch has burnt doesn't bring the medal back" {
   tab.press("f")
   twin.splash()
   expect tab.texts(css(".goal, .gauge.skin")) == ["No medal", "Skin 80°C"]
-  follow_twin(tab, edit twin, :staller)
-  expect verdict(tab)
+  drive_to_verdict(tab, twin, :staller)
+  expect time_medal_and_counts(tab)
     == ["Kitchen Garden, in 39.0 s", "Medals are for perfect potatoes.", "99 done", "1 burnt"]
 }
 
@@ -80,7 +77,7 @@ test "a drive that a second finger splashes can win gold" {
   tab = open_lined_up()
   var twin = tilted_in_garden()
   follow_twin(tab, edit twin, :gardener, until_ms: 25_000)
-  tab.resize(568, 260)
+  use_window(tab, :compact)
   tab.finger_down("Go", 20.0, 20.0)
   expect gauges(tab).skin == "Skin 124°C"
   tab.finger_down("Splash", 20.0, 20.0, finger: 2)
@@ -88,9 +85,9 @@ test "a drive that a second finger splashes can win gold" {
   twin.splash()
   expect gauges(tab).skin == "Skin 80°C" and held(tab) == ["Go"]
   tab.finger_up()
-  tab.resize(160, 90)
-  follow_twin(tab, edit twin, :gardener)
-  expect verdict(tab) == ["Kitchen Garden, in 37.8 s", "Gold medal!", "100 done", "0 burnt"]
+  drive_to_verdict(tab, twin, :gardener)
+  expect time_medal_and_counts(tab)
+    == ["Kitchen Garden, in 37.8 s", "Gold medal!", "100 done", "0 burnt"]
 }
 
 fn heat_new_potato(tab: BrowserTab) {
@@ -102,8 +99,7 @@ fn heat_new_potato(tab: BrowserTab) {
 
 test "the button works while a finger holds any pedal, even if the second finger slides" {
   set_time_limit(3m)
-  tab = open_garden()
-  tab.resize(568, 260)
+  tab = open_garden(size: :compact)
   for pedal in ["Go", "Brake", "Tilt left", "Tilt right"] {
     heat_new_potato(tab)
     tab.finger_down(pedal, 20.0, 20.0)
@@ -118,8 +114,7 @@ test "the button works while a finger holds any pedal, even if the second finger
 
 test "a click, a tap, Enter or Space works the button, and the driving keys are still heard" {
   set_time_limit(3m)
-  tab = open_garden()
-  tab.resize(568, 260)
+  tab = open_garden(size: :compact)
   for way in ["click", "tap", "enter", "space"] {
     heat_new_potato(tab)
     tab.key_down("up")
@@ -139,8 +134,7 @@ test "a click, a tap, Enter or Space works the button, and the driving keys are 
 
 test "a press that began at the gate, or a right click, doesn't use the splash up" {
   set_time_limit(2m)
-  tab = open_garden()
-  tab.resize(568, 260)
+  tab = open_garden(size: :compact)
   tab.key_down("f")
   button = tab.bounding_box(css(".splash"))
   tab.point_at(css("main"), button.x + 20.0, button.y + 20.0)
@@ -188,9 +182,8 @@ fn press_middle(tab: BrowserTab, box: BoundingBox, by_finger: Bool) {
 }
 
 fn open_paused(by_finger: Bool) -> BrowserTab {
-  tab = if by_finger { open_on_phone() } else { open_tab("/") }
-  if not by_finger { tab.resize(1000, 640) }
-  tab.set_frame_rate(10)
+  tab = if by_finger { open_on_phone() } else { open_menu() }
+  if not by_finger { use_window(tab, :laptop) }
   set_off(tab)
   press(tab, "Pause", by_finger)
   tab

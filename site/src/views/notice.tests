@@ -1,8 +1,9 @@
 import test_tabs { BrowserTab, css, role }
 import ../rules/drivers { gold_ghost }
+import ../testing/drives { rush_to_verdict }
 import ../testing/player {
-  expect_counts_in_sight, held, hold, open_on_phone, open_with_ghosts, rush_to_table, small_windows,
-  store_ghosts,
+  expect_counts_in_sight, held, hold, open_on_phone, open_with_ghosts, small_windows, store_ghosts,
+  use_window,
 }
 
 with test_tabs
@@ -11,7 +12,8 @@ fn fail_to_save_best() -> BrowserTab {
   tab = open_on_phone()
   tab.set_storage_full(true)
   tab.tap("Kitchen Garden")
-  expect rush_to_table(tab) == "Best: 0 done, in 18.3 s"
+  rush_to_verdict(tab)
+  expect tab.texts(css(".time, .counts .done")) == ["Kitchen Garden, in 18.3 s", "0 done"]
   tab
 }
 
@@ -63,14 +65,14 @@ test "the notice covers nothing on any screen, in any window" {
   // This field has the longest title, and the ghost gives the clock its greatest width.
   tab.tap("Molehill Meadow")
   tab.press("m")
-  tab.resize(160, 90)
+  use_window(tab, :quick)
   tab.key_down("down")
   hold(tab, "up", 11s)
   tab.key_up("down")
   expect tab.has_text(css(".gap"), "m behind")
   expect_notice_in_the_clear(tab, all_windows)
 
-  _ = rush_to_table(tab)
+  rush_to_verdict(tab)
   expect_notice_in_the_clear(tab, all_windows)
   for (width, height) in small_windows {
     tab.resize(width, height)
@@ -123,14 +125,14 @@ test "the notice says what wasn't saved, comes back after each failure, and goes
   expect notice(tab) == ""
   tab.click("Mute")
   expect notice(tab) == "Your mute setting couldn't be saved on this device."
-  _ = rush_to_table(tab)
+  rush_to_verdict(tab)
   expect notice(tab) == "Your best and mute setting couldn't be saved on this device."
 
   tab.set_storage_full(false)
   tab.press("m")
   expect notice(tab) == "Your best couldn't be saved on this device."
   tab.press("r")
-  _ = rush_to_table(tab)
+  rush_to_verdict(tab)
   expect notice(tab) == "" and tab.stored(:local, "records") is not none
 }
 
@@ -139,6 +141,6 @@ test "a drive that isn't a best has nothing to save, and gets no notice" {
   tab = open_with_ghosts([(:garden, gold_ghost(:garden))])
   tab.set_storage_full(true)
   tab.click("Kitchen Garden")
-  _ = rush_to_table(tab)
+  rush_to_verdict(tab)
   expect notice(tab) == ""
 }

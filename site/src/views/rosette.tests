@@ -1,9 +1,10 @@
 import test_tabs { css }
-import ../rules/drivers { cruiser, lunch }
+import ../rules/drivers { at_gate, cruiser, lunch }
 import ../rules/farm { Field }
+import ../testing/drives { drive_to_verdict, rush_to_verdict }
 import ../testing/player {
-  cruise_to_table, expect_counts_in_sight_in_small_windows, medals_on_menu, open_garden,
-  open_with_saved, rush_to_table, saved_bests,
+  expect_counts_in_sight_in_small_windows, medals_on_menu, open_garden, open_with_saved,
+  saved_bests,
 }
 
 with test_tabs
@@ -39,7 +40,7 @@ test "each field's medal goes by its own times, has its own shape, and shows in 
 test "the verdict pictures the medal, and says what the next one needs" {
   set_time_limit(5m)
   tab = open_garden()
-  _ = cruise_to_table(tab, :garden, cruiser(1.64))
+  drive_to_verdict(tab, at_gate(:garden), cruiser(1.64))
   expect tab.texts(css(".time, .badge, h1, .award")) == [
     "Kitchen Garden, in 42.2 s",
     "Your best",
@@ -50,12 +51,12 @@ test "the verdict pictures the medal, and says what the next one needs" {
   expect_counts_in_sight_in_small_windows(tab)
 
   tab.click("Try again")
-  _ = cruise_to_table(tab, :garden, cruiser(2.34))
+  drive_to_verdict(tab, at_gate(:garden), cruiser(2.34))
   expect tab.texts(css(".time, .award")) == ["Kitchen Garden, in 37.1 s", "Gold medal!"]
   expect tab.name_of(css(".award svg")) == "Gold medal"
 
   tab.click("Try again")
-  _ = rush_to_table(tab)
+  rush_to_verdict(tab)
   expect tab.texts(css(".award")) == ["Medals are for perfect potatoes."]
   expect tab.count(css(".award svg")) == 0
   tab.click("All fields")

@@ -1,7 +1,8 @@
 import test_tabs { BrowserTab, css }
 import ../rules/drivers { gold_ghost }
 import ../rules/farm { Field }
-import ../testing/player { hold, open_field, open_with_ghosts, rush_to_table, stand_until }
+import ../testing/drives { rush_to_verdict }
+import ../testing/player { hold, open_field, open_with_ghosts, stand_until, use_window }
 
 with test_tabs
 
@@ -46,11 +47,13 @@ test "the strip follows the ghost to the table, and the verdict's has only the s
   tab.click("Kitchen Garden")
   expect tab.attribute(css(".ghost-mark"), "x1") == "0"
   stand_until(tab, 10s)
-  tab.resize(1280, 800)
+
+  // The mark is measured in a window that's wide enough to place it within half a meter.
+  use_window(tab, :desktop)
   expect is_about(marks(tab, ".ghost-mark", 100.0)[0], 24.0, 24.0)
-  tab.resize(320, 180)
+  use_window(tab, :quick)
   hold(tab, "down", 30s)
   expect tab.attribute(css(".ghost-mark"), "x1") == "50"
-  _ = rush_to_table(tab)
+  rush_to_verdict(tab)
   expect tab.count(css(".leg")) == 50 and tab.count(css(".shade, .ghost-mark")) == 0
 }

@@ -1,5 +1,6 @@
 import test_tabs { BrowserTab, css, wait }
-import ../testing/player { gauges, held, is_paused, open_on_phone, rush_to_table }
+import ../testing/drives { rush_to_verdict }
+import ../testing/player { gauges, held, is_paused, open_on_phone }
 
 with test_tabs
 
@@ -43,10 +44,7 @@ test "the picture can be pinched exactly while the page is zoomed, wherever that
   for sheet in [".pause", ".tasting", ".menu"] {
     match sheet {
       ".pause" => tab.press("escape")
-      ".tasting" => {
-        _ = rush_to_table(tab)
-        tab.resize(390, 664)
-      }
+      ".tasting" => rush_to_verdict(tab, size: :phone)
       else => {
         tab.press("escape")
         tab.click("All fields")
