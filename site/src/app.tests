@@ -1,7 +1,6 @@
-import json
 import test_tabs { BrowserTab, css, open_blank_tab, open_tab, role, wait }
 import ./paint/skin { lumpy }
-import ./rules/drivers { at_gate, lunch, tilted_in_garden }
+import ./rules/drivers { at_gate, lunch, saved_best, saved_bests, tilted_in_garden }
 import ./rules/farm { Field }
 import ./rules/geometry { point, turned }
 import ./rules/patches { Place, places }
@@ -13,9 +12,10 @@ import ./testing/drives {
 import ./testing/player {
   Readings, color_in_field, expect_clear_dashboard, expect_counts_in_sight,
   expect_counts_in_sight_in_small_windows, gauges, held, hint, hold, is_muted, is_paused, line_up,
-  lined_up_at_gate, medals_on_menu, open_field, open_garden, open_menu, open_with_saved,
-  screen_without_tooltip, shows_spray, small_windows, use_window,
+  lined_up_at_gate, open_field, open_garden, open_menu, screen_without_tooltip, shows_spray,
+  small_windows, use_window,
 }
+import ./testing/saves { MenuBest, expect_bests_on_menu, open_with_saved, store_bests }
 
 with test_tabs
 
@@ -445,11 +445,7 @@ test "following the hints at the marked pace cooks a perfect potato" {
 
   // It isn't their best while another tab has saved a quicker one.
   saved = tab.stored(:local, "records")
-  tab.store(
-    :local,
-    "records",
-    `{"bests":{"garden":{"tally":{"raw":0,"done":100,"burnt":0},"ms":30000}}}`,
-  )
+  store_bests(tab, [(:garden, lunch(100, 30_000))])
   expect not tab.is_visible("Your best")
   tab.store(:local, "records", saved)
 
@@ -489,11 +485,7 @@ fn stop_and_then_rush(tab: BrowserTab) {
 test "a stop and then a rush is burnt and raw, and the plate agrees with the counts" {
   set_time_limit(5m)
   tab = open_garden()
-  tab.store(
-    :local,
-    "records",
-    `{"bests":{"garden":{"tally":{"raw":4,"done":90,"burnt":6},"ms":41500}}}`,
-  )
+  store_bests(tab, [(:garden, lunch(90, 41_500, burnt: 6))])
   reach_verdict(tab, () => stop_and_then_rush(tab))
   expect tab.texts(css(".time")) == ["Kitchen Garden, in 36.4 s"]
   counts = tab.texts(css(".counts li"))
@@ -536,16 +528,13 @@ test "each field's potato is kept under that field, and no other" {
 test "a best that another tab saves during a drive is kept too" {
   set_time_limit(3m)
   tab = open_field("The Orchard")
-  tab.store(
-    :local,
-    "records",
-    `{"bests":{"mill":{"tally":{"raw":4,"done":90,"burnt":6},"ms":41500}}}`,
-    is_heard: false,
-  )
+  store_bests(tab, [(:mill, lunch(90, 41_500, burnt: 6))], is_heard: false)
   rush_to_verdict(tab)
   tab.reload()
-  expect tab.texts(css("li small"))[1..4]
-    == ["Best: 0 done, in 20.0 s", "Hold on to your lunch", "Best: 90 done, in 41.5 s"]
+  expect_bests_on_menu(tab, [
+    (:orchard, "Best: 0 done, in 20.0 s", 0, ""),
+    (:mill, "Best: 90 done, in 41.5 s", 2, ""),
+  ])
 }
 
 // The counts don't add up, or there's no time, or it's only a word.
@@ -555,91 +544,72 @@ const damaged_bests: List<Text> = [
   `"oops"`,
 ]
 
-fn bests_with(orchard: Str) -> Text {
-  garden = `{"tally":{"raw":4,"done":90,"burnt":6},"ms":41500}`
-  mill = `{"tally":{"raw":0,"done":100,"burnt":0},"ms":52000}`
-  "\{\"bests\":\{\"garden\":{garden},\"orchard\":{orchard},\"mill\":{mill}}}"
+fn open_with_damaged_orchard(damaged: Str) -> BrowserTab {
+  open_with_saved(saved_bests([
+    (:garden, saved_best(lunch(90, 41_500, burnt: 6))),
+    (:orchard, damaged),
+    (:mill, saved_best(lunch(100, 52_000))),
+  ]))
 }
 
-fn expect_garden_and_mill_kept(
-  tab: BrowserTab,
-  orchard: Str = "In and out of the shade",
-  meadow: Str = "Hold on to your lunch",
-) {
-  menu: List<Text> = [
-    "Best: 90 done, in 41.5 s",
-    orchard,
-    meadow,
-    "Best: 100 done, in 52.0 s",
-    "Low sun, steep ground",
-  ]
-  expect tab.texts(css("li small")) == menu
-  expect List.filled_by(5, i => tab.count(css("li:nth-child({i + 1}) .earned"))) == [2, 0, 0, 3, 0]
-}
+const garden_and_mill: List<MenuBest> = [
+  (:garden, "Best: 90 done, in 41.5 s", 2, ""),
+  (:mill, "Best: 100 done, in 52.0 s", 3, "Silver medal"),
+]
 
 test "a damaged best hides no other, and they outlast the next save" {
   set_time_limit(5m)
   for damaged in damaged_bests {
-    tab = open_with_saved(bests_with(damaged))
-    expect_garden_and_mill_kept(tab)
+    tab = open_with_damaged_orchard(damaged)
+    expect_bests_on_menu(tab, garden_and_mill)
     tab.click("Molehill Meadow")
     rush_to_verdict(tab)
     tab.reload()
-    expect_garden_and_mill_kept(tab, meadow: "Best: 0 done, in 20.2 s")
+    expect_bests_on_menu(tab, garden_and_mill + [(:meadow, "Best: 0 done, in 20.2 s", 0, "")])
     tab.close()
   }
 }
 
 test "even a poor potato takes the place of a damaged best" {
   set_time_limit(3m)
-  tab = open_with_saved(bests_with(damaged_bests[0]))
+  tab = open_with_damaged_orchard(damaged_bests[0])
   tab.click("The Orchard")
   rush_to_verdict(tab)
   tab.reload()
-  expect_garden_and_mill_kept(tab, orchard: "Best: 0 done, in 20.0 s")
+  expect_bests_on_menu(tab, garden_and_mill + [(:orchard, "Best: 0 done, in 20.0 s", 0, "")])
 }
 
 test "a best that's quicker than any cart counts as none, and a real drive takes its place" {
   set_time_limit(3m)
-  times = [("garden", -5000), ("orchard", 14_999), ("meadow", 15_000), ("mill", 50_000)]
-  bests = times.map(((name, ms)) => "\"{name}\":{json.encode(lunch(100, ms))}")
-  tab = open_with_saved("\{\"bests\":\{{bests.join(",")}}}")
+  times = [(Field.garden, -5000), (:orchard, 14_999), (:meadow, 15_000), (:mill, 50_000)]
+  entries = times.map(((field, ms)) => (field, saved_best(lunch(100, ms))))
+  tab = open_with_saved(saved_bests(entries))
   use_window(tab, :laptop)
-  var menu: List<Text> = [
-    "Long slopes at noon",
-    "In and out of the shade",
-    "Best: 100 done, in 15.0 s",
-    "Best: 100 done, in 50.0 s",
-    "Low sun, steep ground",
+  var bests: List<MenuBest> = [
+    (:meadow, "Best: 100 done, in 15.0 s", 3, "Gold medal"),
+    (:mill, "Best: 100 done, in 50.0 s", 3, "Silver medal"),
   ]
-  expect_meadow_and_mill_kept(tab, menu)
+  expect_bests_on_menu(tab, bests)
 
   tab.click("Kitchen Garden")
   rush_to_verdict(tab)
   tab.click("All fields")
-  menu[0] = "Best: 0 done, in 18.3 s"
-  expect_meadow_and_mill_kept(tab, menu)
+  bests.push((:garden, "Best: 0 done, in 18.3 s", 0, ""))
+  expect_bests_on_menu(tab, bests)
   tab.reload()
-  expect_meadow_and_mill_kept(tab, menu)
+  expect_bests_on_menu(tab, bests)
   expect tab.stored(:local, "records")?.contains("orchard") == false
-}
-
-fn expect_meadow_and_mill_kept(tab: BrowserTab, menu: [Text]) {
-  expect tab.texts(css("li small")) == menu
-  expect medals_on_menu(tab) == ["", "", "Gold medal", "Silver medal", ""]
-  expect List.filled_by(5, i => tab.count(css("li:nth-child({i + 1}) .earned"))) == [0, 0, 3, 3, 0]
 }
 
 test "text that's too damaged to be a list of bests is set aside, and a new list begins" {
   set_time_limit(3m)
   tab = open_with_saved("oops")
-  var menu: List<Text> = Field.all.map(field => "{field.about}")
-  expect tab.texts(css("li small")) == menu
+  expect_bests_on_menu(tab, [])
   tab.click("Kitchen Garden")
   rush_to_verdict(tab)
-  menu[0] = "Best: 0 done, in 18.3 s"
   tab.reload()
-  expect tab.texts(css("li small")) == menu and tab.stored(:local, "records.unread") == "oops"
+  expect_bests_on_menu(tab, [(:garden, "Best: 0 done, in 18.3 s", 0, "")])
+  expect tab.stored(:local, "records.unread") == "oops"
 }
 
 test "on a phone, the controls are all on the screen and clear of one another" {

@@ -1,11 +1,11 @@
 import test_tabs { BrowserTab, css, wait }
-import ./rules/drivers { at_gate, cruiser, ghost_of, gold_ghost, lunch, lunch_from }
+import ./rules/drivers {
+  at_gate, cruiser, ghost_of, gold_ghost, lunch, lunch_from, saved_best, saved_bests,
+}
 import ./rules/trail { Trail }
 import ./testing/drives { drive_to_verdict, rush_to_verdict }
-import ./testing/player {
-  hold, medals_on_menu, open_garden, open_with_ghosts, open_with_saved, saved_bests, stand_until,
-  store_ghosts, use_window,
-}
+import ./testing/player { hold, open_garden, stand_until, use_window }
+import ./testing/saves { medals_on_menu, open_with_ghosts, open_with_saved, store_ghosts }
 
 with test_tabs
 
@@ -56,7 +56,7 @@ test "the ghost keeps to my clock, and an abandoned or worse drive leaves it as 
 
 test "a best from before there were ghosts has none" {
   set_time_limit(2m)
-  tab = open_with_saved(`{"bests":{"garden":{"tally":{"raw":0,"done":100,"burnt":0},"ms":38049}}}`)
+  tab = open_with_saved(saved_bests([(:garden, saved_best(lunch(100, 38_049)))]))
   expect not has_ghost(tab, :garden)
 }
 
@@ -134,7 +134,7 @@ test "a ghost changes nothing of my drive, which is then saved as the next ghost
   // The twin has no ghost.
   driver = cruiser(2.34)
   twin = drive_to_verdict(tab, at_gate(:garden), driver)
-  expect tab.stored(:local, "records") == saved_bests([(:garden, lunch_from(twin))])
+  expect tab.stored(:local, "records") == saved_bests([(:garden, saved_best(lunch_from(twin)))])
   saved = Ghost.from_saved(tab.stored(:local, "ghost.garden") else "", lunch_from(twin))
     else panic("no ghost was saved")
   var again = at_gate(:garden)

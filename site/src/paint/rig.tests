@@ -4,7 +4,8 @@ import ../rules/farm { Field }
 import ../rules/geometry { Point }
 import ../rules/ghost { Ghost }
 import ../rules/trail { Trail }
-import ../testing/player { color_in_field, open_with_ghosts, stand_until }
+import ../testing/player { color_in_field, stand_until }
+import ../testing/saves { open_with_ghosts }
 
 with test_tabs
 

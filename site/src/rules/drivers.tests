@@ -100,3 +100,20 @@ pub fn ghost_of(field: Field, driver: Driver) -> Ghost {
 }
 
 pub fn gold_ghost(field: Field) -> Ghost { ghost_of(field, :racer(field)) }
+
+// What's saved for one field. A test can put damaged text in its place.
+pub fn saved_best(best: Lunch) -> Text {
+  json.fill(
+    `{"tally":{"raw":?,"done":?,"burnt":?},"ms":?}`,
+    best.tally.raw,
+    best.tally.done,
+    best.tally.burnt,
+    best.ms,
+  )
+}
+
+// A saved list, with each field's text under its name. records.tests pins this form.
+pub fn saved_bests(entries: [(Field, Text)]) -> Text {
+  members = entries.map(((field, text)) => "\"{field.name}\":{text}")
+  "\{\"bests\":\{{members.join(",")}}}"
+}

@@ -16,6 +16,12 @@ const best = lunch(90, 41_500)
 
 fn saved_text() -> Text { short_ghost(best)?.saved_text() else panic("it has a star") }
 
+test "a ghost is written in the form that players already have saved" {
+  lunch_text = `{"tally":{"raw":10,"done":90,"burnt":0},"ms":41500}`
+  trail_text = `{"poses":[[0,0,0,0],[20000,4123,-100,300],[41500,10002,0,0]]}`
+  expect saved_text() == "4028982958 \{\"lunch\":{lunch_text},\"trail\":{trail_text}}"
+}
+
 test "a ghost reads back for its own best, and for no other" {
   expect Ghost.from_saved(saved_text(), best) == short_ghost(best)
   expect Ghost.from_saved(saved_text(), each(lunch(90, 41_499), lunch(91, 41_500))) is none

@@ -1,6 +1,6 @@
 import ./cart { Control, top_speed }
 import ./drive { Drive }
-import ./drivers { lunch, lunch_from }
+import ./drivers { lunch, lunch_from, saved_best, saved_bests }
 import ./verdict { Count }
 
 test "a record falls to a better potato, or to an equal one that came sooner" {
@@ -13,6 +13,15 @@ test "a record falls to a better potato, or to an equal one that came sooner" {
   expect records.best_in(:mill) == lunch(80, 49_000)
   records.enter(:mill, lunch(81, 90_000))
   expect records.best_in(:mill) == lunch(81, 90_000) and records.best_in(:garden) is none
+}
+
+test "bests are written and read in the form that players already have saved" {
+  text = `{"bests":{"mill":{"tally":{"raw":4,"done":90,"burnt":6},"ms":41500}}}`
+  best = lunch(90, 41_500, burnt: 6)
+  var records = Records()
+  records.enter(:mill, best)
+  expect json.encode(records) == text and Records.from_saved(text) == records
+  expect saved_bests([(:mill, saved_best(best))]) == text
 }
 
 test "saved counts that don't make a whole potato are refused" {
@@ -42,8 +51,8 @@ type Oddity = repeated_name | half_a_character | huge_number | deep_nest
 
 fn Entry.saved_text(self) -> Text? {
   match self {
-    :intact(potato, ms) => json.encode(potato.served_at(ms))
-    :too_quick(potato, ms) => json.encode(potato.served_at(ms))
+    :intact(potato, ms) => saved_best(potato.served_at(ms))
+    :too_quick(potato, ms) => saved_best(potato.served_at(ms))
     :missing => none
     :miscounted(raw, done, burnt) => {
       spare = if Int(raw) + done + burnt == 100 { 1 } else { 0 }
@@ -61,12 +70,8 @@ fn Entry.saved_text(self) -> Text? {
 test "just the intact bests are read and saved again, whatever is beside them" (
   entries: [Entry; 5],
 ) {
-  var members = List<Text>()
-  for field in Field.all {
-    if entries[Int(field)].saved_text() is some(text) { members.push("\"{field.name}\":{text}") }
-  }
-
-  records = Records.from_saved("\{\"bests\":\{{members.join(",")}}}")
+  texts = Field.all.filter_map(field => (field, try entries[Int(field)].saved_text()))
+  records = Records.from_saved(saved_bests(texts))
   saved_again = Records.from_saved(json.encode(records))
   for field in Field.all {
     expected: Lunch? = if entries[Int(field)] is :intact(potato, ms) {
@@ -100,9 +105,10 @@ test "the best from a flat-out drive is read back, whatever was done at the gate
 }
 
 test "a field that's saved twice keeps the best that can be read" {
-  good = "\"mill\":{json.encode(lunch(80, 50_000))}"
-  members = each("{good},\"mill\":0", "\"mill\":0,{good}")
-  expect Records.from_saved("\{\"bests\":\{{members}}}")?.best_in(:mill) == lunch(80, 50_000)
+  entries: List<(Field, Text)> = [(:mill, saved_best(lunch(80, 50_000))), (:mill, "0")]
+  for order in [entries, entries.reversed()] {
+    expect Records.from_saved(saved_bests(order))?.best_in(:mill) == lunch(80, 50_000)
+  }
 }
 
 test "text that isn't a list of bests can't be read" {

@@ -1,12 +1,8 @@
 // What a player does and sees, for the page's tests to share.
-import json
 import test_tabs { BrowserTab, TestColor, css, open_blank_tab, open_tab, role, wait }
 import ../paint/camera { Camera }
 import ../rules/drive { Drive }
-import ../rules/farm { Field }
 import ../rules/geometry { Point, point }
-import ../rules/ghost { Ghost }
-import ../rules/records { Lunch, Records }
 
 // Painting takes most of a test's time, so each test uses the smallest window that will do.
 pub table WindowSize | width: Int | height: Int {
@@ -130,47 +126,6 @@ pub fn color_in_field(tab: BrowserTab, twin: Drive, spot: Point) -> TestColor {
 pub fn shows_spray(tab: BrowserTab, twin: Drive) -> Bool {
   color = color_in_field(tab, twin, twin.dish().potato().center)
   color.b > color.r
-}
-
-pub fn saved_bests(bests: [(Field, Lunch)]) -> Text {
-  var records = Records()
-  for (field, best) in bests { records.enter(field, best) }
-  json.encode(records)
-}
-
-// Gives each field's medal on the menu, as a screen reader hears it after the button's name.
-pub fn medals_on_menu(tab: BrowserTab) -> List<Text> {
-  Field.all.map(field => {
-    id = tab.attribute(field.title, "aria-describedby") else panic("it has no description")
-    medal = css("li:nth-child({Int(field) + 1}) #{id}")
-    if tab.is_visible(medal) { tab.name_of(medal) } else { "" }
-  })
-}
-
-pub fn open_with_saved(records: Str) -> BrowserTab {
-  tab = open_blank_tab()
-  tab.store(:local, "records", records)
-  tab.visit("/")
-  tab.set_frame_rate(10)
-  tab
-}
-
-// Saves these as another tab would, in place of all the bests.
-pub fn store_ghosts(tab: BrowserTab, ghosts: [(Field, Ghost)], is_heard: Bool = true) {
-  bests = saved_bests(ghosts.map(((field, ghost)) => (field, ghost.lunch)))
-  tab.store(:local, "records", bests, is_heard: is_heard)
-  for (field, ghost) in ghosts {
-    tab.store(:local, "ghost.{field.name}", ghost.saved_text(), is_heard: is_heard)
-  }
-}
-
-pub fn open_with_ghosts(ghosts: [(Field, Ghost)], size: WindowSize = :quick) -> BrowserTab {
-  tab = open_blank_tab()
-  store_ghosts(tab, ghosts)
-  use_window(tab, size)
-  tab.visit("/")
-  tab.set_frame_rate(10)
-  tab
 }
 
 // Starts the clock, and then stands at the gate until it shows this time.

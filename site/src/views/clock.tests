@@ -1,8 +1,9 @@
 import test_tabs { BrowserTab, css, wait }
 import ../rules/drivers { gold_ghost }
 import ../testing/player {
-  expect_clear_dashboard, hint, hold, open_garden, open_with_ghosts, small_windows, stand_until,
+  expect_clear_dashboard, hint, hold, open_garden, small_windows, stand_until,
 }
+import ../testing/saves { open_with_ghosts }
 
 with test_tabs
 

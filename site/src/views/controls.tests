@@ -1,9 +1,9 @@
 import test_tabs { BoundingBox, BrowserTab, css, open_tab, wait }
-import ../rules/drivers { lunch_from, tilted_in_garden }
+import ../rules/drivers { lunch_from, saved_best, saved_bests, tilted_in_garden }
 import ../testing/drives { drive_to_verdict, follow_twin }
 import ../testing/player {
   clock_and_skin, gauges, held, hint, hold, is_muted, is_paused, line_up, open_garden, open_menu,
-  open_on_phone, saved_bests, set_off, small_windows, spot_at, stand_until, touch_at, use_window,
+  open_on_phone, set_off, small_windows, spot_at, stand_until, touch_at, use_window,
 }
 
 with test_tabs
@@ -51,7 +51,7 @@ test "one press of F saves a stalled potato, and those that are refused change n
   twin = drive_to_verdict(tab, twin, :staller)
   expect time_medal_and_counts(tab)
     == ["Kitchen Garden, in 39.0 s", "Silver medal. Gold needs 38 s.", "100 done", "0 burnt"]
-  expect tab.stored(:local, "records") == saved_bests([(:garden, lunch_from(twin))])
+  expect tab.stored(:local, "records") == saved_bests([(:garden, saved_best(lunch_from(twin)))])
   tab.click("Try again")
   expect tab.texts(css(".gap")) == ["Level"] and tab.is_disabled("Splash")
   hold(tab, "up", 100ms)

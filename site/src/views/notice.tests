@@ -2,9 +2,9 @@ import test_tabs { BrowserTab, css, role }
 import ../rules/drivers { gold_ghost }
 import ../testing/drives { rush_to_verdict }
 import ../testing/player {
-  expect_counts_in_sight, held, hold, open_on_phone, open_with_ghosts, small_windows, store_ghosts,
-  use_window,
+  expect_counts_in_sight, held, hold, open_on_phone, small_windows, use_window,
 }
+import ../testing/saves { open_with_ghosts, store_ghosts }
 
 with test_tabs
 

@@ -2,10 +2,8 @@ import test_tabs { css }
 import ../rules/drivers { at_gate, cruiser, lunch }
 import ../rules/farm { Field }
 import ../testing/drives { drive_to_verdict, rush_to_verdict }
-import ../testing/player {
-  expect_counts_in_sight_in_small_windows, medals_on_menu, open_garden, open_with_saved,
-  saved_bests,
-}
+import ../testing/player { expect_counts_in_sight_in_small_windows, open_garden, open_menu }
+import ../testing/saves { expect_bests_on_menu, medals_on_menu, open_with_saved, store_bests }
 
 with test_tabs
 
@@ -20,16 +18,15 @@ test "the menu gives a best from before there were medals the one that its time 
     (100, 55_050, "55.1 s", 3, ""),
     (99, 30_000, "30.0 s", 2, ""),
   ] {
-    old_text = "\{\"tally\":\{\"raw\":{100 - done},\"done\":{done},\"burnt\":0},\"ms\":{ms}}"
-    tab.store(:local, "records", "\{\"bests\":\{\"garden\":{old_text}}}")
-    expect tab.texts(css("li small"))[0] == "Best: {done} done, in {time}"
-    expect tab.count(css(".earned")) == stars and medals_on_menu(tab) == [medal, "", "", "", ""]
+    store_bests(tab, [(:garden, lunch(done, ms))])
+    expect_bests_on_menu(tab, [(:garden, "Best: {done} done, in {time}", stars, medal)])
   }
 }
 
 test "each field's medal goes by its own times, has its own shape, and shows in a small window" {
   set_time_limit(2m)
-  tab = open_with_saved(saved_bests(Field.all.map(field => (field, lunch(100, 45_500)))))
+  tab = open_menu()
+  store_bests(tab, Field.all.map(field => (field, lunch(100, 45_500))))
   tab.resize(320, 480)
   expect medals_on_menu(tab)
     == ["Bronze medal", "Gold medal", "Silver medal", "Silver medal", "Silver medal"]

@@ -2,7 +2,8 @@ import test_tabs { BrowserTab, css }
 import ../rules/drivers { gold_ghost }
 import ../rules/farm { Field }
 import ../testing/drives { rush_to_verdict }
-import ../testing/player { hold, open_field, open_with_ghosts, stand_until, use_window }
+import ../testing/player { hold, open_field, stand_until, use_window }
+import ../testing/saves { open_with_ghosts }
 
 with test_tabs
 
