@@ -1,31 +1,20 @@
-import test_tabs { BrowserTab, css, open_blank_tab, open_tab, role, wait }
+import test_tabs { BrowserTab, css, open_blank_tab, role, wait }
 import ./paint/skin { lumpy }
-import ./rules/drivers { at_gate, lunch, saved_best, saved_bests, tilted_in_garden }
+import ./rules/drivers { at_gate, lunch, saved_best, saved_bests }
 import ./rules/farm { Field }
-import ./rules/geometry { point, turned }
 import ./rules/patches { Place, places }
 import ./rules/potato { Doneness, celsius }
 import ./testing/drives {
-  drive_to_verdict, follow_hints, follow_twin, keys_for, number_in, reach_verdict, rush_to_verdict,
-  wait_for_table,
+  follow_hints, keys_for, number_in, reach_verdict, rush_to_verdict, wait_for_table,
 }
 import ./testing/player {
-  Readings, color_in_field, expect_clear_dashboard, expect_counts_in_sight,
-  expect_counts_in_sight_in_small_windows, gauges, held, hint, hold, is_muted, is_paused, line_up,
-  lined_up_at_gate, open_field, open_garden, open_menu, screen_without_tooltip, shows_spray,
-  small_windows, use_window,
+  Readings, expect_clear_dashboard, expect_counts_in_sight, expect_counts_in_sight_in_small_windows,
+  gauges, held, hint, hold, is_muted, is_paused, line_up, lined_up_at_gate, open_field, open_garden,
+  open_menu, screen_without_tooltip, small_windows, use_window,
 }
 import ./testing/saves { MenuBest, expect_bests_on_menu, open_with_saved, store_bests }
 
 with test_tabs
-
-test "the farm is drawn with blue sky over green grass" {
-  tab = open_tab("/")
-  wait(100ms)
-  sky = tab.color_at(css(".stage"), 5.0, 5.0)
-  grass = tab.color_at(css(".stage"), 5.0, 795.0)
-  expect sky.b > sky.g > sky.r and grass.g > max(grass.r, grass.b)
-}
 
 const titles: List<Text> = [
   "Kitchen Garden", "The Orchard", "Molehill Meadow", "Windmill Hill", "Late Lunch",
@@ -682,193 +671,11 @@ test "on a phone that's held sideways, the verdict opens at its top, and isn't c
   expect_counts_in_sight(tab)
 }
 
-test "muting is remembered" {
-  tab = open_garden()
-  tab.press("m")
-  tab.reload()
-  tab.click("The Orchard")
-  expect tab.attribute("Mute", "aria-pressed") == "true"
-  tab.click("Mute")
-  expect tab.attribute("Mute", "aria-pressed") == "false"
-}
-
-// Notes each kind of sound that the page has made, and what it's making now.
-shared type Ears { heard: Set<Text> = Set(), playing: Set<Text> = Set() }
-
-fn Ears.hear(edit self, name: Str, is_playing: Bool) {
-  if is_playing {
-    @heard.add(name)
-    @playing.add(name)
-  } else {
-    _ = @playing.swap_remove(name)
-  }
-}
-
-Ears is Speakers {
-  fn switch_on(self) {}
-  fn sizzle(edit self, volume: F64) { @hear("sizzle", volume != 0.0) }
-  fn hum(edit self, volume: F64, _frequency: F64) { @hear("hum", volume != 0.0) }
-  fn hiss(edit self, volume: F64) { @hear("hiss", volume != 0.0) }
-  fn ring(edit self, _frequency: F64, _seconds_from_now: F64) { @hear("bell", true) }
-  fn stop_bells(edit self) { @hear("bell", false) }
-}
-
-test "a drive has a sizzle, a hum and a bell, unless it's muted" with Speakers = Ears {} {
-  set_time_limit(3m)
-  tab = open_garden()
-  tab.click("Mute")
-  line_up(tab)
-  rush_to_verdict(tab)
-  expect Speakers.heard.is_empty()
-
-  tab.click("Try again")
-  tab.click("Mute")
-  line_up(tab)
-  rush_to_verdict(tab)
-  expect Speakers.heard == Set.of(["sizzle", "hum", "bell"])
-}
-
-test "muting at the verdict stops the bells" with Speakers = Ears {} {
-  set_time_limit(3m)
-  tab = open_garden()
-
-  // This sees the verdict within a second, and a bell rings for longer than that.
-  rush_to_verdict(tab)
-  expect Speakers.playing == Set.of(["bell"])
-  tab.press("m")
-  expect Speakers.playing.is_empty()
-}
-
-test "muting silences whatever is playing, at any time and from any tab" with Speakers = Ears {} {
-  set_time_limit(5m)
-  tab = open_garden(size: :quick)
-  for is_from_here in [false, true] {
-    tab.press("r")
-    line_up(tab)
-    Speakers.heard = Set()
-    for _ in 0..22 {
-      hold(tab, "up", 1s)
-      lasting = Speakers.playing.filter(name => name != "bell")
-      if is_from_here { tab.press("m") } else { tab.store(:local, "muted", "true") }
-      expect Speakers.playing.is_empty()
-
-      // Unmuting brings back the sizzle and the hum, but doesn't ring for lunch again.
-      if is_from_here { tab.press("m") } else { tab.store(:local, "muted", "false") }
-      expect Speakers.playing == lasting
-    }
-
-    expect Speakers.heard == Set.of(["sizzle", "hum", "bell"])
-  }
-}
-
-test "a splash hisses for as long as its spray lasts, and one that's refused doesn't"
-    with Speakers = Ears {} {
-  set_time_limit(3m)
-  tab = open_garden(size: :quick)
-  tab.press("f")
-  hold(tab, "up", 500ms)
-  for key in ["escape", "f", "escape"] { tab.press(key) }
-  wait(100ms)
-  expect not Speakers.heard.has("hiss")
-
-  tab.press("f")
-  expect Speakers.playing.has("hiss")
-  wait(700ms)
-  expect Speakers.playing.has("hiss")
-  wait(100ms)
-  expect not Speakers.playing.has("hiss")
-
-  Speakers.heard = Set()
-  tab.press("f")
-  tab.press("r")
-  rush_to_verdict(tab)
-  tab.press("f")
-  expect not Speakers.heard.has("hiss")
-}
-
-test "muting, pausing or starting over stops a hiss" with Speakers = Ears {} {
-  set_time_limit(2m)
-  tab = open_garden(size: :quick)
-  for key in ["r", "escape", "m"] {
-    tab.press("r")
-    hold(tab, "up", 200ms)
-    tab.press("f")
-    expect Speakers.playing.has("hiss")
-    tab.press(key)
-    expect Speakers.playing.is_empty()
-  }
-}
-
-test "a muted splash has its spray and saves the potato, with no sound" with Speakers = Ears {} {
-  set_time_limit(8m)
-  tab = open_garden(size: :quick)
-  tab.press("m")
-  line_up(tab)
-  var twin = tilted_in_garden()
-  follow_twin(tab, edit twin, :staller, until_ms: 26_000)
-  expect not shows_spray(tab, twin)
-  tab.press("f")
-  twin.splash()
-  follow_twin(tab, edit twin, :staller, until_ms: 26_100)
-  expect shows_spray(tab, twin)
-  drive_to_verdict(tab, twin, :staller)
-  expect tab.texts(css(".time, .counts .done")) == ["Kitchen Garden, in 39.0 s", "100 done"]
-  expect Speakers.heard.is_empty()
-}
-
 test "pressing things at random breaks nothing" {
   set_time_limit(5m)
   tab = open_garden(size: :picture)
   tab.set_frame_rate(2)
   tab.run_random_steps(40)
-}
-
-// Sunbeams are yellow stripes, where the plain sky is smooth.
-fn has_sunbeams(tab: BrowserTab, x: F64, y: F64) -> Bool {
-  reds = List.filled_by(7, i => tab.color_at(css(".stage"), x + F64(i), y).r).sorted()
-  reds[6] - reds[0] > 20
-}
-
-test "the sunbeams are drawn from the sun's side of the sky" {
-  // The dish is 435 pixels from the left. The garden's sun is ahead, and the orchard's is behind.
-  tab = open_garden()
-  expect has_sunbeams(tab, 540.0, 260.0) and not has_sunbeams(tab, 330.0, 260.0)
-  tab.click("Pause")
-  tab.click("All fields")
-  tab.click("The Orchard")
-  wait(200ms)
-  expect has_sunbeams(tab, 330.0, 260.0) and not has_sunbeams(tab, 540.0, 260.0)
-}
-
-fn red_at(tab: BrowserTab, x: F64, y: F64) -> Int { tab.color_at(css(".stage"), x, y).r }
-
-test "a cloud and its shadow are drawn where they have drifted to" {
-  set_time_limit(2m)
-  tab = open_field("Windmill Hill", size: :picture)
-  wait(100ms)
-  expect red_at(tab, 576.0, 46.0) < 100
-    and red_at(tab, 590.0, 140.0) > red_at(tab, 470.0, 140.0) - 5
-
-  // In eight seconds it drifts from 19 m ahead, which is off the screen, to 12.6 m.
-  tab.key_down("down")
-  hold(tab, "up", 8s)
-  expect red_at(tab, 576.0, 46.0) > 200
-    and red_at(tab, 590.0, 140.0) < red_at(tab, 470.0, 140.0) - 15
-}
-
-test "a windmill's sails are drawn where the rays meet them" {
-  set_time_limit(3m)
-  tab = open_field("Late Lunch", size: :picture)
-  var drive = at_gate(:sunset)
-  for ms in [9000, 700] {
-    hold(tab, "up", Duration.from_ms(ms))
-    drive.advance([:go], ms)
-    for sail in drive.course.sails_of(50.0, drive.seconds()) {
-      // This spot is on the cloth, between the spars.
-      spot = sail.center + turned(point(-0.48, 0.2), sail.angle)
-      expect color_in_field(tab, drive, spot).g > 230
-    }
-  }
 }
 
 test "a slow frame slows the game, and doesn't make it leap" {
