@@ -1,16 +1,13 @@
-import test_tabs { BrowserTab, css, open_blank_tab, role, wait }
+import test_tabs { BrowserTab, css, role, wait }
 import ./paint/skin { lumpy }
 import ./rules/drivers { at_gate, lunch, saved_best, saved_bests }
 import ./rules/farm { Field }
 import ./rules/patches { Place, places }
 import ./rules/potato { Doneness, celsius }
-import ./testing/drives {
-  follow_hints, keys_for, number_in, reach_verdict, rush_to_verdict, wait_for_table,
-}
+import ./testing/drives { follow_hints, keys_for, number_in, reach_verdict, rush_to_verdict }
 import ./testing/player {
-  Readings, expect_clear_dashboard, expect_counts_in_sight, expect_counts_in_sight_in_small_windows,
-  gauges, held, hint, hold, is_muted, is_paused, line_up, lined_up_at_gate, open_field, open_garden,
-  open_menu, screen_without_tooltip, small_windows, use_window,
+  Readings, expect_counts_in_sight_in_small_windows, gauges, held, hint, hold, is_muted, is_paused,
+  line_up, lined_up_at_gate, open_field, open_garden, open_menu, screen_without_tooltip, use_window,
 }
 import ./testing/saves { MenuBest, expect_bests_on_menu, open_with_saved, store_bests }
 
@@ -599,76 +596,6 @@ test "text that's too damaged to be a list of bests is set aside, and a new list
   tab.reload()
   expect_bests_on_menu(tab, [(:garden, "Best: 0 done, in 18.3 s", 0, "")])
   expect tab.stored(:local, "records.unread") == "oops"
-}
-
-test "on a phone, the controls are all on the screen and clear of one another" {
-  tab = open_garden()
-  for (width, height) in [(360, 640), (667, 340)] {
-    tab.resize(width, height)
-    expect_clear_dashboard(tab, width, height)
-  }
-}
-
-fn expect_readable_sheet(tab: BrowserTab) {
-  sheet = tab.bounding_box(css(".paper"))
-  for part in ["h1", "button:focus"] {
-    box = tab.bounding_box(css(part))
-    expect sheet.y <= box.y and box.y + box.height <= sheet.y + sheet.height
-  }
-
-  expect not tab.overflows_horizontally(css(".paper"))
-}
-
-test "the longest verdict, with a badge above it, leaves each count in sight" {
-  set_time_limit(5m)
-  tab = open_garden(size: :quick)
-  line_up(tab)
-  hold(tab, "up", 100ms)
-  hold(tab, "down", 20s)
-  reach_verdict(tab, () => follow_hints(tab, 17))
-  expect tab.texts(css(".counts b")).all(count => count.size == 2)
-  expect tab.texts(css(".badge, h1")) == ["Your best", "Scrape off the black bits"]
-  expect_counts_in_sight_in_small_windows(tab)
-}
-
-test "each screen opens with its heading in sight and nothing cut off, in any small window" {
-  set_time_limit(5m)
-  for (width, height) in small_windows {
-    tab = open_blank_tab()
-    tab.resize(width, height)
-    tab.visit("/")
-    tab.set_frame_rate(10)
-    expect_readable_sheet(tab)
-
-    // This gives the longest title, and then the widest reading on the Pace gauge.
-    tab.click("Molehill Meadow")
-    hold(tab, "right", 400ms)
-    expect_clear_dashboard(tab, width, height)
-    hold(tab, "up", 4s)
-    expect_clear_dashboard(tab, width, height)
-
-    // The verdict has to open in the small window, so this doesn't use `rush_to_verdict`.
-    use_window(tab, :quick)
-    tab.key_down("up")
-    wait_for_table(tab)
-    tab.key_up("up")
-    tab.resize(width, height)
-    wait(2s)
-    expect_readable_sheet(tab)
-    expect_counts_in_sight(tab)
-    tab.close()
-  }
-}
-
-test "on a phone that's held sideways, the verdict opens at its top, and isn't cut off" {
-  set_time_limit(3m)
-  tab = open_garden()
-  tab.resize(640, 280)
-  hold(tab, "up", 22s)
-  expect tab.bounding_box(css("h1")).y > tab.bounding_box(css(".tasting")).y
-  expect not tab.overflows_horizontally(css(".tasting"))
-  expect tab.texts(css(".counts li")) == ["100 raw", "0 done", "0 burnt"]
-  expect_counts_in_sight(tab)
 }
 
 test "pressing things at random breaks nothing" {

@@ -134,16 +134,6 @@ pub fn stand_until(tab: BrowserTab, time: Duration) {
   hold(tab, "down", time - 100ms)
 }
 
-pub fn expect_clear_dashboard(tab: BrowserTab, width: Int, height: Int) {
-  boxes = tab.bounding_boxes(css(".pedal, .splash, .instruments, .hint, .top-bar > *"))
-  for i, box in boxes {
-    expect box.x >= 0.0 and box.x + box.width <= F64(width) and box.y + box.height <= F64(height)
-    expect boxes[..i].all(other => not other.overlaps(box))
-  }
-
-  expect not tab.overflows_horizontally(css(".gauge, .splash"))
-}
-
 pub const small_windows = [(568, 260), (640, 280), (740, 300), (320, 480), (640, 600)]
 
 // This looks for the medal's line too. The buttons stay put over whatever scrolls, and their

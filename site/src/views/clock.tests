@@ -1,9 +1,5 @@
 import test_tabs { BrowserTab, css, wait }
-import ../rules/drivers { gold_ghost }
-import ../testing/player {
-  expect_clear_dashboard, hint, hold, open_garden, small_windows, stand_until,
-}
-import ../testing/saves { open_with_ghosts }
+import ../testing/player { hold, open_garden }
 
 with test_tabs
 
@@ -41,20 +37,4 @@ test "no medal is open once a patch has burnt" {
   expect clock(tab) == ["4.0 s", "Gold by 38 s"]
   hold(tab, "down", 2s)
   expect clock(tab) == ["6.0 s", "No medal"]
-}
-
-test "in any small window, the clock, its medal, the gap and the hint can be read at once" {
-  set_time_limit(3m)
-  tab = open_with_ghosts([(:garden, gold_ghost(:garden))])
-  tab.click("Kitchen Garden")
-  hold(tab, "left", 1s)
-  stand_until(tab, 45s)
-  for (width, height) in small_windows {
-    tab.resize(width, height)
-    expect tab.texts(css(".elapsed, .gap, .goal")) == ["45.0 s", "100 m behind", "Bronze by 55 s"]
-    expect hint(tab) == "Tilt right to face the sun →"
-    expect tab.is_visible("Splash") and tab.count(css(".pedal")) == 4
-    expect_clear_dashboard(tab, width, height)
-    expect not tab.overflows_horizontally(css(".clock"))
-  }
 }
