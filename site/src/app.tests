@@ -6,8 +6,8 @@ import ./rules/patches { Place, places }
 import ./rules/potato { Doneness, celsius }
 import ./testing/drives { follow_hints, keys_for, number_in, reach_verdict, rush_to_verdict }
 import ./testing/player {
-  Readings, expect_counts_in_sight_in_small_windows, gauges, held, hint, hold, is_muted, is_paused,
-  line_up, lined_up_at_gate, open_field, open_garden, open_menu, screen_without_tooltip, use_window,
+  Readings, expect_counts_in_sight_in_small_windows, gauges, held, hint, hold, line_up,
+  lined_up_at_gate, open_field, open_garden, open_menu, screen_without_tooltip, use_window,
 }
 import ./testing/saves { MenuBest, expect_bests_on_menu, open_with_saved, store_bests }
 
@@ -16,17 +16,6 @@ with test_tabs
 const titles: List<Text> = [
   "Kitchen Garden", "The Orchard", "Molehill Meadow", "Windmill Hill", "Late Lunch",
 ]
-
-test "each field on the menu starts its own drive" {
-  set_time_limit(2m)
-  tab = open_menu()
-  for title in titles {
-    tab.click(title)
-    expect tab.texts(css("h1")) == [title]
-    tab.click("Pause")
-    tab.click("All fields")
-  }
-}
 
 test "each of the eight driving keys holds its own control, and so does each pedal" {
   set_time_limit(2m)
@@ -82,71 +71,6 @@ test "a pedal is released even if the mouse has slid off it" {
   expect held(tab) == ["Brake"]
   tab.pointer_up()
   expect held(tab).is_empty()
-}
-
-test "leaving the tab pauses the game, and lets go of the keys" {
-  tab = open_garden()
-  tab.key_down("up")
-  tab.hide()
-  tab.show()
-  tab.click("Carry on")
-  expect held(tab).is_empty()
-
-  // One that's really still down takes hold again as soon as it repeats.
-  tab.key_repeat("up")
-  expect held(tab) == ["Go"]
-}
-
-test "the game stays paused while Escape is held down" {
-  tab = open_garden()
-  tab.key_down("escape")
-  tab.key_repeat("escape")
-  expect tab.is_visible("Carry on")
-}
-
-test "one press of Escape pauses while the Pause button's tooltip shows, and a second carries on" {
-  set_time_limit(2m)
-  tab = open_garden()
-  hold(tab, "up", 500ms)
-  tab.hover("Pause")
-  wait(500ms)
-  expect tab.has_text(role(:tooltip), "Esc")
-  tab.press("escape")
-  expect is_paused(tab)
-  tab.press("escape")
-  expect not is_paused(tab)
-}
-
-test "each press of Escape pauses or carries on, whichever tooltip shows or is about to" {
-  set_time_limit(3m)
-  tab = open_garden(size: :compact)
-  buttons = ["Mute", "New potato", "Pause"]
-  expect tab.count(css("[data-tip]")) == buttons.size
-  for by_mouse in [true, false] {
-    for rest in [500ms, 100ms] {
-      for button in buttons {
-        if by_mouse {
-          tab.hover(button)
-        } else {
-          tab.point_at(css(".stage"), 100.0, 100.0)
-          tab.focus(button)
-        }
-
-        wait(rest)
-        if rest == 500ms { expect tab.has_text(role(:tooltip), button) }
-
-        // The key is held for long enough that a tooltip could come back before it repeats.
-        for should_pause in [true, false, true, false] {
-          tab.key_down("escape")
-          expect is_paused(tab) == should_pause
-          wait(500ms)
-          tab.key_repeat("escape")
-          tab.key_up("escape")
-          expect is_paused(tab) == should_pause
-        }
-      }
-    }
-  }
 }
 
 // Any key hides a tooltip, even one that's only repeating, so those are left out.
@@ -290,25 +214,6 @@ test "the Skin gauge follows the skin as it cools, though the flesh stays hotter
   expect gauges(tab).skin == "Skin {skin}°C"
 }
 
-test "flat out is 22 km/h, and a pause holds everything still" {
-  set_time_limit(3m)
-  tab = open_garden()
-  line_up(tab)
-  hold(tab, "up", 3s)
-  before = gauges(tab)
-
-  // It takes just under three seconds to reach 6 m/s, and covers just over ten meters.
-  expect before.pace == "Pace 22 km/h" and before.to_go == "90 m"
-  expect hint(tab) == "Too fast to cook. Ease off."
-  tab.press("escape")
-  wait(2s)
-  expect tab.is_visible("Carry on")
-  tab.press("escape")
-  expect not tab.is_visible("Carry on") and gauges(tab) == before
-  hold(tab, "down", 1s)
-  expect gauges(tab).pace == "Pace 0 km/h"
-}
-
 test "both buttons that start over bring a cold potato to the same field" {
   set_time_limit(2m)
   tab = open_field("Windmill Hill")
@@ -321,39 +226,6 @@ test "both buttons that start over bring a cold potato to the same field" {
     expect gauges(tab) == fresh and tab.texts(css("h1")) == ["Windmill Hill"]
     expect not tab.is_visible("Start over")
   }
-}
-
-test "while paused, M only mutes or unmutes, and R starts over" {
-  set_time_limit(2m)
-  tab = open_garden()
-  hold(tab, "up", 2s)
-  before = gauges(tab)
-  expect before.skin != "Skin 20°C" and before.to_go != "100 m"
-  tab.press("escape")
-  for should_mute in [true, false, true] {
-    tab.key_down("m")
-    tab.key_repeat("m")
-    tab.key_up("m")
-    wait(200ms)
-    expect is_muted(tab) == should_mute and is_paused(tab) and gauges(tab) == before
-  }
-
-  tab.key_down("r")
-  expect not is_paused(tab) and gauges(tab).skin == "Skin 20°C" and gauges(tab).to_go == "100 m"
-
-  // R is still down, and mustn't throw the new drive away too.
-  hold(tab, "up", 500ms)
-  tab.key_repeat("r")
-  expect gauges(tab).skin != "Skin 20°C"
-}
-
-test "while paused, a driving key does nothing" {
-  set_time_limit(2m)
-  tab = open_garden()
-  tab.press("escape")
-  for key in ["up", "down", "left", "right", "w", "a", "s", "d"] { tab.key_down(key) }
-  tab.click("Carry on")
-  expect held(tab).is_empty()
 }
 
 test "the green band on the Pace gauge is around the field's own pace" {
@@ -626,4 +498,17 @@ test "the drive behind the menu earns no best" {
   // It reaches the table in about 45 seconds.
   wait(50s)
   expect tab.count(css(".menu")) == 1 and tab.stored(:local, "records") is none
+}
+
+test "flat out is 22 km/h, and a second of Brake stops the cart" {
+  set_time_limit(3m)
+  tab = open_garden(size: :quick)
+  line_up(tab)
+  hold(tab, "up", 3s)
+
+  // It takes just under three seconds to reach 6 m/s, and covers just over ten meters.
+  expect gauges(tab).pace == "Pace 22 km/h" and gauges(tab).to_go == "90 m"
+  expect hint(tab) == "Too fast to cook. Ease off."
+  hold(tab, "down", 1s)
+  expect gauges(tab).pace == "Pace 0 km/h"
 }

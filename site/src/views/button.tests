@@ -106,7 +106,7 @@ fn slide_off(tab: BrowserTab, button: Str) {
   expect tab.screen() == before
 }
 
-// The driving buttons and Splash act as they're touched, and controls.tests has those.
+// The driving buttons and Splash act as they're touched, and have tests of their own.
 fn expect_taps_to_act_as_clicks(area: Str, companies: [Company], reach_screen: fn(BrowserTab)) {
   tab = open_on_phone()
   reach_screen(tab)

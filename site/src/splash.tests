@@ -1,10 +1,8 @@
-import test_tabs { BoundingBox, BrowserTab, css, open_tab, wait }
-import ../rules/drivers { lunch_from, saved_best, saved_bests, tilted_in_garden }
-import ../testing/drives { drive_to_verdict, follow_twin }
-import ../testing/player {
-  clock_and_skin, gauges, held, hint, hold, is_muted, is_paused, line_up, open_garden, open_menu,
-  open_on_phone, set_off, small_windows, spot_at, stand_until, touch_at, use_window,
-}
+// Splashing by key and by button. paint/skin.tests has the spray, and sound.tests the hiss.
+import test_tabs { BrowserTab, css }
+import ./rules/drivers { lunch_from, saved_best, saved_bests, tilted_in_garden }
+import ./testing/drives { drive_to_verdict, follow_twin }
+import ./testing/player { gauges, held, hint, hold, line_up, open_garden, stand_until, use_window }
 
 with test_tabs
 
@@ -153,95 +151,4 @@ test "an unused splash isn't carried over to the next potato" {
   heat_new_potato(tab)
   tab.press("f")
   expect gauges(tab).skin == "Skin 80°C" and tab.is_disabled("Splash")
-}
-
-test "the menu's line of keys mentions the splash" {
-  tab = open_tab("/")
-  expect tab.has_text(css(".keys"), "F to splash")
-}
-
-fn press(tab: BrowserTab, button: Str, by_finger: Bool) {
-  if by_finger { tab.tap(button) } else { tab.click(button) }
-}
-
-// Presses this point of the window, whatever is there.
-fn press_at(tab: BrowserTab, x: F64, y: F64, by_finger: Bool) {
-  if by_finger {
-    touch_at(tab, x, y)
-    tab.finger_up()
-  } else {
-    (target, across, down) = spot_at(tab, x, y)
-    tab.point_at(target, across, down)
-    tab.pointer_down()
-    tab.pointer_up()
-  }
-}
-
-fn press_middle(tab: BrowserTab, box: BoundingBox, by_finger: Bool) {
-  press_at(tab, box.x + box.width / 2.0, box.y + box.height / 2.0, by_finger)
-}
-
-fn open_paused(by_finger: Bool) -> BrowserTab {
-  tab = if by_finger { open_on_phone() } else { open_menu() }
-  if not by_finger { use_window(tab, :laptop) }
-  set_off(tab)
-  press(tab, "Pause", by_finger)
-  tab
-}
-
-test "while paused, Mute only mutes, the sky and Go do nothing, and Start over starts over" {
-  set_time_limit(3m)
-  by_finger = each(false, true)
-  tab = open_paused(by_finger)
-  before = clock_and_skin(tab)
-  press_middle(tab, tab.bounding_box(css("[aria-label=Mute]")), by_finger)
-  wait(5s)
-  expect is_muted(tab) and is_paused(tab) and clock_and_skin(tab) == before
-
-  press_at(tab, 20.0, 150.0, by_finger)
-  press_middle(tab, tab.bounding_box(css(".pedal", text: "Go")), by_finger)
-  wait(500ms)
-  expect is_paused(tab) and clock_and_skin(tab) == before
-
-  press(tab, "Start over", by_finger)
-  expect clock_and_skin(tab) == ["0.0 s", "Skin 20°C"] and not is_paused(tab)
-}
-
-test "no press outside the dialog ends a pause, and the keys are still heard afterward" {
-  set_time_limit(4m)
-  by_finger = each(false, true)
-  tab = open_paused(by_finger)
-  before = clock_and_skin(tab)
-  dialog = tab.bounding_box(css("dialog"))
-  for box in tab.bounding_boxes(css(".top-bar > *, .dashboard > *, .pedal")) {
-    if not box.overlaps(dialog) { press_middle(tab, box, by_finger) }
-    expect is_paused(tab)
-  }
-
-  // These are just past each corner of the dialog.
-  for x in [dialog.x - 5.0, dialog.x + dialog.width + 5.0] {
-    for y in [dialog.y - 5.0, dialog.y + dialog.height + 5.0] { press_at(tab, x, y, by_finger) }
-  }
-
-  wait(500ms)
-  expect is_paused(tab) and clock_and_skin(tab) == before and held(tab).is_empty()
-  tab.press("m")
-  expect is_muted(tab) and is_paused(tab)
-  tab.press("escape")
-  expect not is_paused(tab)
-
-  // A tap, unlike a click, gave Pause no focus to get back.
-  expect by_finger or tab.is_focused("Pause")
-}
-
-test "while paused, every button in sight works, apart from those that drive and splash" {
-  set_time_limit(2m)
-  tab = open_paused(false)
-  for (width, height) in small_windows {
-    tab.resize(width, height)
-    dialog = tab.bounding_box(css("dialog"))
-    buttons = tab.bounding_boxes(css("button:not(.pedal, .splash)"))
-    expect buttons == tab.bounding_boxes(css("dialog button"))
-    expect buttons.all(box => box.y + box.height <= dialog.y + dialog.height)
-  }
 }
