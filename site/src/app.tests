@@ -7,7 +7,7 @@ import ./rules/potato { Doneness, celsius }
 import ./testing/drives { follow_hints, keys_for, number_in, reach_verdict, rush_to_verdict }
 import ./testing/player {
   Readings, expect_counts_in_sight_in_small_windows, gauges, held, hint, hold, line_up,
-  lined_up_at_gate, open_field, open_garden, open_menu, screen_without_tooltip, use_window,
+  lined_up_at_gate, open_field, open_garden, open_menu, use_window,
 }
 import ./testing/saves { MenuBest, expect_bests_on_menu, open_with_saved, store_bests }
 
@@ -16,81 +16,6 @@ with test_tabs
 const titles: List<Text> = [
   "Kitchen Garden", "The Orchard", "Molehill Meadow", "Windmill Hill", "Late Lunch",
 ]
-
-test "each of the eight driving keys holds its own control, and so does each pedal" {
-  set_time_limit(2m)
-  tab = open_garden()
-  for (arrow, letter, pedal) in [
-    ("up", "w", "Go"), ("down", "s", "Brake"), ("left", "a", "Tilt left"),
-    ("right", "d", "Tilt right"),
-  ] {
-    for key in [arrow, letter] {
-      tab.key_down(key)
-      expect held(tab) == [pedal]
-      tab.key_up(key)
-      expect held(tab).is_empty()
-    }
-
-    tab.finger_down(pedal, 20.0, 20.0)
-    expect held(tab) == [pedal]
-    tab.finger_up()
-    expect held(tab).is_empty()
-  }
-}
-
-test "other keys, and the browser's shortcuts, hold no control" {
-  set_time_limit(2m)
-  tab = open_garden()
-  for (modifier, letter) in [("shift", "q"), ("control", "s"), ("alt", "d"), ("meta", "a")] {
-    for key in [modifier, letter] { tab.key_down(key) }
-    expect held(tab).is_empty()
-    for key in [letter, modifier] { tab.key_up(key) }
-  }
-}
-
-test "a control stays held until the last key or finger on it lets go" {
-  tab = open_garden()
-  tab.key_down("up")
-  tab.key_down("w")
-  tab.finger_down("Go", 20.0, 20.0)
-  tab.finger_down("Tilt left", 20.0, 20.0, finger: 2)
-  tab.key_up("up")
-  tab.finger_up()
-  expect held(tab) == ["Tilt left", "Go"]
-  tab.key_up("w")
-  expect held(tab) == ["Tilt left"]
-  tab.cancel_touch()
-  expect held(tab).is_empty()
-}
-
-test "a pedal is released even if the mouse has slid off it" {
-  tab = open_garden()
-  tab.hover("Brake")
-  tab.pointer_down()
-  tab.point_at(css(".stage"), 600.0, 200.0)
-  expect held(tab) == ["Brake"]
-  tab.pointer_up()
-  expect held(tab).is_empty()
-}
-
-// Any key hides a tooltip, even one that's only repeating, so those are left out.
-test "a key that's held down acts only once, whichever button has the focus" {
-  set_time_limit(3m)
-  tab = open_garden()
-  for button in ["Mute", "New potato", "Pause", "Carry on", "Start over", "All fields"] {
-    for key in ["escape", "m", "r", "enter", "space"] {
-      if tab.is_visible("Carry on") { tab.click("Carry on") }
-      if tab.is_visible("The Orchard") { tab.click("Kitchen Garden") }
-      if not tab.is_visible(button) { tab.click("Pause") }
-      tab.focus(button)
-      tab.key_down(key)
-      after_one_press = screen_without_tooltip(tab)
-      tab.key_repeat(key)
-      expect screen_without_tooltip(tab) == after_one_press
-      tab.key_up(key)
-    }
-  }
-}
 
 test "lining the dish up lights the potato, but doesn't start it cooking" {
   tab = open_garden()
@@ -212,20 +137,6 @@ test "the Skin gauge follows the skin as it cools, though the flesh stays hotter
   skin = degrees[64..].max() else panic("it has a skin")
   expect degrees.any(flesh => flesh > skin + 5)
   expect gauges(tab).skin == "Skin {skin}°C"
-}
-
-test "both buttons that start over bring a cold potato to the same field" {
-  set_time_limit(2m)
-  tab = open_field("Windmill Hill")
-  fresh = lined_up_at_gate("120 m")
-  for button in ["New potato", "Start over"] {
-    hold(tab, "w", 500ms)
-    expect gauges(tab).pace != fresh.pace and gauges(tab).skin != fresh.skin
-    if button == "Start over" { tab.click("Pause") }
-    tab.click(button)
-    expect gauges(tab) == fresh and tab.texts(css("h1")) == ["Windmill Hill"]
-    expect not tab.is_visible("Start over")
-  }
 }
 
 test "the green band on the Pace gauge is around the field's own pace" {

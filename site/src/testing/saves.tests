@@ -4,7 +4,8 @@ import ../rules/drivers { saved_best, saved_bests }
 import ../rules/farm { Field }
 import ../rules/ghost { Ghost }
 import ../rules/records { Lunch }
-import ./player { WindowSize, use_window }
+import ./drives { rush_to_verdict }
+import ./player { WindowSize, open_on_phone, use_window }
 
 // Saves these as another tab would, in place of all the bests.
 pub fn store_bests(tab: BrowserTab, bests: [(Field, Lunch)], is_heard: Bool = true) {
@@ -66,4 +67,14 @@ pub fn expect_bests_on_menu(tab: BrowserTab, bests: [MenuBest]) {
     expect shown
       == (bests.first_where(best => best.0 == field) else (field, descriptions[i], 0, ""))
   }
+}
+
+// Finishes a first drive while the browser's storage is full, which brings up the notice.
+pub fn fail_to_save_best() -> BrowserTab {
+  tab = open_on_phone()
+  tab.set_storage_full(true)
+  tab.tap("Kitchen Garden")
+  rush_to_verdict(tab)
+  expect tab.texts(css(".time, .counts .done")) == ["Kitchen Garden, in 18.3 s", "0 done"]
+  tab
 }

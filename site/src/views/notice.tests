@@ -1,21 +1,10 @@
 import test_tabs { BrowserTab, css, role }
 import ../rules/drivers { gold_ghost }
 import ../testing/drives { rush_to_verdict }
-import ../testing/player {
-  expect_counts_in_sight, held, hold, open_on_phone, small_windows, use_window,
-}
-import ../testing/saves { open_with_ghosts, store_ghosts }
+import ../testing/player { expect_counts_in_sight, hold, open_on_phone, small_windows, use_window }
+import ../testing/saves { fail_to_save_best, open_with_ghosts, store_ghosts }
 
 with test_tabs
-
-fn fail_to_save_best() -> BrowserTab {
-  tab = open_on_phone()
-  tab.set_storage_full(true)
-  tab.tap("Kitchen Garden")
-  rush_to_verdict(tab)
-  expect tab.texts(css(".time, .counts .done")) == ["Kitchen Garden, in 18.3 s", "0 done"]
-  tab
-}
 
 fn expect_notice_in_the_clear(tab: BrowserTab, windows: [(Int, Int)]) {
   for (width, height) in windows {
@@ -39,18 +28,6 @@ test "the notice of a failed save covers nothing on the verdict, or in the next 
   expect_notice_in_the_clear(tab, phones)
   tab.tap("Mute")
   expect_notice_in_the_clear(tab, phones)
-}
-
-test "the driving keys are heard while the notice has the focus" {
-  set_time_limit(3m)
-  tab = fail_to_save_best()
-  tab.press("r")
-  tab.key_down("up")
-  tab.focus("Dismiss")
-  tab.key_up("up")
-  expect held(tab).is_empty()
-  tab.key_down("left")
-  expect held(tab) == ["Tilt left"] and tab.is_focused("Dismiss")
 }
 
 const all_windows =
@@ -81,35 +58,6 @@ test "the notice covers nothing on any screen, in any window" {
 
   tab.click("All fields")
   expect_notice_in_the_clear(tab, all_windows)
-}
-
-test "a control is held exactly while its key is, whichever button has the focus" {
-  set_time_limit(4m)
-  tab = open_on_phone()
-  tab.set_storage_full(true)
-  tab.tap("Kitchen Garden")
-  tab.press("m")
-  hold(tab, "up", 100ms)
-  buttons = [
-    "Dismiss", "Mute", "New potato", "Pause", "Splash", "Go", "Brake", "Tilt left", "Tilt right",
-  ]
-  expect tab.count(css("button")) == buttons.size
-  for button in buttons {
-    tab.key_down("up")
-    tab.focus(button)
-    tab.key_up("up")
-    expect held(tab).is_empty()
-    tab.key_down("left")
-    expect held(tab) == ["Tilt left"]
-    tab.key_up("left")
-  }
-
-  // The focused button goes from the page while the key is down.
-  tab.key_down("up")
-  tab.press_in("Dismiss", "enter")
-  expect held(tab) == ["Go"] and tab.count(role(:alert)) == 0
-  tab.key_up("up")
-  expect held(tab).is_empty()
 }
 
 fn notice(tab: BrowserTab) -> Text { tab.texts(role(:alert)).join("") }
