@@ -1,5 +1,5 @@
-import test_tabs { css }
-import ./testing/player { gauges, hold, lined_up_at_gate, open_field }
+import test_tabs { css, wait }
+import ./testing/player { gauges, hold, lined_up_at_gate, open_field, open_garden, use_window }
 
 with test_tabs
 
@@ -15,4 +15,17 @@ test "both buttons that start over bring a cold potato to the same field" {
     expect gauges(tab) == fresh and tab.texts(css("h1")) == ["Windmill Hill"]
     expect not tab.is_visible("Start over")
   }
+}
+
+// game.stet's tested claims check that it starts again, and doesn't stay at the table.
+test "the drive behind the menu earns no best" {
+  set_time_limit(5m)
+  tab = open_garden()
+  tab.click("Pause")
+  tab.click("All fields")
+  use_window(tab, :quick)
+
+  // It reaches the table in about 45 seconds.
+  wait(50s)
+  expect tab.count(css(".menu")) == 1 and tab.stored(:local, "records") is none
 }

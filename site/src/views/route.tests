@@ -1,8 +1,10 @@
-import test_tabs { BrowserTab, css }
+import test_tabs { BrowserTab, css, wait }
 import ../rules/drivers { gold_ghost }
 import ../rules/farm { Field }
 import ../testing/drives { rush_to_verdict }
-import ../testing/player { hold, open_field, stand_until, use_window }
+import ../testing/player {
+  gauges, hint, hold, line_up, open_field, open_garden, stand_until, use_window,
+}
 import ../testing/saves { open_with_ghosts }
 
 with test_tabs
@@ -57,4 +59,21 @@ test "the strip follows the ghost to the table, and the verdict's has only the s
   expect tab.attribute(css(".ghost-mark"), "x1") == "50"
   rush_to_verdict(tab)
   expect tab.count(css(".leg")) == 50 and tab.count(css(".shade, .ghost-mark")) == 0
+}
+
+test "the route has a dark bar wherever the potato smoked, even with no sun on it" {
+  set_time_limit(3m)
+  tab = open_garden(size: :quick)
+  line_up(tab)
+  tab.key_down("up")
+  hold(tab, "down", 15s)
+  tab.key_down("left")
+  hold(tab, "down", 1s)
+  wait(2s)
+  expect hint(tab) == "It's scorching! Speed up, or tilt away." and gauges(tab).to_go == "96 m"
+
+  // The bars are measured in a window where the strip has its full height.
+  use_window(tab, :desktop)
+  bars = tab.bounding_boxes(css(".leg.scorched"))
+  expect bars.count(bar => bar.height >= 2.0) == 3
 }

@@ -1,6 +1,6 @@
-import test_tabs { BrowserTab, css, wait }
+import test_tabs { BrowserTab, css, role, wait }
 import ../testing/drives { rush_to_verdict }
-import ../testing/player { gauges, held, is_paused, open_on_phone }
+import ../testing/player { gauges, held, hold, is_paused, open_garden, open_on_phone }
 
 with test_tabs
 
@@ -95,4 +95,61 @@ test "with a finger on Go, a second one drags the dish as a mouse does, and noth
   wait(200ms)
   expect gauges(tab) == by_mouse and by_mouse.sun == "Sun 100%"
   expect held(tab) == ["Go"] and not can_pinch_picture(tab)
+}
+
+test "dragging tilts the dish, and hovering doesn't" {
+  tab = open_garden()
+  tab.point_at(css(".stage"), 100.0, 300.0)
+  tab.point_at(css(".stage"), 600.0, 300.0)
+  tab.pointer_down()
+  tab.point_at(css(".stage"), 650.0, 300.0)
+  tab.pointer_up()
+  tab.point_at(css(".stage"), 900.0, 300.0)
+  wait(200ms)
+  expect gauges(tab).sun == "Sun 100%"
+}
+
+test "a drag goes on tilting the dish after another finger taps the picture" {
+  tab = open_garden()
+  tab.finger_down(css(".stage"), 100.0, 300.0)
+  tab.finger_down(css(".stage"), 1200.0, 450.0, finger: 2)
+  tab.finger_up(finger: 2)
+  tab.finger_move(css(".stage"), 150.0, 300.0)
+  wait(200ms)
+  expect gauges(tab).sun == "Sun 100%"
+}
+
+test "a finger drags the dish, wherever and whenever another one touches" {
+  set_time_limit(3m)
+  tab = open_garden()
+  for (target, x, y) in [(css(".stage"), 1200.0, 450.0), (role(:button, "Brake"), 20.0, 20.0)] {
+    for order in [
+      "grab touch", "touch grab", "grab touch lift", "touch grab lift", "touch lift grab",
+    ] {
+      tab.press("r")
+      expect gauges(tab).sun != "Sun 100%"
+      for move in order.words() {
+        match move {
+          "grab" => tab.finger_down(css(".stage"), 100.0, 300.0)
+          "touch" => tab.finger_down(target, x, y, finger: 2)
+          else => tab.finger_up(finger: 2)
+        }
+      }
+
+      tab.finger_move(css(".stage"), 150.0, 300.0)
+      wait(100ms)
+      expect gauges(tab).sun == "Sun 100%"
+      tab.cancel_touch()
+    }
+  }
+}
+
+test "a slow frame slows the game, and doesn't make it leap" {
+  set_time_limit(2m)
+  tab = open_garden()
+  tab.set_frame_rate(1)
+
+  // A wait ends with a frame, so there are six. They count as 0.6 s, which gives 1.44 m/s.
+  hold(tab, "up", 5s)
+  expect gauges(tab).pace == "Pace 5 km/h"
 }
