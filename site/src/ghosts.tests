@@ -5,7 +5,9 @@ import ./rules/drivers {
 import ./rules/trail { Trail }
 import ./testing/drives { drive_to_verdict, rush_to_verdict }
 import ./testing/player { hold, open_garden, stand_until, use_window }
-import ./testing/saves { medals_on_menu, open_with_ghosts, open_with_saved, store_ghosts }
+import ./testing/saves {
+  all_saved, medals_on_menu, open_with_ghosts, open_with_saved, store_ghosts,
+}
 
 with test_tabs
 
@@ -19,10 +21,6 @@ fn has_ghost(tab: BrowserTab, field: Field) -> Bool {
   shown = clock_and_gap(tab)
   expect shown == ["0.0 s"] or shown == ["0.0 s", "Level"]
   shown.size == 2
-}
-
-fn all_saved(tab: BrowserTab) -> List<(Text, Text?)> {
-  tab.stored_keys(:local).map(key => (key, tab.stored(:local, key)))
 }
 
 test "the ghost keeps to my clock, and an abandoned or worse drive leaves it as it was" {
@@ -204,18 +202,4 @@ test "when ghosts have taken the last of the room, one makes way for a best" {
   expect tab.texts(css("li small"))[..3]
     == ["Best: 100 done, in 36.7 s", "Best: 100 done, in 43.5 s", "Best: 0 done, in 20.2 s"]
   expect has_ghost(tab, :garden) != has_ghost(tab, :orchard)
-}
-
-test "a best that can't be saved at all is reported, and lasts until the page is left" {
-  set_time_limit(3m)
-  tab = open_with_ghosts([(:garden, gold_ghost(:garden))])
-  before = all_saved(tab)
-  tab.set_storage_full(true)
-  tab.click("The Orchard")
-  rush_to_verdict(tab)
-  expect tab.screen().contains("couldn't be saved")
-  tab.click("Try again")
-  tab.click("Pause")
-  tab.click("All fields")
-  expect tab.texts(css("li small"))[1] == "Best: 0 done, in 20.0 s" and all_saved(tab) == before
 }

@@ -1,10 +1,12 @@
 // Whether each screen fits a small window. The notice of a failed save has its own tests.
 import test_tabs { BrowserTab, css, open_blank_tab, wait }
-import ./rules/drivers { gold_ghost }
-import ./testing/drives { follow_hints, reach_verdict, wait_for_table }
+import ./rules/drivers { at_gate, cruiser, gold_ghost }
+import ./testing/drives {
+  cook_at_marked_pace, drive_to_verdict, follow_hints, reach_verdict, stop_and_then_rush,
+  wait_for_table,
+}
 import ./testing/player {
-  expect_counts_in_sight, expect_counts_in_sight_in_small_windows, hint, hold, line_up, open_garden,
-  small_windows, stand_until, use_window,
+  expect_counts_in_sight, hint, hold, line_up, open_garden, small_windows, stand_until, use_window,
 }
 import ./testing/saves { open_with_ghosts }
 
@@ -94,6 +96,13 @@ test "on a phone that's held sideways, the verdict opens at its top, and isn't c
   expect_counts_in_sight(tab)
 }
 
+fn expect_counts_in_sight_in_small_windows(tab: BrowserTab) {
+  for (width, height) in small_windows {
+    tab.resize(width, height)
+    expect_counts_in_sight(tab)
+  }
+}
+
 test "the longest verdict, with a badge above it, leaves each count in sight" {
   set_time_limit(5m)
   tab = open_garden(size: :quick)
@@ -103,5 +112,30 @@ test "the longest verdict, with a badge above it, leaves each count in sight" {
   reach_verdict(tab, () => follow_hints(tab, 17))
   expect tab.texts(css(".counts b")).all(count => count.size == 2)
   expect tab.texts(css(".badge, h1")) == ["Your best", "Scrape off the black bits"]
+  expect_counts_in_sight_in_small_windows(tab)
+}
+
+test "the verdict on a potato that was cooked by the hints leaves each count in sight" {
+  set_time_limit(5m)
+  tab = open_garden()
+  reach_verdict(tab, () => cook_at_marked_pace(tab))
+  expect tab.texts(css(".badge, h1")) == ["Your best", "A perfect potato"]
+  expect_counts_in_sight_in_small_windows(tab)
+}
+
+test "a silver medal's verdict leaves the medal and each count in sight" {
+  set_time_limit(3m)
+  tab = open_garden()
+  drive_to_verdict(tab, at_gate(:garden), cruiser(1.64))
+  expect tab.texts(css(".badge, .award")) == ["Your best", "Silver medal. Gold needs 38 s."]
+  expect_counts_in_sight_in_small_windows(tab)
+}
+
+test "the verdict on a burnt and raw potato isn't cut off, and leaves each count in sight" {
+  set_time_limit(3m)
+  tab = open_garden()
+  reach_verdict(tab, () => stop_and_then_rush(tab))
+  expect tab.texts(css("h1")) == ["Burnt and raw at once"]
+  expect not tab.overflows_horizontally(css(".tasting"))
   expect_counts_in_sight_in_small_windows(tab)
 }

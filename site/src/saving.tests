@@ -1,9 +1,11 @@
 import test_tabs { BrowserTab, css }
-import ./rules/drivers { lunch, saved_best, saved_bests }
+import ./rules/drivers { at_gate, cruiser, gold_ghost, lunch, saved_best, saved_bests }
 import ./rules/farm { Field }
-import ./testing/drives { rush_to_verdict }
-import ./testing/player { open_field, open_menu, use_window }
-import ./testing/saves { MenuBest, expect_bests_on_menu, open_with_saved, store_bests }
+import ./testing/drives { drive_to_verdict, rush_to_verdict }
+import ./testing/player { open_field, open_garden, open_menu, use_window }
+import ./testing/saves {
+  MenuBest, all_saved, expect_bests_on_menu, open_with_ghosts, open_with_saved, store_bests,
+}
 
 with test_tabs
 
@@ -111,4 +113,32 @@ test "text that's too damaged to be a list of bests is set aside, and a new list
   tab.reload()
   expect_bests_on_menu(tab, [(:garden, "Best: 0 done, in 18.3 s", 0, "")])
   expect tab.stored(:local, "records.unread") == "oops"
+}
+
+test "a quicker but worse potato leaves the best as it was, and a better one takes its place" {
+  set_time_limit(4m)
+  tab = open_garden()
+  store_bests(tab, [(:garden, lunch(90, 41_500, burnt: 6))])
+  rush_to_verdict(tab)
+  tab.reload()
+  expect_bests_on_menu(tab, [(:garden, "Best: 90 done, in 41.5 s", 2, "")])
+
+  tab.click("Kitchen Garden")
+  drive_to_verdict(tab, at_gate(:garden), cruiser(1.64))
+  tab.reload()
+  expect_bests_on_menu(tab, [(:garden, "Best: 100 done, in 42.2 s", 3, "Silver medal")])
+}
+
+test "a best that can't be saved at all is reported, and lasts until the page is left" {
+  set_time_limit(3m)
+  tab = open_with_ghosts([(:garden, gold_ghost(:garden))])
+  before = all_saved(tab)
+  tab.set_storage_full(true)
+  tab.click("The Orchard")
+  rush_to_verdict(tab)
+  expect tab.screen().contains("couldn't be saved")
+  tab.click("Try again")
+  tab.click("Pause")
+  tab.click("All fields")
+  expect tab.texts(css("li small"))[1] == "Best: 0 done, in 20.0 s" and all_saved(tab) == before
 }

@@ -16,7 +16,7 @@ fn time_medal_and_counts(tab: BrowserTab) -> List<Text> {
   tab.texts(css(".time, .award, .counts .done, .counts .burnt"))
 }
 
-test "one press of F saves a stalled potato, and those that are refused change nothing" {
+test "one F saves a stalled potato for a medal, a best and a ghost, and other presses do nothing" {
   set_time_limit(8m)
   tab = open_lined_up()
   var twin = tilted_in_garden()

@@ -3,7 +3,7 @@ import test_tabs { BrowserTab, css, wait }
 import ../rules/cart { Control }
 import ../rules/drive { Drive }
 import ../rules/drivers { Driver, is_over }
-import ./player { Readings, WindowSize, use_window }
+import ./player { Readings, WindowSize, line_up, stand_until, use_window }
 
 // `drive` takes the cart to the table, in the quick window. This then waits while the potato is
 // sliced, and leaves the verdict in a window of the given size.
@@ -92,4 +92,16 @@ pub fn follow_hints(tab: BrowserTab, km_per_hour: Int) -> ignorable List<Reading
 
   for key in down { tab.key_up(key) }
   looks
+}
+
+// These two start from the garden's gate. They return what `follow_hints` saw.
+pub fn cook_at_marked_pace(tab: BrowserTab) -> ignorable List<Readings> {
+  line_up(tab)
+  follow_hints(tab, 8)
+}
+
+pub fn stop_and_then_rush(tab: BrowserTab) -> ignorable List<Readings> {
+  line_up(tab)
+  stand_until(tab, 18_100ms)
+  follow_hints(tab, 30)
 }

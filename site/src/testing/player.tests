@@ -148,12 +148,3 @@ pub fn expect_counts_in_sight(tab: BrowserTab) {
 
   expect not tab.overflows_horizontally(css(".tasting, .award, .counts, .counts li"))
 }
-
-pub fn expect_counts_in_sight_in_small_windows(tab: BrowserTab) {
-  for (width, height) in small_windows {
-    tab.resize(width, height)
-    expect_counts_in_sight(tab)
-  }
-
-  use_window(tab, :desktop)
-}

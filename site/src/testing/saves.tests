@@ -78,3 +78,7 @@ pub fn fail_to_save_best() -> BrowserTab {
   expect tab.texts(css(".time, .counts .done")) == ["Kitchen Garden, in 18.3 s", "0 done"]
   tab
 }
+
+pub fn all_saved(tab: BrowserTab) -> List<(Text, Text?)> {
+  tab.stored_keys(:local).map(key => (key, tab.stored(:local, key)))
+}

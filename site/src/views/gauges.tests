@@ -1,6 +1,9 @@
 import test_tabs { css, wait }
 import ../rules/drivers { at_gate }
-import ../testing/player { gauges, hint, hold, line_up, lined_up_at_gate, open_field, open_garden }
+import ../testing/drives { cook_at_marked_pace, number_in, stop_and_then_rush }
+import ../testing/player {
+  Readings, gauges, hint, hold, line_up, lined_up_at_gate, open_field, open_garden,
+}
 
 with test_tabs
 
@@ -83,4 +86,31 @@ test "the green band on the Pace gauge is around the field's own pace" {
   // The scale runs up to 6 m/s, and the orchard's pace is 1.7.
   expect ((band.x - scale.x) / scale.width * 6.0).is_near(1.3, 0.02)
   expect (band.width / scale.width * 6.0).is_near(0.8, 0.02)
+}
+
+// Each thing that the Middle gauge said, in turn.
+fn middle_readings(looks: [Readings]) -> List<Text> {
+  var readings = List<Text>()
+  for look in looks {
+    reading = look.middle.strip_prefix("Middle ") else panic("it has no label")
+    if readings.last() != reading { readings.push(reading) }
+  }
+
+  readings
+}
+
+test "on a good drive, the Middle gauge climbs steadily from raw to done" {
+  set_time_limit(4m)
+  readings = middle_readings(cook_at_marked_pace(open_garden(size: :quick)))
+  expect readings.first() == "raw" and readings.last() == "done"
+
+  // The middle takes at least ten seconds to cook, so it gains at most 2% between two looks.
+  percents = [0] + readings[1..readings.size - 1].map(text => number_in(text.cut('%').0)) + [100]
+  for i in 1..percents.size { expect 1 <= percents[i] - percents[i - 1] <= 2 }
+}
+
+test "with the heat all from one side, the Middle gauge starts to climb, but never says done" {
+  set_time_limit(3m)
+  readings = middle_readings(stop_and_then_rush(open_garden(size: :quick)))
+  expect readings.last() != "raw" and not readings.has("done")
 }

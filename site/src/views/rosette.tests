@@ -2,7 +2,7 @@ import test_tabs { css }
 import ../rules/drivers { at_gate, cruiser, lunch }
 import ../rules/farm { Field }
 import ../testing/drives { drive_to_verdict, rush_to_verdict }
-import ../testing/player { expect_counts_in_sight_in_small_windows, open_garden, open_menu }
+import ../testing/player { open_garden, open_menu }
 import ../testing/saves { expect_bests_on_menu, medals_on_menu, open_with_saved, store_bests }
 
 with test_tabs
@@ -34,7 +34,7 @@ test "each field's medal goes by its own times, has its own shape, and shows in 
   expect Set.of(outlines).size == 3 and not tab.overflows_horizontally(css(".menu, li button"))
 }
 
-test "the verdict pictures the medal, and says what the next one needs" {
+test "each verdict shows its own medal and what the next needs, and the menu keeps the best one" {
   set_time_limit(5m)
   tab = open_garden()
   drive_to_verdict(tab, at_gate(:garden), cruiser(1.64))
@@ -45,7 +45,6 @@ test "the verdict pictures the medal, and says what the next one needs" {
     "Silver medal. Gold needs 38 s.",
   ]
   expect tab.count(css(".earned")) == 3 and tab.name_of(css(".award svg")) == "Silver medal"
-  expect_counts_in_sight_in_small_windows(tab)
 
   tab.click("Try again")
   drive_to_verdict(tab, at_gate(:garden), cruiser(2.34))

@@ -1,7 +1,7 @@
 import test_tabs { BrowserTab, css, wait }
 import ../rules/drivers { gold_ghost }
 import ../rules/farm { Field }
-import ../testing/drives { rush_to_verdict }
+import ../testing/drives { cook_at_marked_pace, reach_verdict, rush_to_verdict }
 import ../testing/player {
   gauges, hint, hold, line_up, open_field, open_garden, stand_until, use_window,
 }
@@ -76,4 +76,20 @@ test "the route has a dark bar wherever the potato smoked, even with no sun on i
   use_window(tab, :desktop)
   bars = tab.bounding_boxes(css(".leg.scorched"))
   expect bars.count(bar => bar.height >= 2.0) == 3
+}
+
+test "the verdict's bars are tall where the sun shone, and short under the tree" {
+  set_time_limit(5m)
+  tab = open_garden()
+  reach_verdict(tab, () => cook_at_marked_pace(tab))
+
+  // The tree stands at 53 m, and its shadow falls a meter short of that, on the 26th and 27th legs.
+  bars = List.filled_by(
+    50,
+    i => tab.attribute(css(".leg:nth-child({i + 2})"), "height")?.to_float() else panic("no bar"),
+  )
+  expect bars[25] < 0.15 and bars[26] < 0.15
+
+  // The rest is sunny, until the hint says that it's cooked and this driver stops aiming.
+  expect (bars[..23] + bars[29..40]).all(height => height > 0.25)
 }
