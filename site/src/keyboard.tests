@@ -1,5 +1,8 @@
-import test_tabs { css, role }
-import ./testing/player { held, hold, open_garden, open_on_phone, screen_without_tooltip }
+import test_tabs { css, role, wait }
+import ./testing/player {
+  clock_and_skin, gauges, held, hold, is_muted, line_up, open_garden, open_menu, open_on_phone,
+  screen_without_tooltip,
+}
 import ./testing/saves { fail_to_save_best }
 
 fn Keyboard.held(self) -> List<Control> { Control.all.filter(control => @is_holding(control)) }
@@ -146,4 +149,59 @@ test "a control is held exactly while its key is, whichever button has the focus
   expect held(tab) == ["Go"] and tab.count(role(:alert)) == 0
   tab.key_up("up")
   expect held(tab).is_empty()
+}
+
+test "the two tilting keys cancel out, and Brake beats Go but lets the clock run" with test_tabs {
+  set_time_limit(2m)
+  tab = open_garden(size: :quick)
+  line_up(tab)
+  for key in ["left", "right"] { tab.key_down(key) }
+  wait(2s)
+  expect held(tab) == ["Tilt left", "Tilt right"] and gauges(tab).sun == "Sun 100%"
+  expect tab.texts(css(".elapsed")) == ["0.0 s"]
+  for key in ["left", "right"] { tab.key_up(key) }
+
+  for key in ["down", "up"] { tab.key_down(key) }
+  wait(2s)
+  expect clock_and_skin(tab) == ["2.0 s", "Skin 113°C"]
+  expect gauges(tab).pace == "Pace 0 km/h" and gauges(tab).to_go == "100 m"
+}
+
+test "on the menu, the game's keys do nothing, and Enter opens the garden" with test_tabs {
+  set_time_limit(2m)
+  tab = open_menu()
+  for key in ["r", "m", "f", "escape"] { tab.press(key) }
+  tab.key_down("up")
+  expect tab.count(css(".menu")) == 1 and tab.stored_keys(:local).is_empty()
+  tab.press("enter")
+  expect tab.texts(css("h1, .elapsed")) == ["Kitchen Garden", "0.0 s"]
+  expect not is_muted(tab) and held(tab).is_empty()
+}
+
+test "Shift doesn't stop a driving key, and Ctrl doesn't stop its release" with test_tabs {
+  set_time_limit(2m)
+  tab = open_garden(size: :quick)
+  for key in ["shift", "w"] { tab.key_down(key) }
+  expect held(tab) == ["Go"]
+  for key in ["w", "shift"] { tab.key_up(key) }
+
+  for key in ["w", "control"] { tab.key_down(key) }
+  expect held(tab) == ["Go"]
+  tab.key_up("w")
+  expect held(tab).is_empty()
+}
+
+test "R lets go of a driving key, until that key repeats" with test_tabs {
+  set_time_limit(2m)
+  tab = open_garden(size: :quick)
+  line_up(tab)
+  tab.key_down("up")
+  wait(1s)
+  tab.press("r")
+  wait(1s)
+  expect held(tab).is_empty() and tab.texts(css(".elapsed")) == ["0.0 s"]
+  tab.key_repeat("up")
+  expect held(tab) == ["Go"]
+  wait(1s)
+  expect clock_and_skin(tab) == ["1.0 s", "Skin 61°C"]
 }

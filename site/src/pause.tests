@@ -1,5 +1,6 @@
 // Pausing and carrying on. views/button.tests has how the buttons take a tap.
 import test_tabs { BoundingBox, BrowserTab, css, role, wait }
+import ./testing/drives { rush_to_verdict }
 import ./testing/player {
   clock_and_skin, gauges, held, hold, is_muted, is_paused, line_up, open_garden, open_menu,
   open_on_phone, set_off, small_windows, spot_at, touch_at, use_window,
@@ -202,4 +203,31 @@ test "while paused, every button in sight works, apart from those that drive and
     expect buttons == tab.bounding_boxes(css("dialog button"))
     expect buttons.all(box => box.y + box.height <= dialog.y + dialog.height)
   }
+}
+
+test "at the verdict, neither Escape nor hiding the tab pauses, and F changes nothing" {
+  set_time_limit(2m)
+  tab = open_garden()
+  rush_to_verdict(tab)
+  tab.press("escape")
+  tab.hide()
+  tab.show()
+  tab.press("f")
+  expect not is_paused(tab)
+  expect tab.texts(css(".time, .counts .raw")) == ["Kitchen Garden, in 18.3 s", "100 raw"]
+}
+
+test "Escape doesn't pause with Shift, Ctrl, Alt or Meta" {
+  set_time_limit(2m)
+  tab = open_garden(size: :quick)
+  hold(tab, "up", 500ms)
+  for modifier in ["shift", "control", "alt", "meta"] {
+    tab.key_down(modifier)
+    hold(tab, "escape", 100ms)
+    tab.key_up(modifier)
+    expect not is_paused(tab)
+  }
+
+  tab.press("escape")
+  expect is_paused(tab)
 }

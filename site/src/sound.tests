@@ -1,7 +1,7 @@
-import test_tabs { css, wait }
+import test_tabs { css, role, wait }
 import ./rules/drivers { tilted_in_garden }
 import ./testing/drives { drive_to_verdict, follow_twin, rush_to_verdict }
-import ./testing/player { hold, line_up, open_garden, shows_spray }
+import ./testing/player { hold, line_up, open_garden, open_menu, shows_spray }
 
 with test_tabs
 
@@ -13,6 +13,19 @@ test "muting is remembered" {
   expect tab.attribute("Mute", "aria-pressed") == "true"
   tab.click("Mute")
   expect tab.attribute("Mute", "aria-pressed") == "false"
+}
+
+test "a saved mute setting that can't be read counts as unmuted, and M replaces it" {
+  set_time_limit(2m)
+  tab = open_menu()
+  tab.store(:local, "muted", "oops")
+  tab.reload()
+  tab.click("Kitchen Garden")
+  expect tab.attribute("Mute", "aria-pressed") == "false" and tab.count(role(:alert)) == 0
+  tab.press("m")
+  tab.reload()
+  tab.click("Kitchen Garden")
+  expect tab.attribute("Mute", "aria-pressed") == "true"
 }
 
 // Notes each kind of sound that the page has made, and what it's making now.

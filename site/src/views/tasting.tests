@@ -7,7 +7,7 @@ import ../testing/drives {
   cook_at_marked_pace, drive_to_verdict, number_in, reach_verdict, rush_to_verdict,
   stop_and_then_rush,
 }
-import ../testing/player { gauges, held, open_garden }
+import ../testing/player { gauges, held, open_garden, open_menu }
 import ../testing/saves { store_bests }
 
 with test_tabs
@@ -75,4 +75,19 @@ test "Enter tries again after a poor potato, whatever the best, and moves on aft
   fresh = gauges(tab)
   expect fresh.pace == "Pace 0 km/h" and fresh.skin == "Skin 20°C"
   expect fresh.middle == "Middle raw" and fresh.to_go == "110 m"
+}
+
+test "holding Go from the gate without tilting leaves the whole potato raw, in every field" {
+  set_time_limit(5m)
+  tab = open_menu()
+  tab.click("Kitchen Garden")
+  for time in [
+    "Kitchen Garden, in 18.3 s", "The Orchard, in 20.0 s", "Molehill Meadow, in 20.2 s",
+    "Windmill Hill, in 21.7 s", "Late Lunch, in 21.9 s",
+  ] {
+    rush_to_verdict(tab)
+    expect tab.texts(css(".time, h1, .counts .raw"))
+      == ["{time}", "You could still plant it", "100 raw"]
+    if tab.is_visible("Next field") { tab.click("Next field") }
+  }
 }
