@@ -2,12 +2,12 @@
 import browser
 import widgets/tooltips
 import ./game
-import ./ghosts
 import ./input
 import ./keyboard { ignore_repeat }
 import ./rules/drive { Drive }
 import ./rules/potato { Potato }
 import ./rules/records { Records }
+import ./saving
 import ./sound
 import ./speakers { BrowserSpeakers, Speakers }
 import ./views/controls { PauseDialog }
@@ -32,7 +32,7 @@ claim never uses Records.enter except [game.arrive]
 claim before game.arrive() { game.phase == :driving and game.drive.has_arrived() }
 
 // A ghost is only loaded as a drive begins.
-claim never uses ghosts.load except [game.start]
+claim never uses saving.load_ghost except [game.start]
 
 // Nothing else can replace or erase what's saved.
 claim never uses Storage except [Storage.get, game.arrive, sound.toggle]

@@ -1,15 +1,13 @@
 // The game's state, and everything that changes it.
-import storage
-import ./ghosts
 import ./input
 import ./rules/chauffeur
 import ./rules/drive { Drive }
 import ./rules/farm { Field }
 import ./rules/ghost { Ghost }
-import ./rules/records { Lunch, Records }
+import ./rules/records { Lunch }
 import ./rules/trail { Trail, longest_trail_ms }
 import ./rules/verdict { Tally }
-import ./unsaved
+import ./saving
 
 pub type Phase = choosing | driving | paused | slicing | tasting
 
@@ -27,9 +25,6 @@ var trail = Trail()
 var ghost: Ghost? = none
 pub live ghost_cart = @ghost?.cart_at(@drive.ms)
 
-live saved = storage.slot("records", Records(), from_text: Records.from_saved, shows_notice: false)
-pub live bests = @saved.value
-
 tested claim @drive.course == @field.course()
 tested claim (@phase is :slicing | :tasting) == @drive.has_arrived()
 
@@ -42,10 +37,8 @@ pub fn start(chosen: Field) {
   @field = chosen
   @drive = Drive(chosen.course())
   @trail = Trail()
-
-  // A tab that was frozen may not have heard of another's best.
-  @saved.read_again()
-  @ghost = ghosts.load(chosen, @bests.best_in(chosen))
+  saving.catch_up()
+  @ghost = saving.load_ghost(chosen, saving.best_in(chosen))
   @phase = :driving
 }
 
@@ -80,28 +73,8 @@ pub fn lunch() -> Lunch {
   Lunch { tally: Tally.of_potato(@drive.potato), ms: @drive.ms }
 }
 
-// Returns whether the lunch is a new best, and has been saved.
-fn save_best(crossed: Field, served: Lunch) -> Bool {
-  if not @saved.change(it => it.enter(crossed, served)) { return false }
-
-  // Ghosts make way for a best that doesn't fit, starting with the one that it replaces.
-  for haunted in Field.all.sorted_by(other => other != crossed) {
-    if @saved.has_failed and ghosts.give_up(haunted) {
-      _ = @saved.change(it => it.enter(crossed, served))
-    }
-  }
-
-  not @saved.has_failed
-}
-
 fn arrive() {
-  (crossed, served) = (@field, lunch())
-  if save_best(crossed, served) {
-    ghosts.forget(crossed)
-    if Ghost.of(served, @trail) is some(earned) { ghosts.save(crossed, earned) }
-  }
-
-  unsaved.note(:best, @saved.has_failed)
+  saving.save_if_best(@field, lunch(), @trail)
   @ms_at_table = 0
   @phase = :slicing
 }

@@ -1,7 +1,10 @@
+// Racing a ghost, and when one is saved. saving.tests has the bests themselves.
 import test_tabs { BrowserTab, css, wait }
 import ./rules/drivers {
   at_gate, cruiser, ghost_of, gold_ghost, lunch, lunch_from, saved_best, saved_bests,
 }
+import ./rules/farm { Field }
+import ./rules/ghost { Ghost }
 import ./rules/trail { Trail }
 import ./testing/drives { drive_to_verdict, rush_to_verdict }
 import ./testing/player { hold, open_garden, stand_until, use_window }

@@ -1,6 +1,5 @@
 import test_tabs { BrowserTab, css }
 import ./rules/drivers { at_gate, cruiser, gold_ghost, lunch, saved_best, saved_bests }
-import ./rules/farm { Field }
 import ./testing/drives { drive_to_verdict, rush_to_verdict }
 import ./testing/player { open_field, open_garden, open_menu, use_window }
 import ./testing/saves {

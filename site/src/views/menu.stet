@@ -2,13 +2,14 @@
 import ../game
 import ../rules/farm { Field }
 import ../rules/medal { time_shown }
+import ../saving
 import ../sound
 import ./notice { SaveNotice }
 import ./rosette { Rosette }
 import ./stars { Stars }
 
 view FieldSummary(field: Field) {
-  live best = game.bests.best_in(field)
+  live best = saving.best_in(field)
 
   <span>
     <b>{field.title}</b>

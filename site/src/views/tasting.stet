@@ -1,6 +1,7 @@
 // The verdict, which is given once the potato lies open.
 import ../game
 import ../rules/medal { medal_words, time_shown }
+import ../saving
 import ./button { Button }
 import ./rosette { Rosette }
 import ./route { Route }
@@ -13,7 +14,7 @@ pub view Tasting() {
   <section class="paper tasting" aria-label="The verdict">
     <p class="summary">
       <span class="time">"{game.field.title}, in {time_shown(@lunch.ms)}"</span>
-      if game.bests.best_in(game.field) == @lunch and @tally.verdict().stars > 0 {
+      if saving.best_in(game.field) == @lunch and @tally.verdict().stars > 0 {
         <span class="badge success">"Your best"</span>
       }
       <Stars earned={@tally.verdict().stars}/>
