@@ -7,7 +7,7 @@ import ../rules/cart { top_speed }
 import ../rules/coach { pace_margin }
 import ../rules/potato { celsius, scorching_heat }
 import ../rules/sunlight { light_percent }
-import ./route { Route }
+import ./route { DrivingStrip }
 
 // The skin's gauge turns red this far along.
 const scorch_mark = 0.8
@@ -67,7 +67,7 @@ pub view Gauges() {
         reading={if @doneness == :raw and @middle > 0 { "{@middle}%" } else { @doneness.name }}
         level={F64(@middle) / 100.0}
       />
-      <Route is_driving={true}/>
+      <DrivingStrip/>
     </div>
   </div>
 }

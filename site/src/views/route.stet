@@ -1,5 +1,5 @@
-// A strip that shows how far the cart has come, and how much sun the potato got along the way.
-// During a drive, it also shows what lies ahead.
+// The two strips of the route. Both show how much sun the potato got along the way, and the one in
+// a drive also shows what lies ahead.
 import icons { Icon }
 import ../game
 import ../rules/drive { Leg, leg_length }
@@ -21,6 +21,10 @@ fn bar_percent(leg: Leg) -> Int {
 
 // The strip's unit is a leg, and the bars are 1 high. The molehills have a lane of their own below.
 const lane_height = 0.3
+
+live legs = game.drive.legs
+live length = game.drive.course.length()
+live driven = min(game.drive.cart.x, @length)
 
 view Shade(kind: Literal, stretches: [Stretch]) {
   for i, stretch in stretches key i {
@@ -46,46 +50,62 @@ view RoadAhead() {
   }
 }
 
-pub view Route(is_driving: Bool = false) {
-  live legs = game.drive.legs
-  live length = game.drive.course.length()
-  live driven = min(game.drive.cart.x, @length)
+view GhostMark() {
+  if game.ghost_cart is some(ghost) {
+    x = (min(ghost.x, @length) / leg_length).round_to(2)
+    <line class="ghost-mark" x1={x} x2={x} y2={1.0 + lane_height}/>
+  }
+}
 
-  <div class="route" class.driving={is_driving}>
+view SunBars() {
+  <rect class="driven" width={(@driven / @length * F64(@legs.size)).round_to(1)} height="1"/>
+  for i, leg in @legs key i {
+    height = F64(bar_percent(leg)) / 100.0
+    <rect
+      class="leg"
+      class.scorched={leg.has_scorched}
+      x={F64(i) + 0.1}
+      y={1.0 - height}
+      width="0.8"
+      height={height}
+    />
+  }
+}
+
+view ToGo() {
+  <span class="to-go">
+    if @driven < @length { "{(@length - @driven).ceil().to_fixed(0)} m" }
+    <Icon name={icons.utensils}/>
+  </span>
+}
+
+pub view DrivingStrip() {
+  <div class="route driving">
     <svg
-      viewBox="0 0 {@legs.size} {if is_driving { 1.0 + lane_height } else { 1.0 }}"
+      viewBox="0 0 {@legs.size} {1.0 + lane_height}"
       preserveAspectRatio="none"
       role="img"
-      aria-label={
-        if is_driving {
-          "Sun on the potato so far, and the shade and molehills ahead"
-        } else {
-          "Sun on the potato, from the start to the table"
-        }
-      }
+      aria-label="Sun on the potato so far, and the shade and molehills ahead"
     >
       // This comes first, so that the shade is never behind a bar.
-      if is_driving { <RoadAhead/> }
-      <rect class="driven" width={(@driven / @length * F64(@legs.size)).round_to(1)} height="1"/>
-      for i, leg in @legs key i {
-        height = F64(bar_percent(leg)) / 100.0
-        <rect
-          class="leg"
-          class.scorched={leg.has_scorched}
-          x={F64(i) + 0.1}
-          y={1.0 - height}
-          width="0.8"
-          height={height}
-        />
-      }
-      if is_driving and game.ghost_cart is some(ghost) {
-        x = (min(ghost.x, @length) / leg_length).round_to(2)
-        <line class="ghost-mark" x1={x} x2={x} y2={1.0 + lane_height}/>
-      }
+      <RoadAhead/>
+      <SunBars/>
+      <GhostMark/>
     </svg>
-    <span class="to-go">
-      if @driven < @length { "{(@length - @driven).ceil().to_fixed(0)} m" }
-      <Icon name={icons.utensils}/>
-    </span>
+    <ToGo/>
+  </div>
+}
+
+pub view VerdictStrip() {
+  <div class="route">
+    <svg
+      viewBox="0 0 {@legs.size} 1"
+      preserveAspectRatio="none"
+      role="img"
+      aria-label="Sun on the potato, from the start to the table"
+    >
+      <SunBars/>
+    </svg>
+    <ToGo/>
   </div>
 }

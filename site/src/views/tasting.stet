@@ -4,7 +4,7 @@ import ../rules/medal { medal_words, time_shown }
 import ../saving
 import ./button { Button }
 import ./rosette { Rosette }
-import ./route { Route }
+import ./route { VerdictStrip }
 import ./stars { Stars }
 
 pub view Tasting() {
@@ -31,7 +31,7 @@ pub view Tasting() {
       <li class="burnt"><b>"{@tally.burnt}"</b> " burnt"</li>
     </ul>
     <figure>
-      <Route/>
+      <VerdictStrip/>
       <figcaption>"Sun along the way. Dark bars are where it smoked."</figcaption>
     </figure>
     <WhereNext has_passed={@tally.verdict().stars >= 2}/>
