@@ -1,21 +1,13 @@
-// Which controls the player is holding, by key or by pointer. Each key and each finger is kept
-// apart, so that letting go of one doesn't release a control that another still holds.
-import ./keyboard { Keyboard, Shortcut }
+// Which controls the player is holding. Each key and each pointer is kept apart, so that letting go
+// of one doesn't release a control that another still holds.
 import ./rules/cart { Control }
 
-var keys = Keyboard()
-var pointers = Map<Int, Control>()
+pub type Holder = key(code: Text) | pointer(id: Int)
 
-pub live held =
-  Control.all.filter(control => @keys.is_holding(control) or @pointers.values().has(control))
+var holders = Map<Holder, Control>()
 
-pub fn shortcut_for(event: KeyEvent) -> Shortcut? { @keys.shortcut_for(event) }
-pub fn hold_key(event: KeyEvent) -> Bool { @keys.hold(event) }
-pub fn release_key(code: Str) { @keys.release(code) }
-pub fn press_pointer(id: Int, control: Control) { @pointers[id] = control }
-pub fn release_pointer(id: Int) { _ = @pointers.swap_remove(id) }
+pub live held = Control.all.filter(control => @holders.values().has(control))
 
-pub fn release_all() {
-  @keys = Keyboard()
-  @pointers.clear()
-}
+pub fn hold(holder: Holder, control: Control) { @holders[holder] = control }
+pub fn release(holder: Holder) { _ = @holders.swap_remove(holder) }
+pub fn release_all() { @holders.clear() }

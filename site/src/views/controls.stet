@@ -14,10 +14,10 @@ view Pedal(control: Control, label: Str, icon: icons.Drawing) {
     class="plain pedal"
     tabindex="-1"
     aria-pressed={input.held.has(control)}
-    on.pointerdown={if event.button == 0 { input.press_pointer(event.id, control) }}
+    on.pointerdown={if event.button == 0 { input.hold(:pointer(event.id), control) }}
     on.pointermove={}
-    on.pointerup={input.release_pointer(event.id)}
-    on.pointercancel={input.release_pointer(event.id)}
+    on.pointerup={input.release(:pointer(event.id))}
+    on.pointercancel={input.release(:pointer(event.id))}
     on.contextmenu={event.prevent_default()}
   >
     <Icon name={icon}/>{label}
@@ -57,15 +57,13 @@ pub view MuteButton(children: view(), ...button) {
   </Button>
 }
 
-// An AlertDialog is one that a press outside doesn't close, though a pause is no alert. A key
-// that's pressed in a dialog doesn't reach the page, so this passes each one on.
-pub view PauseDialog(on.key: KeyEvent) {
+// An AlertDialog is one that a press outside doesn't close, though a pause is no alert.
+pub view PauseDialog() {
   <dialog.AlertDialog
     class="paper pause"
     role="dialog"
     aria-label="Paused"
     on.close={game.resume()}
-    on.keydown={on.key(event)}
   >
     <h2>"Paused"</h2>
     <p>"The potato will wait."</p>
