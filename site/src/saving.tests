@@ -8,20 +8,18 @@ import ./testing/saves {
 
 with test_tabs
 
-const titles: List<Text> = [
-  "Kitchen Garden", "The Orchard", "Molehill Meadow", "Windmill Hill", "Late Lunch",
-]
-
 test "each field's potato is kept under that field, and no other" {
   set_time_limit(5m)
   tab = open_menu()
   var menu = tab.texts(css("li small"))
-  for i, title in titles {
+  for i, (title, time) in [
+    ("Kitchen Garden", "18.3 s"), ("The Orchard", "20.0 s"), ("Molehill Meadow", "20.2 s"),
+    ("Windmill Hill", "21.7 s"), ("Late Lunch", "21.9 s"),
+  ] {
     tab.reload()
     tab.click(title)
     rush_to_verdict(tab)
-    menu[i] = "Best: 0 done, in {["18.3", "20.0", "20.2", "21.7", "21.9"][i]} s"
-    expect tab.is_visible("Next field") == (i < 4) and not tab.is_visible("Your best")
+    menu[i] = "Best: 0 done, in {time}"
     tab.click("All fields")
     expect tab.texts(css("li small")) == menu
   }

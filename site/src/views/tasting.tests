@@ -77,17 +77,18 @@ test "Enter tries again after a poor potato, whatever the best, and moves on aft
   expect fresh.middle == "Middle raw" and fresh.to_go == "110 m"
 }
 
-test "holding Go from the gate without tilting leaves the whole potato raw, in every field" {
+test "Next field leads through all five, and a rush in each is wholly raw and gets no badge" {
   set_time_limit(5m)
   tab = open_menu()
   tab.click("Kitchen Garden")
-  for time in [
+  for i, time in [
     "Kitchen Garden, in 18.3 s", "The Orchard, in 20.0 s", "Molehill Meadow, in 20.2 s",
     "Windmill Hill, in 21.7 s", "Late Lunch, in 21.9 s",
   ] {
     rush_to_verdict(tab)
     expect tab.texts(css(".time, h1, .counts .raw"))
       == ["{time}", "You could still plant it", "100 raw"]
-    if tab.is_visible("Next field") { tab.click("Next field") }
+    expect tab.is_visible("Next field") == (i < 4) and not tab.is_visible("Your best")
+    if i < 4 { tab.click("Next field") }
   }
 }
